@@ -1,0 +1,20 @@
+# Notes
+
+## Open questions
+- **Does a process that a command leaves behind still have its turn?** Here it does, since it may
+  still be working on the tiles. The price is that a command which starts a daemon holds up the line
+  until that daemon ends.
+- **Is the shared folder shared between machines?** Here it's shared between the users of one
+  machine. On NFS or SMB, the lock under which tickets are issued may not reach other machines.
+
+## Rules that must always hold
+1. A writer never overlaps anyone, even when a wrapper is killed and its command keeps running.
+2. A reader who arrives after a waiting writer never gets in first.
+3. Neighboring readers run together.
+4. A slow job keeps its place, however long it takes.
+5. A dead job can't jam the line.
+6. My command gets the signals that I send to its wrapper, and I get its exit status.
+
+## Other rules
+- A job has arrived once it has its ticket. Jobs that start at the same instant get theirs in any
+  order.
