@@ -1,0 +1,4 @@
+// turns: a first-come queue for readers and writers, built from file locks.
+import ./line
+
+fn main() {}
