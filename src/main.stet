@@ -1,4 +1,4 @@
 // turns: a first-come queue for readers and writers, built from file locks.
-import ./line
+import ./queue
 
 fn main() {}

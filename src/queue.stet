@@ -1,0 +1,85 @@
+// The queue on disk: a folder with a file for each ticket, such as ticket-12-writer. A job holds
+// its ticket by an exclusive lock on that file, and leaves the line by closing it or by dying.
+//
+// Everything here rests on two facts:
+// - A ticket is locked before it gets its name, and its holder never locks it again. So a ticket
+//   that's seen unlocked once is abandoned for good.
+// - Tickets are issued one at a time, each with a higher number than any before it. So a job knows
+//   everyone who is ahead of it from the moment that it joins.
+//
+// Nothing is synced to disk, since a power cut ends every job and every lock.
+import file_details
+import io
+import unix
+import ./line { Role, Ticket }
+
+pub type Queue { folder: io.Folder }
+
+// A ticket that this process holds. It's given up when the last copy of `file` is closed.
+pub type Place {
+  pub readonly ticket: Ticket,
+  pub readonly ahead: List<Ticket>,
+  pub readonly file: io.File,
+}
+
+fn file_name(ticket: Ticket) -> Text { "ticket-{ticket.number}-{ticket.role.name}" }
+
+fn parse_file_name(name: Str) -> Ticket? {
+  claim if result is some(ticket) { file_name(ticket) == name }
+
+  (digits, role) = (try name.strip_prefix("ticket-")).cut('-')
+  number = try line.Number.of(try digits.to_int())
+  ticket = Ticket { number, role: try Role.from_name(try role) }
+  if file_name(ticket) == name { ticket } else { none }
+}
+
+// The folder has to exist. If it were made here, a mistyped name would start a second line, whose
+// jobs would overlap those of the first.
+pub fn Queue.open(path: Path) -> Queue { Queue { folder: io.Folder.open_to_edit(path) } }
+
+// Returns the tickets in the folder, held or not, from the earliest on.
+fn Queue.issued(self) -> List<Ticket> {
+  @folder.list_names().filter_map(name => parse_file_name(name)).sorted_by(ticket => ticket.number)
+}
+
+// Takes the next ticket.
+pub fn Queue.join(self, role: Role) -> Place {
+  _issuing = @folder.lock()
+  ahead = @issued()
+  ticket = line.next_ticket(ahead, role) else fail @folder.error("", :too_many)
+
+  // A job that was killed here has left its draft. Each user has their own, since in a sticky
+  // folder they couldn't remove another's.
+  draft = "ticket-draft-{Process.user()}"
+  @folder.remove(draft, durable: false)
+  file = @folder.create_new(draft, none, mode: 0o600)
+  file.lock(0s)
+
+  // Other users have to open it to test its lock, whatever this one's umask is.
+  file_details.set_metadata(file, mode: 0o644)
+  @folder.rename_new(draft, file_name(ticket), durable: false)
+  Place { ticket, ahead, file }
+}
+
+// Returns true once the ticket is abandoned, or false if it's still held after `wait`. It fails if
+// it can't tell.
+fn Queue.is_abandoned(self, ticket: Ticket, wait: Duration) -> Bool {
+  file = @folder.open(file_name(ticket)) catch io.Error { reason: :missing, .. } { return true }
+
+  // The test is a shared lock, so that two who test at once don't take each other for the holder.
+  file.lock(wait, shared: true) catch io.Error { reason: :busy, .. } { return false }
+  true
+}
+
+// Returns the tickets of the jobs that are waiting or running, from the earliest on.
+pub fn Queue.held(self) -> List<Ticket> {
+  @issued().filter(ticket => not @is_abandoned(ticket, 0s))
+}
+
+pub fn Queue.wait_for_turn(self, place: Place) {
+  // The nearest is usually the last to leave, so the others then take one test each.
+  for blocker in reverse place.ticket.blockers(place.ahead) {
+    // A wait with no limit would be logged after 10 s, and cron would mail that out.
+    while not @is_abandoned(blocker, 1h) {}
+  }
+}
