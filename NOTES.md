@@ -18,3 +18,5 @@
 ## Other rules
 - A job has arrived once it has its ticket. Jobs that start at the same instant get theirs in any
   order.
+- The queue's folder has to exist already, so that a mistyped name can't start a second line.
+- A command that can't be started is only found out when its turn comes.

@@ -1,4 +1,66 @@
 // turns: a first-come queue for readers and writers, built from file locks.
-import ./queue
+import cli
+import io
+import ./command { Failure }
+import ./line { Role }
+import ./queue { Queue }
 
-fn main() {}
+// Runs commands in the order that they arrive. Neighboring readers run together, and a writer runs
+// alone. QUEUE is a folder that they all share.
+type Request =
+  | read(Run)   // run a command when no writer is ahead of it
+  | write(Run)  // run a command when nobody is ahead of it
+
+data Run {
+  queue: cli.File,    // the folder that holds the tickets
+  command: cli.Rest,  // the program to run, and its arguments
+}
+
+Request is cli.Cli
+Run is cli.Cli { queue as "QUEUE", command as "COMMAND" }
+
+// Returns the command to run, without a -- in front of it.
+fn Run.words(self) -> List<Text> {
+  claim if succeeds { result.size > 0 }
+
+  var words = @command.texts()
+  if words.first() is some(first) and first.starts_with("-") {
+    // Otherwise a misplaced option would wait for its turn, only to be "not found".
+    if first != "--" { fail Failure { message: "{first}: options go before QUEUE" } }
+    _ = words.remove(0)
+  }
+
+  if words.is_empty() { fail Failure { message: "a command is needed after QUEUE" } }
+  words
+}
+
+fn run_in_turn(role: Role, run: Run) -> u8 {
+  words = run.words()
+  queue = Queue.open(run.queue.path())
+  place = queue.join(role)
+  queue.wait_for_turn(place)
+  child = command.start(words)
+  ending = command.wait_for_ending(child) else panic("nothing cancels this wait")
+  ending.pass_on()
+}
+
+fn serve(request: Request) -> u8 {
+  match request {
+    :read(run) => run_in_turn(:reader, run)
+    :write(run) => run_in_turn(:writer, run)
+  }
+}
+
+fn main() -> u8 {
+  request = cli.read<Request>("turns") catch e {
+    _ = cli.report(e)
+    return command.wrapper_failed
+  }
+
+  serve(request) catch e {
+    match e {
+      Failure(failure) => io.report(failure.code, "turns: {failure.message}")
+      io.Error(cause) => io.report(command.wrapper_failed, "turns: {cause}")
+    }
+  }
+}

@@ -1,0 +1,65 @@
+// Starting the user's command, and reporting how it ended.
+import exec
+import sockets
+import unix
+
+// The wrapper's own exit codes. They're those of timeout(1), which few commands use themselves.
+pub const wrapper_failed: u8 = 125
+const cannot_run: u8 = 126
+const not_found: u8 = 127
+
+// The wrapper has something to report in place of a command's exit status.
+pub data Failure { code: u8 = wrapper_failed, message: LogLine }
+
+pub type Ending = exited(u8) | killed(u8)
+
+// Starts a program as a shell would: with our streams and variables, and in our process group, so
+// that it can use the terminal.
+pub fn start(words: [Text]) -> exec.Child {
+  require words.size > 0
+
+  options = exec.Start {
+    input: :inherit,
+    output: :inherit,
+    error: :inherit,
+    passes_inherited_fds: true,
+  }
+
+  program = words[0]
+  match exec.start(exec.any_program(program, words[1..]), options) {
+    :started(child) => child
+    :not_runnable => fail Failure {
+      code: cannot_run,
+      message: "{program}: it isn't a program, or a script that begins with #!",
+    }
+    :failed(:missing) => fail Failure { code: not_found, message: "{program}: command not found" }
+    :failed(cause) => fail Failure { code: cannot_run, message: "{program}: {cause}" }
+  }
+}
+
+// Waits for the child to end. Returns none if the wait is canceled first.
+pub fn wait_for_ending(child: exec.Child) -> Ending? {
+  match exec.wait_for_end(child) {
+    :exited(code) => :exited(u8(code))
+    :killed(signal) => :killed(u8(signal))
+    :timed_out => none
+    :gone => panic("a child's ending is only collected once")
+  }
+}
+
+// Arranges for this process to end as the command did, and returns the code for main to return. A
+// shell stops a script at Ctrl-C only if its child died of the signal, so 128 + N wouldn't do.
+pub fn Ending.pass_on(self) -> u8 {
+  match self {
+    :exited(code) => code
+    :killed(number) => {
+      if unix.SignalKind.of_number(number) is some(signal) {
+        // Our core file would replace the command's.
+        _ = ProcessControl.set_resource_limit(:core, 0, 0)
+        Signals.exit_with_signal(signal)
+      }
+
+      128 + number
+    }
+  }
+}

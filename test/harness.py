@@ -1,0 +1,94 @@
+"""What the scripts share. Each test gets a new folder, with an empty queue in it."""
+import os
+import signal
+import subprocess
+import tempfile
+import time
+import unittest
+from pathlib import Path
+
+PROGRAM = os.path.abspath(os.environ["PROGRAM"])
+PATIENCE = 30  # seconds for something that should happen at once, on a machine that may be busy
+
+
+def eventually(condition, what):
+    deadline = time.monotonic() + PATIENCE
+    while not condition():
+        assert time.monotonic() < deadline, f"still waiting for {what}"
+        time.sleep(0.01)
+
+
+def default_signals():
+    """Undoes what a test runner that's in the background has inherited."""
+    for number in (signal.SIGHUP, signal.SIGINT, signal.SIGQUIT):
+        signal.signal(number, signal.SIG_DFL)
+
+
+def gated(name):
+    """A shell line that makes NAME.started, and runs until NAME.go exists or the test is over."""
+    return f"touch {name}.started; while [ ! -e {name}.go ] && [ -d queue ]; do sleep 0.02; done"
+
+
+def stop_session(process):
+    try:
+        os.killpg(process.pid, signal.SIGKILL)
+    except ProcessLookupError:
+        pass
+    process.wait()
+
+
+class Case(unittest.TestCase):
+    def setUp(self):
+        self.addCleanup(os.chdir, os.getcwd())
+        folder = tempfile.TemporaryDirectory(dir=os.getcwd())
+        self.addCleanup(folder.cleanup)
+        os.chdir(folder.name)
+        os.mkdir("queue")
+
+    def spawn(self, *words, **options):
+        """Starts a process in a session of its own, which ends with the test."""
+        options.setdefault("stdin", subprocess.DEVNULL)
+        options.setdefault("preexec_fn", default_signals)
+        process = subprocess.Popen(words, start_new_session=True, **options)
+        self.addCleanup(stop_session, process)
+        return process
+
+    def finish(self, *words, input=b""):
+        """Runs a process to its end, and returns its status, its output and its errors."""
+        pipe = subprocess.PIPE
+        process = self.spawn(*words, stdin=pipe, stdout=pipe, stderr=pipe)
+        output, errors = process.communicate(input, timeout=PATIENCE)
+        return process.returncode, output, errors
+
+    def turns(self, *words, **options):
+        return self.finish(PROGRAM, *words, **options)
+
+    def join(self, role, *command, options=(), **process_options):
+        """Starts a wrapper, and returns it once it has its ticket."""
+        def tickets():
+            return {name for name in os.listdir("queue") if name.endswith(("reader", "writer"))}
+
+        before = tickets()
+        wrapper = self.spawn(PROGRAM, role, *options, "queue", *command, **process_options)
+        eventually(lambda: tickets() - before, "a ticket")
+        return wrapper
+
+    def job(self, role, name, **options):
+        return self.join(role, "sh", "-c", gated(name), **options)
+
+    def release(self, *names):
+        for name in names:
+            Path(f"{name}.go").touch()
+
+    def expect_started(self, *names):
+        for name in names:
+            eventually(Path(f"{name}.started").exists, f"{name} to start")
+
+    def expect_waiting(self, *names):
+        time.sleep(0.4)  # A waiter tests the lock ahead of it at least every 64 ms.
+        for name in names:
+            self.assertFalse(Path(f"{name}.started").exists(), f"{name} started out of turn")
+
+    def expect_status(self, process, status):
+        """A negative status is the signal that ended the process."""
+        self.assertEqual(process.wait(PATIENCE), status)

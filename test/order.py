@@ -1,0 +1,59 @@
+#!/usr/bin/env python3
+"""Who runs when, with real processes and real locks."""
+import signal
+import unittest
+
+from harness import Case
+
+
+class Order(Case):
+    def test_readers_run_together_and_never_pass_a_waiting_writer(self):
+        self.job("read", "a")
+        self.job("read", "b")
+        self.job("write", "update")
+        self.job("read", "c")
+        self.job("read", "d")
+        self.job("write", "last")
+        self.expect_started("a", "b")
+        self.release("b")
+        self.expect_waiting("update", "c", "d", "last")
+        self.release("a")
+        self.expect_started("update")
+        self.expect_waiting("c", "d", "last")
+        self.release("update")
+        self.expect_started("c", "d")
+        self.expect_waiting("last")
+        self.release("c", "d")
+        self.expect_started("last")
+
+    def test_a_suspended_waiter_keeps_its_place(self):
+        self.job("read", "first")
+        slow = self.job("write", "slow")
+        self.job("read", "last")
+        slow.send_signal(signal.SIGSTOP)
+        self.release("first")
+        self.expect_waiting("slow", "last")
+        slow.send_signal(signal.SIGCONT)
+        self.expect_started("slow")
+
+    def test_a_dead_waiter_lets_its_neighbors_run_together(self):
+        for number in (signal.SIGKILL, signal.SIGTERM, signal.SIGINT):
+            self.job("read", f"before{number}")
+            dead = self.job("write", "dead")
+            self.job("read", f"after{number}")
+            dead.send_signal(number)
+            self.expect_status(dead, -number)
+            self.expect_started(f"before{number}", f"after{number}")
+        self.expect_waiting("dead")
+
+    def test_a_dead_waiter_lets_nobody_past_a_running_writer(self):
+        self.job("write", "update")
+        dead = self.job("write", "dead")
+        self.job("read", "last")
+        dead.kill()
+        self.expect_waiting("last")
+        self.release("update")
+        self.expect_started("last")
+
+
+unittest.main()

@@ -1,0 +1,52 @@
+#!/usr/bin/env python3
+"""What passes through the wrapper, between the caller and the command."""
+import signal
+import unittest
+from pathlib import Path
+
+from harness import Case
+
+
+class Passing(Case):
+    def test_exit_codes(self):
+        for code in (0, 1, 2, 125, 130, 255):
+            self.assertEqual(self.turns("read", "queue", "sh", "-c", f"exit {code}"), (code, b"", b""))
+
+    def test_a_command_that_dies_of_a_signal_takes_the_wrapper_with_it(self):
+        for name in ("INT", "QUIT", "TERM", "KILL", "SEGV", "PIPE", "USR1"):
+            result = self.turns("write", "queue", "sh", "-c", f"kill -{name} $$")
+            self.assertEqual(result, (-signal.Signals[f"SIG{name}"], b"", b""))
+
+    def test_streams(self):
+        result = self.turns("read", "queue", "sh", "-c", "cat; echo oops >&2", input=b"a\0b")
+        self.assertEqual(result, (0, b"a\0b", b"oops\n"))
+
+    def test_arguments(self):
+        result = self.turns("read", "queue", "--", "printf", "[%s]", "", "a b", "--help", "--", b"\xff")
+        self.assertEqual(result, (0, b"[][a b][--help][--][\xff]", b""))
+
+    def test_commands_that_cannot_start(self):
+        Path("plain").touch()
+        self.assertEqual(
+            self.turns("write", "queue", "no-such-program"),
+            (127, b"", b'turns: "no-such-program": command not found\n'),
+        )
+        self.assertEqual(self.turns("write", "queue", "./plain")[0], 126)
+        self.assertEqual(self.turns("write", "queue", "true")[0], 0)
+
+    def test_mistakes_run_nothing(self):
+        for words in (
+            [],
+            ["read"],
+            ["read", "queue"],
+            ["read", "queue", "--"],
+            ["read", "queue", "-x", "echo"],
+            ["read", "mistyped", "echo"],
+            ["browse", "queue", "echo"],
+        ):
+            status, output, errors = self.turns(*words)
+            self.assertEqual((status, output), (125, b""), words)
+            self.assertTrue(errors, words)
+
+
+unittest.main()
