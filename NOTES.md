@@ -20,3 +20,6 @@
   order.
 - The queue's folder has to exist already, so that a mistyped name can't start a second line.
 - A command that can't be started is only found out when its turn comes.
+- A command finds the ticket open at the two lowest free descriptors, usually 3 and 4. If the caller
+  has a folder or a device other than a terminal open at one of those, the ticket replaces it, with
+  a warning.

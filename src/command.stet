@@ -13,17 +13,26 @@ pub data Failure { code: u8 = wrapper_failed, message: LogLine }
 
 pub type Ending = exited(u8) | killed(u8)
 
-// Starts a program as a shell would: with our streams and variables, and in our process group, so
-// that it can use the terminal.
-pub fn start(words: [Text]) -> exec.Child {
-  require words.size > 0
+pub fn Ending.encode(self) -> [u8; 2] {
+  claim Ending.decode(result) == self
 
-  options = exec.Start {
-    input: :inherit,
-    output: :inherit,
-    error: :inherit,
-    passes_inherited_fds: true,
+  match self {
+    :exited(code) => ['e', code]
+    :killed(signal) => ['k', signal]
   }
+}
+
+pub fn Ending.decode(message: [u8]) -> Ending? {
+  match message {
+    ['e', code] => :exited(code)
+    ['k', signal] => :killed(signal)
+    else => none
+  }
+}
+
+// The command is killed if this process is, so it never runs without its keeper.
+pub fn start(words: [Text], options: exec.Start) -> exec.Child {
+  require words.size > 0
 
   program = words[0]
   match exec.start(exec.any_program(program, words[1..]), options) {
@@ -34,6 +43,15 @@ pub fn start(words: [Text]) -> exec.Child {
     }
     :failed(:missing) => fail Failure { code: not_found, message: "{program}: command not found" }
     :failed(cause) => fail Failure { code: cannot_run, message: "{program}: {cause}" }
+  }
+}
+
+// Starts another copy of this program, which runs on if this one is killed.
+pub fn start_own_copy(arguments: [Text], options: exec.Start) -> exec.ChildId {
+  match exec.start_detached(exec.any_program("/proc/self/exe", arguments), options) {
+    :started(child) => child
+    :not_runnable => fail Failure { message: "can't start a copy of this program" }
+    :failed(cause) => fail Failure { message: "can't start a copy of this program: {cause}" }
   }
 }
 

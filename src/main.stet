@@ -1,9 +1,12 @@
 // turns: a first-come queue for readers and writers, built from file locks.
 import cli
 import io
+import system
 import ./command { Failure }
+import ./keeper
 import ./line { Role }
 import ./queue { Queue }
+import ./wrapper
 
 // Runs commands in the order that they arrive. Neighboring readers run together, and a writer runs
 // alone. QUEUE is a folder that they all share.
@@ -39,12 +42,18 @@ fn run_in_turn(role: Role, run: Run) -> u8 {
   queue = Queue.open(run.queue.path())
   place = queue.join(role)
   queue.wait_for_turn(place)
-  child = command.start(words)
-  ending = command.wait_for_ending(child) else panic("nothing cancels this wait")
-  ending.pass_on()
+  wrapper.run(place, words).pass_on()
 }
 
-fn serve(request: Request) -> u8 {
+fn serve() -> u8 {
+  arguments = Env.args().map(argument => Text("{argument}"))
+  if arguments.first() == keeper.flag { return keeper.run(arguments[1..]) }
+
+  request = cli.read<Request>("turns") catch e {
+    _ = cli.report(e)
+    return command.wrapper_failed
+  }
+
   match request {
     :read(run) => run_in_turn(:reader, run)
     :write(run) => run_in_turn(:writer, run)
@@ -52,15 +61,11 @@ fn serve(request: Request) -> u8 {
 }
 
 fn main() -> u8 {
-  request = cli.read<Request>("turns") catch e {
-    _ = cli.report(e)
-    return command.wrapper_failed
-  }
-
-  serve(request) catch e {
+  serve() catch e {
     match e {
       Failure(failure) => io.report(failure.code, "turns: {failure.message}")
       io.Error(cause) => io.report(command.wrapper_failed, "turns: {cause}")
+      system.FsError(cause) => io.report(command.wrapper_failed, "turns: can't start: {cause}")
     }
   }
 }

@@ -29,6 +29,18 @@ def gated(name):
     return f"touch {name}.started; while [ ! -e {name}.go ] && [ -d queue ]; do sleep 0.02; done"
 
 
+def children_of(pid):
+    """Includes those that have exited and haven't been reaped."""
+    found = []
+    for stat in Path("/proc").glob("[0-9]*/stat"):
+        try:
+            if int(stat.read_bytes().rpartition(b")")[2].split()[1]) == pid:
+                found.append(int(stat.parent.name))
+        except OSError:
+            pass  # It has gone since the listing.
+    return found
+
+
 def stop_session(process):
     try:
         os.killpg(process.pid, signal.SIGKILL)

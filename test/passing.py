@@ -4,7 +4,7 @@ import signal
 import unittest
 from pathlib import Path
 
-from harness import Case
+from harness import PROGRAM, Case
 
 
 class Passing(Case):
@@ -24,6 +24,18 @@ class Passing(Case):
     def test_arguments(self):
         result = self.turns("read", "queue", "--", "printf", "[%s]", "", "a b", "--help", "--", b"\xff")
         self.assertEqual(result, (0, b"[][a b][--help][--][\xff]", b""))
+
+    def test_other_descriptors(self):
+        script = 'for n; do echo "$n" >&"$n"; done'
+        for numbers in ("3", "4", "3 4", "3 5", "4 5 6", "9"):
+            redirections = " ".join(f"{n}>&1" for n in numbers.split())
+            line = f'"$0" read queue sh -c "$1" sh {numbers} {redirections}'
+            printed = "".join(f"{n}\n" for n in numbers.split()).encode()
+            self.assertEqual(self.finish("sh", "-c", line, PROGRAM, script), (0, printed, b""))
+
+    def test_a_descriptor_that_cannot_be_passed_is_reported(self):
+        result = self.finish("sh", "-c", '"$0" read queue echo ran 3< .', PROGRAM)
+        self.assertEqual(result, (0, b"ran\n", b"turns: descriptor 3 can't be passed to the command\n"))
 
     def test_commands_that_cannot_start(self):
         Path("plain").touch()
