@@ -23,3 +23,6 @@
 - A command finds the ticket open at the two lowest free descriptors, usually 3 and 4. If the caller
   has a folder or a device other than a terminal open at one of those, the ticket replaces it, with
   a warning.
+- SIGINT, SIGQUIT and SIGWINCH reach the command once, even if they're sent to the whole process
+  group. Any other signal that's sent to the group may reach it twice.
+- SIGSTOP, SIGTSTP and SIGCONT aren't passed along. To suspend a job, signal its group, as Ctrl-Z does.

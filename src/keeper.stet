@@ -13,6 +13,7 @@ import net
 import sockets
 import ./command { Ending, Failure }
 import ./descriptors { Handover }
+import ./relay
 
 // A keeper's arguments are this, the numbers of its link and its ticket, and the command.
 pub const flag = "--keeper"
@@ -28,13 +29,13 @@ pub fn run(arguments: [Text]) -> u8 {
 
   // From now on, a descendant that loses its parent becomes our child, so none gets out of sight.
   if Exec.adopt_orphans() is :failed(cause) { fail cause }
-  sockets.receive_signals([:chld], signals => {
+  sockets.receive_signals(relay.relayed + [:chld], signals => {
     child = command.start(arguments[2..], handover.start_options())
-    ending = wait_for_command(child, signals)
+    ending = wait_for_command(child, link, signals)
     if has_leftovers() {
       close_streams()
       _ = Net.write(link, ending.encode())  // The wrapper may be gone.
-      while has_leftovers() { _ = signals.next(1s) }
+      while has_leftovers() { relay.step_for_leftovers(signals) }
     }
 
     ending.pass_on()
@@ -43,10 +44,12 @@ pub fn run(arguments: [Text]) -> u8 {
 
 fn not_for_users() -> Failure { Failure { message: "--keeper is for the wrapper's own use" } }
 
-fn wait_for_command(child: exec.Child, signals: sockets.SignalQueue) -> Ending {
-  while not Exec.has_ended(child) {
-    _ = signals.next()
+fn wait_for_command(child: exec.Child, link: net.ConnId, signals: sockets.SignalQueue) -> Ending {
+  var from_wrapper = relay.Relay.new(link, signals)
+  loop {
     reap_orphans()
+    if Exec.has_ended(child) { break }
+    from_wrapper.step(child, signals)  // A child's exit is a signal too.
   }
 
   command.wait_for_ending(child) else panic("nothing cancels this wait")

@@ -1,22 +1,37 @@
-// What the wrapper does once its turn has come: it has a keeper run the command, and waits.
+// What the wrapper does once its turn has come: it has a keeper run the command, and passes
+// signals to it.
 import exec
 import net
 import sockets
+import tasks
 import ./command { Ending, Failure }
 import ./descriptors { Handover }
 import ./keeper
 import ./queue { Place }
+import ./relay
 
+// Until this is called, a signal has its usual effect, so it takes a waiter out of the line.
 pub fn run(place: Place, words: [Text]) -> Ending {
-  (child, link) = start_keeper(place, words)
+  sockets.receive_signals(relay.relayed, signals => {
+    (child, link) = start_keeper(place, words)
+    relay_signals(link, signals) else {
+      command.wait_for_ending(child) else panic("nothing cancels this wait")
+    }
+  })
+}
 
-  // The link closes when the keeper ends.
+// Reports our signals to the keeper, until it sends the command's ending. Returns none if the link
+// closes first, as it does when the keeper ends.
+fn relay_signals(link: net.Conn, signals: sockets.SignalQueue) -> Ending? {
   var message = List<u8>()
-  while Net.read(link, edit message, 2) is :ok(_) {
+  loop {
+    (outcome, received) = tasks.race(() => Net.read(link, edit message, 2), () => signals.next())
     if Ending.decode(message) is some(ending) { return ending }
-  }
+    if outcome is :closed | :malformed { return none }
 
-  command.wait_for_ending(child) else panic("nothing cancels this wait")
+    // If this fails, the keeper has ended, and the next read says so.
+    if received is some(signal) { _ = Net.write(link, [u8(signal.number)]) }
+  }
 }
 
 // Returns the keeper, and our end of its link.

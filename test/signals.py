@@ -1,0 +1,123 @@
+#!/usr/bin/env python3
+"""Signals reach the command once, whether they come from kill or from a terminal."""
+import fcntl
+import os
+import signal
+import sys
+import termios
+import time
+import unittest
+from pathlib import Path
+
+from harness import PROGRAM, Case, children_of, default_signals, eventually, gated
+
+# Logs each signal, and exits with 3 at SIGTERM. The wakeup pipe gets a byte for every delivery.
+LISTENER = """
+import os, signal
+heard, wakeup = os.pipe2(0)
+os.set_blocking(wakeup, False)
+signal.set_wakeup_fd(wakeup)
+for name in "HUP INT QUIT USR1 USR2 ALRM WINCH RTMIN TERM".split():
+    signal.signal(signal.Signals["SIG" + name], lambda *_: None)
+with open("heard", "w", buffering=1) as log:
+    open("listener.started", "w").close()
+    while (number := os.read(heard, 1)[0]) != signal.SIGTERM:
+        print(signal.Signals(number).name[3:], file=log)
+exit(3)
+"""
+
+
+def take_terminal():
+    default_signals()
+    fcntl.ioctl(0, termios.TIOCSCTTY, 0)
+
+
+class Signals(Case):
+    def listen(self, prelude="", **options):
+        wrapper = self.join("write", sys.executable, "-c", prelude + LISTENER, **options)
+        self.expect_started("listener")
+        self.heard = []
+        return wrapper
+
+    def expect_heard(self, name):
+        self.heard.append(name)
+        log = Path("heard")
+        eventually(lambda: len(log.read_text().split()) >= len(self.heard), name)
+        time.sleep(0.05)  # A duplicate would come in this time.
+        self.assertEqual(log.read_text().split(), self.heard)
+
+    def terminal(self):
+        """Returns the keyboard, and the options that put a process in the foreground."""
+        keyboard, device = os.openpty()
+        self.addCleanup(os.close, keyboard)
+        self.addCleanup(os.close, device)
+        return keyboard, dict(stdin=device, stdout=device, stderr=device, preexec_fn=take_terminal)
+
+    def test_each_signal_is_passed_along_and_the_command_decides(self):
+        wrapper = self.listen()
+        for name in "HUP INT QUIT USR1 USR2 ALRM WINCH RTMIN INT".split():
+            wrapper.send_signal(signal.Signals["SIG" + name])
+            self.expect_heard(name)
+        wrapper.terminate()
+        self.expect_status(wrapper, 3)
+
+    def test_a_signal_is_not_lost_however_early_it_comes(self):
+        for step in range(100):
+            wrapper = self.spawn(PROGRAM, "write", "queue", "sleep", "60")
+            time.sleep(step / 20000)
+            send, number = [(os.kill, signal.SIGTERM), (os.killpg, signal.SIGINT)][step % 2]
+            send(wrapper.pid, number)
+            self.expect_status(wrapper, -number)
+
+    def test_keys_arrive_once_and_kill_still_works(self):
+        keyboard, options = self.terminal()
+        wrapper = self.listen(**options)
+        for _ in range(3):
+            os.write(keyboard, b"\x03")
+            self.expect_heard("INT")
+            os.write(keyboard, b"\x1c")
+            self.expect_heard("QUIT")
+            wrapper.send_signal(signal.SIGINT)
+            self.expect_heard("INT")
+
+    def test_ctrl_c_reaches_a_command_that_has_left_the_group(self):
+        keyboard, options = self.terminal()
+        wrapper = self.listen("import os; os.setpgid(0, 0)", **options)
+        os.write(keyboard, b"\x03")
+        self.expect_heard("INT")
+        wrapper.terminate()
+        self.expect_status(wrapper, 3)
+
+    def test_a_command_can_use_the_terminal(self):
+        keyboard, options = self.terminal()
+        wrapper = self.join("read", "sh", "-c", "read a; read b < /dev/tty; exit $a$b", **options)
+        os.write(keyboard, b"4\n2\n")
+        self.expect_status(wrapper, 42)
+
+    def test_nohup_still_protects_the_command(self):
+        wrapper = self.spawn("nohup", PROGRAM, "read", "queue", "sh", "-c", gated("job"))
+        self.expect_started("job")
+        os.killpg(wrapper.pid, signal.SIGHUP)
+        self.release("job")
+        self.expect_status(wrapper, 0)
+
+    def test_sigterm_to_the_keeper_stops_a_job_that_has_lost_its_wrapper(self):
+        wrapper = self.job("write", "orphan")
+        self.expect_started("orphan")
+        [keeper] = children_of(wrapper.pid)
+        wrapper.kill()
+        wrapper.wait()
+        self.job("write", "next")
+        os.kill(keeper, signal.SIGTERM)
+        self.expect_started("next")
+
+    def test_sigterm_to_the_keeper_stops_what_a_command_left(self):
+        line = "echo $PPID; sleep 60 > /dev/null 2>&1 &"
+        _, keeper, _ = self.turns("write", "queue", "sh", "-c", line)
+        self.job("write", "next")
+        self.expect_waiting("next")
+        os.kill(int(keeper), signal.SIGTERM)
+        self.expect_started("next")
+
+
+unittest.main()
