@@ -26,3 +26,5 @@
 - SIGINT, SIGQUIT and SIGWINCH reach the command once, even if they're sent to the whole process
   group. Any other signal that's sent to the group may reach it twice.
 - SIGSTOP, SIGTSTP and SIGCONT aren't passed along. To suspend a job, signal its group, as Ctrl-Z does.
+- `--wait` gives a job at least 5 s to get its ticket. That only matters while another is suspended
+  in the middle of getting one, or while someone else has locked the folder.

@@ -4,6 +4,7 @@ import sockets
 import unix
 
 // The wrapper's own exit codes. They're those of timeout(1), which few commands use themselves.
+pub const gave_up: u8 = 124
 pub const wrapper_failed: u8 = 125
 const cannot_run: u8 = 126
 const not_found: u8 = 127

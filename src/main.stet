@@ -5,7 +5,7 @@ import system
 import ./command { Failure }
 import ./keeper
 import ./line { Role }
-import ./queue { Queue }
+import ./queue { GaveUp, Queue }
 import ./wrapper
 
 // Runs commands in the order that they arrive. Neighboring readers run together, and a writer runs
@@ -17,10 +17,14 @@ type Request =
 data Run {
   queue: cli.File,    // the folder that holds the tickets
   command: cli.Rest,  // the program to run, and its arguments
+  wait: Duration?,    // give up, with exit code 124, if the turn hasn't come in this time
 }
 
 Request is cli.Cli
-Run is cli.Cli { queue as "QUEUE", command as "COMMAND" }
+
+Run is cli.Cli {
+  queue as "QUEUE", command as "COMMAND", wait as "-w --wait TIME"
+}
 
 // Returns the command to run, without a -- in front of it.
 fn Run.words(self) -> List<Text> {
@@ -40,8 +44,9 @@ fn Run.words(self) -> List<Text> {
 fn run_in_turn(role: Role, run: Run) -> u8 {
   words = run.words()
   queue = Queue.open(run.queue.path())
-  place = queue.join(role)
-  queue.wait_for_turn(place)
+  deadline = Clock.monotonic() + (run.wait else forever)
+  place = queue.join(role, deadline)
+  queue.wait_for_turn(place, deadline)
   wrapper.run(place, words).pass_on()
 }
 
@@ -64,6 +69,7 @@ fn main() -> u8 {
   serve() catch e {
     match e {
       Failure(failure) => io.report(failure.code, "turns: {failure.message}")
+      GaveUp(_) => io.report(command.gave_up, "turns: gave up waiting for a turn")
       io.Error(cause) => io.report(command.wrapper_failed, "turns: {cause}")
       system.FsError(cause) => io.report(command.wrapper_failed, "turns: can't start: {cause}")
     }

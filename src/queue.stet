@@ -13,6 +13,12 @@ import io
 import unix
 import ./line { Role, Ticket }
 
+// Even a job that won't wait for its turn waits for others who are taking tickets at that moment.
+const least_wait_to_join = 5s
+
+// The deadline passed before the job's turn came.
+pub data GaveUp {}
+
 pub type Queue { folder: io.Folder }
 
 // A ticket that this process holds. It's given up when the last copy of `file` is closed.
@@ -42,9 +48,11 @@ fn Queue.issued(self) -> List<Ticket> {
   @folder.list_names().filter_map(name => parse_file_name(name)).sorted_by(ticket => ticket.number)
 }
 
-// Takes the next ticket.
-pub fn Queue.join(self, role: Role) -> Place {
-  _issuing = @folder.lock()
+// Takes the next ticket. Someone who is suspended while they take theirs holds this up, so it needs
+// a deadline too.
+pub fn Queue.join(self, role: Role, deadline: MonotonicTime) -> Place {
+  wait = max(deadline - Clock.monotonic(), least_wait_to_join)
+  _issuing = @folder.lock(wait) catch io.Error { reason: :busy, .. } { fail GaveUp {} }
   ahead = @issued()
   ticket = line.next_ticket(ahead, role) else fail @folder.error("", :too_many)
 
@@ -76,10 +84,19 @@ pub fn Queue.held(self) -> List<Ticket> {
   @issued().filter(ticket => not @is_abandoned(ticket, 0s))
 }
 
-pub fn Queue.wait_for_turn(self, place: Place) {
+pub fn Queue.wait_for_turn(self, place: Place, deadline: MonotonicTime) {
+  // The turn only comes once everyone that this job waits for has been seen to leave.
+  claim if succeeds {
+    every other in place.ahead {
+      if place.ticket.waits_for(other) { Queue.is_abandoned(ticket: other) returned true }
+    }
+  }
+
   // The nearest is usually the last to leave, so the others then take one test each.
   for blocker in reverse place.ticket.blockers(place.ahead) {
     // A wait with no limit would be logged after 10 s, and cron would mail that out.
-    while not @is_abandoned(blocker, 1h) {}
+    while not @is_abandoned(blocker, min(max(deadline - Clock.monotonic(), 0s), 1h)) {
+      if Clock.monotonic() >= deadline { fail GaveUp {} }
+    }
   }
 }

@@ -8,12 +8,14 @@ fn new_queue() -> Queue {
   Queue.open("queue")
 }
 
+fn in_time(wait: Duration) -> MonotonicTime { Clock.monotonic() + wait }
+
 fn held_names(queue: Queue) -> Text { queue.held().map(ticket => file_name(ticket)).join(" ") }
 
 test "a ticket is held for as long as its file is open, however long that is" {
   queue = new_queue()
-  first = queue.join(:reader)
-  _second = queue.join(:writer)
+  first = queue.join(:reader, in_time(forever))
+  _second = queue.join(:writer, in_time(forever))
   _ = tasks.sleep(24h * 365)
   expect held_names(queue) == "ticket-1-reader ticket-2-writer"
   _ = take first
@@ -23,8 +25,8 @@ test "a ticket is held for as long as its file is open, however long that is" {
 test "tickets are in the order of their numbers, and not of their names" {
   queue = new_queue()
   io.save("queue/ticket-8-reader", "")
-  _first = queue.join(:reader)
-  _second = queue.join(:reader)
+  _first = queue.join(:reader, in_time(forever))
+  _second = queue.join(:reader, in_time(forever))
   expect held_names(queue) == "ticket-9-reader ticket-10-reader"
 }
 
@@ -50,16 +52,16 @@ test "every ticket is found by its name" (ticket: Ticket) {
 test "a draft that a killed job left is no obstacle" {
   queue = new_queue()
   io.save("queue/ticket-draft-{Process.user()}", "")
-  expect queue.join(:writer).ticket.number == 1
+  expect queue.join(:writer, in_time(forever)).ticket.number == 1
 }
 
 // Takes a turn that lasts for `length`, and returns how many whole minutes it waited for it.
 fn minutes_waited(role: Role, arrives_after: Duration, length: Duration) -> Int {
   _ = tasks.sleep(arrives_after)
   queue = Queue.open("queue")
-  place = queue.join(role)
+  place = queue.join(role, in_time(forever))
   arrived = Clock.monotonic()
-  queue.wait_for_turn(place)
+  queue.wait_for_turn(place, in_time(forever))
   waited = Clock.monotonic() - arrived
   _ = tasks.sleep(length)
   (waited + 1s).seconds() / 60
@@ -74,4 +76,28 @@ test "a writer waits for the readers ahead of it, and a later reader waits for t
     () => minutes_waited(:reader, 3m, 1m),
   )
   expect waits == (0, 0, 3, 4)
+}
+
+test "a waiter gives up at its deadline, and not before" {
+  wait = each(0s, 1s, 90m)
+  queue = new_queue()
+  _running = queue.join(:reader, in_time(forever))
+  deadline = in_time(wait)
+  place = queue.join(:writer, deadline)
+  expect queue.wait_for_turn(place, deadline) fails GaveUp {}
+  expect deadline <= Clock.monotonic() < deadline + 1s
+}
+
+test "a job that won't wait still gets a turn that's free" {
+  queue = new_queue()
+  _ = queue.join(:writer, in_time(forever))
+  _running = queue.join(:reader, in_time(forever))
+  queue.wait_for_turn(queue.join(:reader, in_time(0s)), in_time(0s))
+}
+
+test "the deadline covers the wait for a ticket" {
+  queue = new_queue()
+  _suspended = io.lock("queue/")
+  expect queue.join(:reader, in_time(1m)) fails GaveUp {}
+  expect held_names(queue) == ""
 }

@@ -55,5 +55,19 @@ class Order(Case):
         self.release("update")
         self.expect_started("last")
 
+    def test_a_waiter_that_gives_up_runs_nothing_and_leaves_the_line(self):
+        self.job("read", "first")
+        for wait in ("0s", "200ms"):
+            result = self.turns("write", "--wait", wait, "queue", "echo", "ran")
+            self.assertEqual(result, (124, b"", b"turns: gave up waiting for a turn\n"))
+        self.assertEqual(self.turns("read", "-w", "0s", "queue", "echo", "ran"), (0, b"ran\n", b""))
+
+    def test_the_wait_does_not_limit_the_command(self):
+        self.assertEqual(self.turns("write", "--wait", "10ms", "queue", "sleep", "0.2")[0], 0)
+
+    def test_the_turn_is_over_when_the_wrapper_returns(self):
+        for _ in range(100):
+            self.assertEqual(self.turns("write", "--wait", "0s", "queue", "true")[0], 0)
+
 
 unittest.main()

@@ -54,6 +54,8 @@ class Passing(Case):
             ["read", "queue", "--"],
             ["read", "queue", "-x", "echo"],
             ["read", "mistyped", "echo"],
+            ["read", "--wait", "soon", "queue", "echo"],
+            ["read", "--wait=-1s", "queue", "echo"],
             ["browse", "queue", "echo"],
         ):
             status, output, errors = self.turns(*words)
