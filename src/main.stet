@@ -46,6 +46,7 @@ fn run_in_turn(role: Role, run: Run) -> u8 {
   queue = Queue.open(run.queue.path())
   deadline = Clock.monotonic() + (run.wait else forever)
   place = queue.join(role, deadline)
+  queue.sweep(place)
   queue.wait_for_turn(place, deadline)
   wrapper.run(place, words).pass_on()
 }

@@ -27,6 +27,7 @@ pub type Place {
   pub readonly ahead: List<Ticket>,
   pub readonly file: io.File,
 }
+  claim every other in @ahead { other.number < @ticket.number }
 
 fn file_name(ticket: Ticket) -> Text { "ticket-{ticket.number}-{ticket.role.name}" }
 
@@ -82,6 +83,24 @@ fn Queue.is_abandoned(self, ticket: Ticket, wait: Duration) -> Bool {
 // Returns the tickets of the jobs that are waiting or running, from the earliest on.
 pub fn Queue.held(self) -> List<Ticket> {
   @issued().filter(ticket => not @is_abandoned(ticket, 0s))
+}
+
+// Removes the abandoned tickets that are ahead of `place`. The highest ticket is never ahead of
+// anyone, so it stays, and no number is issued twice. That's why this needs no lock: the name that
+// it has tested can't have become someone else's by the time that it's removed.
+pub fn Queue.sweep(self, place: Place) {
+  claim before Queue.discard(_, ticket) {
+    place.ahead.has(ticket) and Queue.is_abandoned(ticket: ticket) returned true
+  }
+
+  for ticket in place.ahead {
+    if @is_abandoned(ticket, 0s) { @discard(ticket) }
+  }
+}
+
+fn Queue.discard(self, ticket: Ticket) {
+  // In a sticky folder only its owner can remove it. Until they do, it's in nobody's way.
+  @folder.remove(file_name(ticket), durable: false) catch io.Error { reason: :denied, .. } {}
 }
 
 pub fn Queue.wait_for_turn(self, place: Place, deadline: MonotonicTime) {

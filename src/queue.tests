@@ -55,6 +55,24 @@ test "a draft that a killed job left is no obstacle" {
   expect queue.join(:writer, in_time(forever)).ticket.number == 1
 }
 
+test "a sweep removes the abandoned tickets ahead, and nothing else" {
+  queue = new_queue()
+  io.save("queue/tiles.db", "")
+  _ = queue.join(:writer, in_time(forever))
+  _running = queue.join(:reader, in_time(forever))
+  sweeper = queue.join(:writer, in_time(forever))
+  _ = queue.join(:reader, in_time(forever))
+  queue.sweep(sweeper)
+  expect io.list_names("queue").join(" ")
+    == "ticket-2-reader ticket-3-writer ticket-4-reader tiles.db"
+}
+
+test "numbers go on rising after the line has emptied" {
+  queue = new_queue()
+  for _ in 0..12 { queue.sweep(queue.join(:reader, in_time(forever))) }
+  expect io.list_names("queue").join(" ") == "ticket-12-reader"
+}
+
 // Takes a turn that lasts for `length`, and returns how many whole minutes it waited for it.
 fn minutes_waited(role: Role, arrives_after: Duration, length: Duration) -> Int {
   _ = tasks.sleep(arrives_after)
