@@ -28,3 +28,4 @@
 - SIGSTOP, SIGTSTP and SIGCONT aren't passed along. To suspend a job, signal its group, as Ctrl-Z does.
 - `--wait` gives a job at least 5 s to get its ticket. That only matters while another is suspended
   in the middle of getting one, or while someone else has locked the folder.
+- A ticket holds the first 200 bytes of its command, which anyone who can enter the folder may read.

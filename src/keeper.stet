@@ -13,6 +13,7 @@ import net
 import sockets
 import ./command { Ending, Failure }
 import ./descriptors { Handover }
+import ./label { ProcessId }
 import ./relay
 
 // A keeper's arguments are this, the numbers of its link and its ticket, and the command.
@@ -23,9 +24,13 @@ pub fn run(arguments: [Text]) -> u8 {
   link_number = arguments[0].to_int() else fail not_for_users()
   ticket_number = arguments[1].to_int() else fail not_for_users()
   link = descriptors.inherited(link_number)
+  ticket = descriptors.inherited(ticket_number)
+  if Net.write(ticket, ProcessId.own().line()) is not :sent {
+    fail Failure { message: "can't write to the ticket" }
+  }
 
   // The command mustn't inherit the link, so a copy of the ticket takes its number.
-  handover = Handover.replacing(link_number, descriptors.inherited(ticket_number))
+  handover = Handover.replacing(link_number, ticket)
 
   // From now on, a descendant that loses its parent becomes our child, so none gets out of sight.
   if Exec.adopt_orphans() is :failed(cause) { fail cause }

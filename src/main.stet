@@ -4,15 +4,18 @@ import io
 import system
 import ./command { Failure }
 import ./keeper
+import ./label { Arrival }
 import ./line { Role }
 import ./queue { GaveUp, Queue }
+import ./status
 import ./wrapper
 
 // Runs commands in the order that they arrive. Neighboring readers run together, and a writer runs
 // alone. QUEUE is a folder that they all share.
 type Request =
-  | read(Run)   // run a command when no writer is ahead of it
-  | write(Run)  // run a command when nobody is ahead of it
+  | read(Run)                // run a command when no writer is ahead of it
+  | write(Run)               // run a command when nobody is ahead of it
+  | status(queue: cli.File)  // show who is running, and who is waiting for whom
 
 data Run {
   queue: cli.File,    // the folder that holds the tickets
@@ -45,10 +48,16 @@ fn run_in_turn(role: Role, run: Run) -> u8 {
   words = run.words()
   queue = Queue.open(run.queue.path())
   deadline = Clock.monotonic() + (run.wait else forever)
-  place = queue.join(role, deadline)
+  place = queue.join(role, Arrival.now(words), deadline)
   queue.sweep(place)
   queue.wait_for_turn(place, deadline)
   wrapper.run(place, words).pass_on()
+}
+
+fn show_status(folder: Path) -> u8 {
+  jobs = Queue.open_to_read(folder).jobs()
+  io.write_stdout(status.render(jobs, Clock.now(), process => process.is_running()))
+  0
 }
 
 fn serve() -> u8 {
@@ -63,6 +72,7 @@ fn serve() -> u8 {
   match request {
     :read(run) => run_in_turn(:reader, run)
     :write(run) => run_in_turn(:writer, run)
+    :status(folder) => show_status(folder.path())
   }
 }
 

@@ -11,10 +11,14 @@
 import file_details
 import io
 import unix
+import ./label { Arrival, Label }
 import ./line { Role, Ticket }
 
 // Even a job that won't wait for its turn waits for others who are taking tickets at that moment.
 const least_wait_to_join = 5s
+
+// Several times the longest label. A command could write more, as it has the file open.
+const max_label_bytes = 8192
 
 // The deadline passed before the job's turn came.
 pub data GaveUp {}
@@ -28,6 +32,9 @@ pub type Place {
   pub readonly file: io.File,
 }
   claim every other in @ahead { other.number < @ticket.number }
+
+// Someone who is waiting or running. The label is none if it can't be made out.
+pub data Job { ticket: Ticket, label: Label? }
 
 fn file_name(ticket: Ticket) -> Text { "ticket-{ticket.number}-{ticket.role.name}" }
 
@@ -44,6 +51,8 @@ fn parse_file_name(name: Str) -> Ticket? {
 // jobs would overlap those of the first.
 pub fn Queue.open(path: Path) -> Queue { Queue { folder: io.Folder.open_to_edit(path) } }
 
+pub fn Queue.open_to_read(path: Path) -> Queue { Queue { folder: io.Folder.open_to_read(path) } }
+
 // Returns the tickets in the folder, held or not, from the earliest on.
 fn Queue.issued(self) -> List<Ticket> {
   @folder.list_names().filter_map(name => parse_file_name(name)).sorted_by(ticket => ticket.number)
@@ -51,7 +60,7 @@ fn Queue.issued(self) -> List<Ticket> {
 
 // Takes the next ticket. Someone who is suspended while they take theirs holds this up, so it needs
 // a deadline too.
-pub fn Queue.join(self, role: Role, deadline: MonotonicTime) -> Place {
+pub fn Queue.join(self, role: Role, arrival: Arrival, deadline: MonotonicTime) -> Place {
   wait = max(deadline - Clock.monotonic(), least_wait_to_join)
   _issuing = @folder.lock(wait) catch io.Error { reason: :busy, .. } { fail GaveUp {} }
   ahead = @issued()
@@ -63,6 +72,7 @@ pub fn Queue.join(self, role: Role, deadline: MonotonicTime) -> Place {
   @folder.remove(draft, durable: false)
   file = @folder.create_new(draft, none, mode: 0o600)
   file.lock(0s)
+  file.add(arrival.line())
 
   // Other users have to open it to test its lock, whatever this one's umask is.
   file_details.set_metadata(file, mode: 0o644)
@@ -80,9 +90,15 @@ fn Queue.is_abandoned(self, ticket: Ticket, wait: Duration) -> Bool {
   true
 }
 
-// Returns the tickets of the jobs that are waiting or running, from the earliest on.
-pub fn Queue.held(self) -> List<Ticket> {
-  @issued().filter(ticket => not @is_abandoned(ticket, 0s))
+// Returns the jobs that are waiting or running, from the earliest on. It holds nobody up.
+pub fn Queue.jobs(self) -> List<Job> {
+  @issued().filter_map(ticket => {
+    if @is_abandoned(ticket, 0s) { return none }
+    file = @folder.open(file_name(ticket)) catch io.Error { reason: :missing, .. } { return none }
+    contents = file.read_exact(0, min(file.size(), max_label_bytes))
+      else return Job { ticket, label: none }
+    Job { ticket, label: Label.parse(contents.utf8_lossy()) }
+  })
 }
 
 // Removes the abandoned tickets that are ahead of `place`. The highest ticket is never ahead of

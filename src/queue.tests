@@ -1,5 +1,6 @@
 import system { FakeDisk }
 import tasks
+import ./label { ProcessId }
 
 with Fs, Disk, FileInfo, FileControl = FakeDisk.new(), Process = unix.FakeProcess.new()
 
@@ -10,12 +11,20 @@ fn new_queue() -> Queue {
 
 fn in_time(wait: Duration) -> MonotonicTime { Clock.monotonic() + wait }
 
-fn held_names(queue: Queue) -> Text { queue.held().map(ticket => file_name(ticket)).join(" ") }
+const anyone = Arrival {
+  wrapper: ProcessId { pid: 100, start_time: 1 },
+  time: Moment.epoch(),
+  command: "render",
+}
+
+fn Queue.arrive(self, role: Role) -> Place { @join(role, anyone, in_time(forever)) }
+
+fn held_names(queue: Queue) -> Text { queue.jobs().map(job => file_name(job.ticket)).join(" ") }
 
 test "a ticket is held for as long as its file is open, however long that is" {
   queue = new_queue()
-  first = queue.join(:reader, in_time(forever))
-  _second = queue.join(:writer, in_time(forever))
+  first = queue.arrive(:reader)
+  _second = queue.arrive(:writer)
   _ = tasks.sleep(24h * 365)
   expect held_names(queue) == "ticket-1-reader ticket-2-writer"
   _ = take first
@@ -25,8 +34,8 @@ test "a ticket is held for as long as its file is open, however long that is" {
 test "tickets are in the order of their numbers, and not of their names" {
   queue = new_queue()
   io.save("queue/ticket-8-reader", "")
-  _first = queue.join(:reader, in_time(forever))
-  _second = queue.join(:reader, in_time(forever))
+  _first = queue.arrive(:reader)
+  _second = queue.arrive(:reader)
   expect held_names(queue) == "ticket-9-reader ticket-10-reader"
 }
 
@@ -52,16 +61,26 @@ test "every ticket is found by its name" (ticket: Ticket) {
 test "a draft that a killed job left is no obstacle" {
   queue = new_queue()
   io.save("queue/ticket-draft-{Process.user()}", "")
-  expect queue.join(:writer, in_time(forever)).ticket.number == 1
+  expect queue.arrive(:writer).ticket.number == 1
+}
+
+test "a job's label can be read, and one that's damaged still holds its place" {
+  queue = new_queue()
+  place = queue.arrive(:writer)
+  keeper = ProcessId { pid: 101, start_time: 2 }
+  place.file.add(keeper.line())
+  expect queue.jobs() == [Job { ticket: place.ticket, label: Label { arrival: anyone, keeper } }]
+  place.file.write_at(0, "scribble")
+  expect queue.jobs() == [Job { ticket: place.ticket, label: none }]
 }
 
 test "a sweep removes the abandoned tickets ahead, and nothing else" {
   queue = new_queue()
   io.save("queue/tiles.db", "")
-  _ = queue.join(:writer, in_time(forever))
-  _running = queue.join(:reader, in_time(forever))
-  sweeper = queue.join(:writer, in_time(forever))
-  _ = queue.join(:reader, in_time(forever))
+  _ = queue.arrive(:writer)
+  _running = queue.arrive(:reader)
+  sweeper = queue.arrive(:writer)
+  _ = queue.arrive(:reader)
   queue.sweep(sweeper)
   expect io.list_names("queue").join(" ")
     == "ticket-2-reader ticket-3-writer ticket-4-reader tiles.db"
@@ -69,7 +88,7 @@ test "a sweep removes the abandoned tickets ahead, and nothing else" {
 
 test "numbers go on rising after the line has emptied" {
   queue = new_queue()
-  for _ in 0..12 { queue.sweep(queue.join(:reader, in_time(forever))) }
+  for _ in 0..12 { queue.sweep(queue.arrive(:reader)) }
   expect io.list_names("queue").join(" ") == "ticket-12-reader"
 }
 
@@ -77,7 +96,7 @@ test "numbers go on rising after the line has emptied" {
 fn minutes_waited(role: Role, arrives_after: Duration, length: Duration) -> Int {
   _ = tasks.sleep(arrives_after)
   queue = Queue.open("queue")
-  place = queue.join(role, in_time(forever))
+  place = queue.arrive(role)
   arrived = Clock.monotonic()
   queue.wait_for_turn(place, in_time(forever))
   waited = Clock.monotonic() - arrived
@@ -99,23 +118,23 @@ test "a writer waits for the readers ahead of it, and a later reader waits for t
 test "a waiter gives up at its deadline, and not before" {
   wait = each(0s, 1s, 90m)
   queue = new_queue()
-  _running = queue.join(:reader, in_time(forever))
+  _running = queue.arrive(:reader)
   deadline = in_time(wait)
-  place = queue.join(:writer, deadline)
+  place = queue.join(:writer, anyone, deadline)
   expect queue.wait_for_turn(place, deadline) fails GaveUp {}
   expect deadline <= Clock.monotonic() < deadline + 1s
 }
 
 test "a job that won't wait still gets a turn that's free" {
   queue = new_queue()
-  _ = queue.join(:writer, in_time(forever))
-  _running = queue.join(:reader, in_time(forever))
-  queue.wait_for_turn(queue.join(:reader, in_time(0s)), in_time(0s))
+  _ = queue.arrive(:writer)
+  _running = queue.arrive(:reader)
+  queue.wait_for_turn(queue.join(:reader, anyone, in_time(0s)), in_time(0s))
 }
 
 test "the deadline covers the wait for a ticket" {
   queue = new_queue()
   _suspended = io.lock("queue/")
-  expect queue.join(:reader, in_time(1m)) fails GaveUp {}
+  expect queue.join(:reader, anyone, in_time(1m)) fails GaveUp {}
   expect held_names(queue) == ""
 }

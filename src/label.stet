@@ -1,0 +1,64 @@
+// What a ticket's file says about its job. It has a line of JSON from when the job arrived, and a
+// second from its keeper. The order of the line never depends on any of this.
+import json { Json }
+import shlex
+import unix
+
+// Enough to tell jobs apart in the status view, where a command may have megabytes of arguments.
+const max_command_bytes = 200
+
+pub type Pid = Int where it > 0
+
+// The start time tells a process from a later one that's given the same pid.
+pub data ProcessId { pid: Pid, start_time: Int? }
+pub data Arrival { wrapper: ProcessId, time: Moment, command: Text }
+pub data Label { arrival: Arrival, keeper: ProcessId? = none }
+
+pub ProcessId is Json { is_saved = true }
+pub Arrival is Json { is_saved = true }
+
+// Returns none if there's no such process.
+fn ProcessId.find(pid: Int) -> ProcessId? {
+  checked = try Pid.of(pid)
+  :ok(process) = Machine.process(checked) else return none
+  ProcessId { pid: checked, start_time: process.start_time }
+}
+
+pub fn ProcessId.own() -> ProcessId {
+  pid = Process.pid()
+  ProcessId.find(pid) else ProcessId { pid, start_time: none }
+}
+
+pub fn ProcessId.is_running(self) -> Bool { ProcessId.find(@pid) == self }
+
+// Describes this process as the wrapper of a job that arrives now.
+pub fn Arrival.now(words: [Text]) -> Arrival {
+  Arrival { wrapper: ProcessId.own(), time: Clock.now(), command: summary(words) }
+}
+
+fn summary(words: [Text]) -> Text {
+  whole = words.map(word => shlex.quote(word)).join(" ")
+  if whole.size <= max_command_bytes { whole } else { "{whole.first_bytes(max_command_bytes)}..." }
+}
+
+pub fn Arrival.line(self) -> Text { "{json.encode(self)}\n" }
+pub fn ProcessId.line(self) -> Text { "{json.encode(self)}\n" }
+
+// Returns none if the first line is damaged. The second may be only half written.
+pub fn Label.parse(contents: Str) -> Label? {
+  (first, rest) = contents.cut('\n')
+  arrival = try json.try_decode<Arrival>(first)
+  second = rest else return Label { arrival }
+  Label { arrival, keeper: json.try_decode<ProcessId>(second.cut('\n').0) }
+}
+
+test "a label reads back" (arrival: Arrival, keeper: ProcessId) {
+  expect Label.parse(arrival.line()) == Label { arrival }
+  expect Label.parse(arrival.line() + keeper.line().first_bytes(5)) == Label { arrival }
+  expect Label.parse(arrival.line() + keeper.line()) == Label { arrival, keeper }
+}
+
+test "a command is quoted as a shell would need it, and a long one is cut" {
+  expect summary(["render", "two words", ""]) == "render 'two words' ''"
+  expect summary(["a".repeat(201)]) == "a".repeat(200) + "..."
+}

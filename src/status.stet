@@ -1,0 +1,48 @@
+// The status view: a table of who is running, and who is waiting for whom.
+import unicode
+import ./label { Label, ProcessId }
+import ./line { Ticket }
+import ./queue { Job }
+
+const max_blockers_named = 5
+
+pub fn render(jobs: [Job], now: Moment, is_running: fn(ProcessId) -> Bool) -> Text {
+  if jobs.is_empty() { return "Nobody is in line.\n" }
+
+  held = jobs.map(job => job.ticket)
+  var rows: List<List<Text>> = [["TICKET", "ROLE", "PID", "AGE", "STATE", "COMMAND"]]
+  for job in jobs {
+    var state = describe_state(job.ticket.blockers(held))
+    var pid = "?", age = "?", command = "?"
+    if job.label is some(Label { arrival, keeper }) {
+      age = describe_age(now - arrival.time)
+      command = arrival.command
+
+      // The process that's shown is the one to signal.
+      if is_running(arrival.wrapper) {
+        pid = "{arrival.wrapper.pid}"
+      } else {
+        state.add(", wrapper gone")
+        if keeper is some(process) and is_running(process) { pid = "{process.pid}" }
+      }
+    }
+
+    rows.push(["{job.ticket.number}", job.ticket.role.name, pid, age, state, command])
+  }
+
+  unicode.format_table(rows, [:right, :left, :right, :right])
+}
+
+fn describe_state(blockers: [Ticket]) -> Text {
+  if blockers.is_empty() { return "running" }
+
+  named = blockers.first_items(max_blockers_named).map(ticket => "{ticket.number}").join(", ")
+  others = blockers.size - max_blockers_named
+  if others > 0 { "waiting for {named} and {others} more" } else { "waiting for {named}" }
+}
+
+fn describe_age(age: Duration) -> Text {
+  seconds = age.seconds()
+  if seconds < 0 { return "?" }  // The clock has been set back.
+  "{seconds / 3600}:{(seconds / 60 % 60).zero_pad(2)}:{(seconds % 60).zero_pad(2)}"
+}

@@ -1,0 +1,48 @@
+#!/usr/bin/env python3
+"""The status view of a real line."""
+import os
+import re
+import unittest
+
+from harness import Case, children_of
+
+
+class Status(Case):
+    def rows(self):
+        """Returns each job's ticket, role, pid and state."""
+        status, output, errors = self.turns("status", "queue")
+        self.assertEqual((status, errors), (0, b""))
+        cells = [re.split(r"  +", row.strip()) for row in output.decode().splitlines()[1:]]
+        return [(int(row[0]), row[1], int(row[2]), row[4]) for row in cells]
+
+    def test_who_waits_for_whom(self):
+        first = self.job("read", "first")
+        update = self.job("write", "update")
+        last = self.job("read", "last")
+        self.expect_started("first")
+        self.assertEqual(self.rows(), [
+            (1, "reader", first.pid, "running"),
+            (2, "writer", update.pid, "waiting for 1"),
+            (3, "reader", last.pid, "waiting for 2"),
+        ])
+
+        [keeper] = children_of(first.pid)
+        for wrapper in (first, update):
+            wrapper.kill()
+            wrapper.wait()
+        self.assertEqual(self.rows(), [
+            (1, "reader", keeper, "running, wrapper gone"),
+            (3, "reader", last.pid, "running"),
+        ])
+
+    def test_an_empty_line_is_left_as_it_is(self):
+        self.turns("write", "queue", "true")
+        self.assertEqual(self.turns("status", "queue"), (0, b"Nobody is in line.\n", b""))
+        self.assertEqual(os.listdir("queue"), ["ticket-1-writer"])
+
+    def test_other_users_can_test_a_ticket_whatever_the_umask(self):
+        self.job("write", "private", umask=0o077)
+        self.assertEqual(os.stat("queue/ticket-1-writer").st_mode & 0o777, 0o644)
+
+
+unittest.main()
