@@ -29,3 +29,4 @@
 - `--wait` gives a job at least 5 s to get its ticket. That only matters while another is suspended
   in the middle of getting one, or while someone else has locked the folder.
 - A ticket holds the first 200 bytes of its command, which anyone who can enter the folder may read.
+- A job is refused, with 125, if another job of the same queue started it. It could wait forever.

@@ -44,9 +44,23 @@ fn Run.words(self) -> List<Text> {
   words
 }
 
+// A job that's started inside another could have to wait for that one, or for a writer who does,
+// and the whole line would then be stuck for good. It's refused even when the way is clear, so that
+// the mistake shows on the first try and not on the first busy night.
+fn refuse_nesting(queue: Queue) {
+  ancestors = label.ancestors()
+  for job in queue.jobs() {
+    if job.label?.keeper is some(process) and ancestors.has(process) {
+      number = job.ticket.number
+      fail Failure { message: "can't join this queue from inside the job with ticket {number}" }
+    }
+  }
+}
+
 fn run_in_turn(role: Role, run: Run) -> u8 {
   words = run.words()
   queue = Queue.open(run.queue.path())
+  refuse_nesting(queue)
   deadline = Clock.monotonic() + (run.wait else forever)
   place = queue.join(role, Arrival.now(words), deadline)
   queue.sweep(place)

@@ -1,9 +1,10 @@
 #!/usr/bin/env python3
 """Who runs when, with real processes and real locks."""
+import os
 import signal
 import unittest
 
-from harness import Case
+from harness import PROGRAM, Case, gated
 
 
 class Order(Case):
@@ -68,6 +69,23 @@ class Order(Case):
     def test_the_turn_is_over_when_the_wrapper_returns(self):
         for _ in range(100):
             self.assertEqual(self.turns("write", "--wait", "0s", "queue", "true")[0], 0)
+
+    def test_a_job_inside_another_is_refused_and_does_not_deadlock(self):
+        inner = ("env", "-i", PROGRAM, "write", "./queue/", "echo", "ran")
+        self.assertEqual(
+            self.turns("read", "queue", "sh", "-c", '"$@"; exit $?', "sh", *inner),
+            (125, b"", b"turns: can't join this queue from inside the job with ticket 1\n"),
+        )
+
+    def test_a_job_may_join_another_queue(self):
+        os.mkdir("other")
+        result = self.turns("write", "queue", PROGRAM, "write", "other", "echo", "ran")
+        self.assertEqual(result, (0, b"ran\n", b""))
+
+    def test_a_job_is_not_inside_a_wrapper_that_its_shell_has_become(self):
+        inner = 'while [ ! -e outer.started ]; do sleep 0.02; done; "$0" read queue touch outer.go'
+        outer = f'exec "$0" read queue sh -c "{gated("outer")}"'
+        self.assertEqual(self.finish("sh", "-c", f"({inner}) & {outer}", PROGRAM), (0, b"", b""))
 
 
 unittest.main()
