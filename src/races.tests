@@ -1,0 +1,86 @@
+// Several jobs at once on a simulated machine, where any of them can be paused or killed at any
+// file operation. They use the real queue, and sleep in place of running a command.
+import sim
+import tasks
+import unix
+import server/scenarios { run_command, write_file }
+import ./label { Arrival, ProcessId }
+import ./line { Role }
+import ./queue { Queue }
+
+// Prints its ticket's number, and when its turn began and ended, by a clock that can't be set back.
+fn take_turn(role: Role) {
+  queue = Queue.open("queue")
+  never_gives_up = Clock.monotonic() + forever
+  wrapper = ProcessId { pid: 1, start_time: none }
+  place = queue.join(role, Arrival { wrapper, time: Clock.now(), command: "" }, never_gives_up)
+  queue.sweep(place)
+  queue.wait_for_turn(place, never_gives_up)
+  began = Process.read_clock(:since_boot)
+  _ = tasks.sleep(1s)
+  Console.print("{place.ticket.number} {began} {Process.read_clock(:since_boot)}")
+}
+
+fn stand_in() -> u8 {
+  role = Role.from_name(Env.args()[0]) else panic("the test names a role")
+  take_turn(role) catch _ { return 1 }
+  0
+}
+
+data Turn { role: Role, number: Int, began: Int, ended: Int }
+
+// Returns none if the job failed or was killed.
+fn run_job(role: Role) -> Turn? {
+  result = run_command(role.name)
+  if result.exit_code != 0 { return none }
+  [number, began, ended] =
+    result.stdout.words().filter_map(word => word.to_int()) else panic("a job prints three numbers")
+  Turn { role, number, began, ended }
+}
+
+fn with_queue(scene: fn()) {
+  // The dead ticket gives the jobs something to sweep.
+  scenarios.run(stand_in, autostart: false, files: [("queue/ticket-1-writer", "")], scene)
+}
+
+fn expect_fair(turns: [Turn]) {
+  for i, a in turns {
+    for j, b in turns {
+      if i == j { continue }
+      expect a.number != b.number
+      if a.number < b.number and (a.role == :writer or b.role == :writer) {
+        expect a.ended <= b.began
+      }
+    }
+  }
+}
+
+test "wherever a job is paused, others who come meanwhile take fair turns" with scenarios {
+  with_queue(() => {
+    (paused, other) = each((Role.reader, Role.writer), (:writer, :reader), (:writer, :writer))
+    operation = each(1..=40)
+    (first, later) = sim.pause_at_file_operation(
+      operation,
+      2500ms,
+      () => run_job(paused),
+      _ => [run_job(other), run_job(paused), run_job(other)],
+    )
+
+    if operation == 40 { expect later is none }  // So no operation was left out.
+    var turns: List<Turn> = [first else panic("nothing has failed")]
+    if later is some(others) {
+      for turn in others { turns.push(turn else panic("nothing has failed")) }
+    }
+
+    expect_fair(turns)
+  })
+}
+
+test "whatever is killed or fails, the others take fair turns and the line clears" with scenarios {
+  with_queue(() => {
+    roles: [Role] = [:reader, :writer, :reader, :writer]
+    turns = simulate(() => tasks.map(roles, role => run_job(role)))
+    expect_fair(turns.filter_map(turn => turn))
+    expect run_job(:writer) is not none
+  })
+}
