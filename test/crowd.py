@@ -1,0 +1,78 @@
+#!/usr/bin/env python3
+"""Many jobs at once. The commands check for overlaps themselves, with a lock of their own."""
+import os
+import random
+import subprocess
+import threading
+import time
+import unittest
+from pathlib import Path
+
+from harness import PATIENCE, PROGRAM, Case
+
+
+def checked(role, work):
+    """A command that holds the lock on `tiles` while it works, and reports if that was taken."""
+    kind = "-s" if role == "read" else "-x"
+    return "sh", "-c", f"exec 9>> tiles; flock -n {kind} 9 || touch overlap; {work}"
+
+
+class Crowd(Case):
+    def test_a_stream_of_readers_cannot_shut_out_writers_while_wrappers_are_killed(self):
+        stop = threading.Event()
+        self.addCleanup(stop.set)
+        statuses = []
+
+        def keep_coming(role, seed):
+            chance = random.Random(seed)
+            while not stop.is_set():
+                wrapper = subprocess.Popen([PROGRAM, role, "queue", *checked(role, "sleep 0.03")])
+                if chance.random() < 0.3:
+                    time.sleep(chance.choice([0.002, 0.02, 0.1]) * chance.random())
+                    wrapper.kill()
+                statuses.append(wrapper.wait())
+
+        roles = ["read"] * 8 + ["write"]
+        threads = [threading.Thread(target=keep_coming, args=(r, i)) for i, r in enumerate(roles)]
+        for thread in threads:
+            thread.start()
+        for _ in range(30):
+            self.assertEqual(self.turns("write", "queue", *checked("write", "sleep 0.02"))[0], 0)
+        stop.set()
+        for thread in threads:
+            thread.join(PATIENCE)
+
+        self.assertEqual(self.turns("write", "queue", "true")[0], 0)
+        self.assertFalse(Path("overlap").exists())
+        self.assertEqual(set(statuses), {0, -9})
+
+    def test_a_long_line_is_served_in_order(self):
+        self.job("write", "gate")
+        roles = ["write" if n % 10 == 0 else "read" for n in range(300)]
+        wrappers = [
+            self.join(role, *checked(role, f"echo {n} >> order")) for n, role in enumerate(roles)
+        ]
+        self.assertEqual(len(self.turns("status", "queue")[1].splitlines()), 302)
+        self.release("gate")
+        for wrapper in wrappers:
+            self.expect_status(wrapper, 0)
+
+        order = [int(n) for n in Path("order").read_text().split()]
+        self.assertEqual(sorted(order), list(range(300)))
+        self.assertEqual([(n // 10, n % 10 > 0) for n in order], [(n // 10, n % 10 > 0) for n in range(300)])
+        self.assertFalse(Path("overlap").exists())
+
+    def test_jobs_that_arrive_at_once_get_different_tickets(self):
+        wrappers = [self.spawn(PROGRAM, "read", "queue", "true") for _ in range(200)]
+        for wrapper in wrappers:
+            self.expect_status(wrapper, 0)
+        self.turns("write", "queue", "true")
+        self.assertEqual(os.listdir("queue"), ["ticket-201-writer"])
+
+    def test_a_megabyte_of_arguments(self):
+        words = ["x" * 99] * 10000
+        result = self.turns("read", "queue", "sh", "-c", "echo $#", "sh", *words)
+        self.assertEqual(result, (0, b"10000\n", b""))
+
+
+unittest.main()
