@@ -10,6 +10,9 @@ import ./queue { GaveUp, Queue }
 import ./status
 import ./wrapper
 
+// A wrapper starts nothing until its turn has come.
+claim before command.start_own_copy(_, _) { Queue.wait_for_turn returned _ }
+
 // Runs commands in the order that they arrive. Neighboring readers run together, and a writer runs
 // alone. QUEUE is a folder that they all share.
 type Request =

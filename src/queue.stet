@@ -61,6 +61,10 @@ fn Queue.issued(self) -> List<Ticket> {
 // Takes the next ticket. Someone who is suspended while they take theirs holds this up, so it needs
 // a deadline too.
 pub fn Queue.join(self, role: Role, arrival: Arrival, deadline: MonotonicTime) -> Place {
+  // A ticket has no name until it's locked, and nobody who was in the folder is overlooked.
+  claim before io.Folder.rename_new(_, _, _, _, _) { io.File.lock returned _ }
+  claim if succeeds { result.ticket.role == role and Queue.issued returned result.ahead }
+
   wait = max(deadline - Clock.monotonic(), least_wait_to_join)
   _issuing = @folder.lock(wait) catch io.Error { reason: :busy, .. } { fail GaveUp {} }
   ahead = @issued()
@@ -83,6 +87,11 @@ pub fn Queue.join(self, role: Role, arrival: Arrival, deadline: MonotonicTime) -
 // Returns true once the ticket is abandoned, or false if it's still held after `wait`. It fails if
 // it can't tell.
 fn Queue.is_abandoned(self, ticket: Ticket, wait: Duration) -> Bool {
+  // Only the lock decides, and never a ticket's age or its pid.
+  claim if succeeds and result {
+    io.File.lock returned _ or io.Folder.open failed io.Error { reason: :missing, .. }
+  }
+
   file = @folder.open(file_name(ticket)) catch io.Error { reason: :missing, .. } { return true }
 
   // The test is a shared lock, so that two who test at once don't take each other for the holder.
