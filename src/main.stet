@@ -5,7 +5,7 @@ import system
 import ./command { Failure }
 import ./keeper
 import ./label { Arrival }
-import ./line { Role }
+import ./line { Role, Ticket }
 import ./queue { GaveUp, Queue }
 import ./status
 import ./wrapper
@@ -29,7 +29,9 @@ data Run {
 Request is cli.Cli
 
 Run is cli.Cli {
-  queue as "QUEUE", command as "COMMAND", wait as "-w --wait TIME"
+  queue as "QUEUE"
+  command as "COMMAND"
+  wait as "-w --wait TIME"
 }
 
 // Returns the command to run, without a -- in front of it.
@@ -50,12 +52,14 @@ fn Run.words(self) -> List<Text> {
 // A job that's started inside another could have to wait for that one, or for a writer who does,
 // and the whole line would then be stuck for good. It's refused even when the way is clear, so that
 // the mistake shows on the first try and not on the first busy night.
-fn refuse_nesting(queue: Queue) {
+fn refuse_nesting(queue: Queue, held: [Ticket]) {
   ancestors = label.ancestors()
-  for job in queue.jobs() {
-    if job.label?.keeper is some(process) and ancestors.has(process) {
-      number = job.ticket.number
-      fail Failure { message: "can't join this queue from inside the job with ticket {number}" }
+  for ticket in held {
+    if held.any(other => ticket.waits_for(other)) { continue }  // It has started nothing yet.
+    if queue.label(ticket)?.keeper is some(process) and ancestors.has(process) {
+      fail Failure {
+        message: "can't join this queue from inside the job with ticket {ticket.number}",
+      }
     }
   }
 }
@@ -63,10 +67,10 @@ fn refuse_nesting(queue: Queue) {
 fn run_in_turn(role: Role, run: Run) -> u8 {
   words = run.words()
   queue = Queue.open(run.queue.path())
-  refuse_nesting(queue)
   deadline = Clock.monotonic() + (run.wait else forever)
   place = queue.join(role, Arrival.now(words), deadline)
-  queue.sweep(place)
+  held_ahead = queue.sweep(place)
+  refuse_nesting(queue, held_ahead)
   queue.wait_for_turn(place, deadline)
   wrapper.run(place, words).pass_on()
 }

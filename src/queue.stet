@@ -63,7 +63,9 @@ fn Queue.issued(self) -> List<Ticket> {
 pub fn Queue.join(self, role: Role, arrival: Arrival, deadline: MonotonicTime) -> Place {
   // A ticket has no name until it's locked, and nobody who was in the folder is overlooked.
   claim before io.Folder.rename_new(_, _, _, _, _) { io.File.lock returned _ }
-  claim if succeeds { result.ticket.role == role and Queue.issued returned result.ahead }
+  claim if succeeds {
+    result.ticket.role == role and Queue.issued returned result.ahead
+  }
 
   wait = max(deadline - Clock.monotonic(), least_wait_to_join)
   _issuing = @folder.lock(wait) catch io.Error { reason: :busy, .. } { fail GaveUp {} }
@@ -99,28 +101,36 @@ fn Queue.is_abandoned(self, ticket: Ticket, wait: Duration) -> Bool {
   true
 }
 
+// Returns none if the label is damaged, or the ticket has been swept up.
+pub fn Queue.label(self, ticket: Ticket) -> Label? {
+  file = @folder.open(file_name(ticket)) catch io.Error { reason: :missing, .. } { return none }
+  contents = try file.read_exact(0, min(file.size(), max_label_bytes))
+  Label.parse(contents.utf8_lossy())
+}
+
 // Returns the jobs that are waiting or running, from the earliest on. It holds nobody up.
 pub fn Queue.jobs(self) -> List<Job> {
   @issued().filter_map(ticket => {
-    if @is_abandoned(ticket, 0s) { return none }
-    file = @folder.open(file_name(ticket)) catch io.Error { reason: :missing, .. } { return none }
-    contents = file.read_exact(0, min(file.size(), max_label_bytes))
-      else return Job { ticket, label: none }
-    Job { ticket, label: Label.parse(contents.utf8_lossy()) }
+    job = Job { ticket, label: @label(ticket) }
+    if @is_abandoned(ticket, 0s) { none } else { job }
   })
 }
 
-// Removes the abandoned tickets that are ahead of `place`. The highest ticket is never ahead of
-// anyone, so it stays, and no number is issued twice. That's why this needs no lock: the name that
-// it has tested can't have become someone else's by the time that it's removed.
-pub fn Queue.sweep(self, place: Place) {
+// Removes the abandoned tickets that are ahead of `place`, and returns the others. The highest
+// ticket is never ahead of anyone, so it stays, and no number is issued twice. That's why this
+// needs no lock: a name that it has tested can't have become someone else's by the time it's
+// removed.
+pub fn Queue.sweep(self, place: Place) -> List<Ticket> {
   claim before Queue.discard(_, ticket) {
     place.ahead.has(ticket) and Queue.is_abandoned(ticket: ticket) returned true
   }
 
+  var held = List<Ticket>()
   for ticket in place.ahead {
-    if @is_abandoned(ticket, 0s) { @discard(ticket) }
+    if @is_abandoned(ticket, 0s) { @discard(ticket) } else { held.push(ticket) }
   }
+
+  held
 }
 
 fn Queue.discard(self, ticket: Ticket) {

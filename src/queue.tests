@@ -81,14 +81,14 @@ test "a sweep removes the abandoned tickets ahead, and nothing else" {
   _running = queue.arrive(:reader)
   sweeper = queue.arrive(:writer)
   _ = queue.arrive(:reader)
-  queue.sweep(sweeper)
+  expect queue.sweep(sweeper) == [Ticket { number: 2, role: :reader }]
   expect io.list_names("queue").join(" ")
     == "ticket-2-reader ticket-3-writer ticket-4-reader tiles.db"
 }
 
 test "numbers go on rising after the line has emptied" {
   queue = new_queue()
-  for _ in 0..12 { queue.sweep(queue.arrive(:reader)) }
+  for _ in 0..12 { _ = queue.sweep(queue.arrive(:reader)) }
   expect io.list_names("queue").join(" ") == "ticket-12-reader"
 }
 
