@@ -1,4 +1,69 @@
 # turns
 
 Wraps commands in a first-come queue built from file locks, so that a steady stream of readers can't
-shut out a writer.
+shut out a writer. Neighboring readers run together, and a writer runs alone. There's no daemon. It's
+for Linux, and for a queue on a local disk.
+
+Build it with `stet build`, and copy tmp/main to your PATH as `turns`. Then:
+
+    $ mkdir queue
+    $ turns read queue sleep 20 &
+    $ turns write queue echo updated &
+    $ turns read --wait 10m queue echo rendered &
+    $ turns status queue
+    TICKET  ROLE     PID      AGE  STATE          COMMAND
+         1  reader  4101  0:00:03  running        sleep 20
+         2  writer  4107  0:00:02  waiting for 1  echo updated
+         3  reader  4109  0:00:01  waiting for 2  echo rendered
+
+Everyone who takes turns needs to read and write the queue's folder, as with `chmod 1777 queue`.
+Don't delete anything in it while jobs are in line.
+
+- **Giving up.** A job waits for as long as it takes, or for `--wait TIME`. Killing a waiter also
+  takes it out of the line.
+- **Signals** that are sent to the wrapper go on to its command. The command keeps your terminal,
+  streams and descriptors, and your variables apart from those that begin with `STET_`.
+- **The exit status** is the command's, even if it died of a signal. The wrapper's own codes are 124
+  (it gave up), 125 (it failed or was misused), 126 (the command can't be run) and 127 (not found).
+- **A turn lasts** until the command and every process that it started have ended, even if the
+  wrapper is killed or has returned. The status then says `wrapper gone`, and a SIGTERM to the PID
+  that it shows is passed to what's left. So don't start a daemon from a wrapped command.
+
+## How it works
+A ticket is a file such as `ticket-12-writer`, which its job holds with `flock`. Tickets are numbered
+under a brief lock on the folder. A reader waits for the locks of the writers ahead of it, and a
+writer for those of everyone ahead. A ticket that isn't locked is abandoned, and the next job to
+arrive removes it.
+
+The command runs under a *keeper*, a second copy of this program that lasts for that one turn. The
+wrapper, the keeper and the command each hold the lock. If the keeper itself is killed, the command
+is killed with it, and the turn then lasts only for descendants that still have the ticket open.
+
+A wrapper adds about 3 ms to a command. Waiters test their lock at least every 64 ms, which suits a
+line of hundreds. One of 2,000 is still served, but its waiting took over two cores.
+
+| In src/ | What it has |
+|-|-|
+| line.stet | Who waits for whom |
+| queue.stet, label.stet | The tickets on disk, and what's written in them |
+| wrapper.stet, keeper.stet, relay.stet | Holding the turn while the command runs, and passing signals |
+| command.stet, descriptors.stet | Starting a process, and ending as it did |
+| status.stet, main.stet | The status view, and the command line |
+
+## What's proved
+- By the rule for who waits for whom, a writer never has its turn together with anyone, and no
+  newcomer passes a writer. Readers with no writer ahead may all run, and so may whoever is first.
+- A new ticket's number is higher than all those that its wrapper found in the folder.
+- A wrapper starts nothing until each of those tickets that it has to wait for has tested as
+  abandoned, and a sweep only picks earlier tickets that have tested so.
+- That test only passes by getting a lock, or by finding a file missing.
+
+## What's only tested
+That the folder is listed in full, that the right files are locked and removed, and that jobs which
+arrive together get different numbers. src/races.tests pauses and kills jobs at their file operations,
+on a simulated machine.
+
+Holding the lock for the whole turn, signals, exit statuses, `--wait` and the status view are only
+tested too. The scripts in test/ use real processes and terminals, and kill wrappers at random in a
+crowd. They need Python 3 and flock(1). Sharing a queue between several users hasn't been tried,
+beyond checking a ticket's permissions.
