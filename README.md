@@ -39,8 +39,8 @@ The command runs under a *keeper*, a second copy of this program that lasts for 
 wrapper, the keeper and the command each hold the lock. If the keeper itself is killed, the command
 is killed with it, and the turn then lasts only for descendants that still have the ticket open.
 
-A wrapper adds about 3 ms to a command. Waiters test their lock at least every 64 ms, which suits a
-line of hundreds. One of 2,000 is still served, but its waiting took over two cores.
+A wrapper adds about 3 ms to a command. Waiters poll, so a turn may begin up to 100 ms after it's
+free. A line of 200 took about a tenth of a core to wait, and one of 2,000 a core and a half.
 
 | In src/ | What it has |
 |-|-|

@@ -10,12 +10,17 @@
 // Nothing is synced to disk, since a power cut ends every job and every lock.
 import file_details
 import io
+import tasks
 import unix
 import ./label { Arrival, Label }
 import ./line { Role, Ticket }
 
 // Even a job that won't wait for its turn waits for others who are taking tickets at that moment.
 const least_wait_to_join = 5s
+
+// The runtime has no lock that blocks, so waiters poll. Its own polling is so frequent that a few
+// hundred waiters would take a whole core from the jobs that are running.
+const longest_pause = 100ms
 
 // Several times the longest label. A command could write more, as it has the file open.
 const max_label_bytes = 8192
@@ -86,9 +91,8 @@ pub fn Queue.join(self, role: Role, arrival: Arrival, deadline: MonotonicTime) -
   Place { ticket, ahead, file }
 }
 
-// Returns true once the ticket is abandoned, or false if it's still held after `wait`. It fails if
-// it can't tell.
-fn Queue.is_abandoned(self, ticket: Ticket, wait: Duration) -> Bool {
+// Fails if it can't tell.
+fn Queue.is_abandoned(self, ticket: Ticket) -> Bool {
   // Only the lock decides, and never a ticket's age or its pid.
   claim if succeeds and result {
     io.File.lock returned _ or io.Folder.open failed io.Error { reason: :missing, .. }
@@ -97,7 +101,7 @@ fn Queue.is_abandoned(self, ticket: Ticket, wait: Duration) -> Bool {
   file = @folder.open(file_name(ticket)) catch io.Error { reason: :missing, .. } { return true }
 
   // The test is a shared lock, so that two who test at once don't take each other for the holder.
-  file.lock(wait, shared: true) catch io.Error { reason: :busy, .. } { return false }
+  file.lock(0s, shared: true) catch io.Error { reason: :busy, .. } { return false }
   true
 }
 
@@ -112,7 +116,7 @@ pub fn Queue.label(self, ticket: Ticket) -> Label? {
 pub fn Queue.jobs(self) -> List<Job> {
   @issued().filter_map(ticket => {
     job = Job { ticket, label: @label(ticket) }
-    if @is_abandoned(ticket, 0s) { none } else { job }
+    if @is_abandoned(ticket) { none } else { job }
   })
 }
 
@@ -127,7 +131,7 @@ pub fn Queue.sweep(self, place: Place) -> List<Ticket> {
 
   var held = List<Ticket>()
   for ticket in place.ahead {
-    if @is_abandoned(ticket, 0s) { @discard(ticket) } else { held.push(ticket) }
+    if @is_abandoned(ticket) { @discard(ticket) } else { held.push(ticket) }
   }
 
   held
@@ -148,9 +152,12 @@ pub fn Queue.wait_for_turn(self, place: Place, deadline: MonotonicTime) {
 
   // The nearest is usually the last to leave, so the others then take one test each.
   for blocker in reverse place.ticket.blockers(place.ahead) {
-    // A wait with no limit would be logged after 10 s, and cron would mail that out.
-    while not @is_abandoned(blocker, min(max(deadline - Clock.monotonic(), 0s), 1h)) {
-      if Clock.monotonic() >= deadline { fail GaveUp {} }
+    var pause = 1ms
+    while not @is_abandoned(blocker) {
+      time_left = deadline - Clock.monotonic()
+      if time_left <= 0s { fail GaveUp {} }
+      _ = tasks.sleep(min(pause, time_left))
+      pause = min(pause + pause / 4, longest_pause)
     }
   }
 }

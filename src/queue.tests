@@ -1,5 +1,4 @@
 import system { FakeDisk }
-import tasks
 import ./label { ProcessId }
 
 with Fs, Disk, FileInfo, FileControl = FakeDisk.new(), Process = unix.FakeProcess.new()

@@ -97,7 +97,7 @@ class Case(unittest.TestCase):
             eventually(Path(f"{name}.started").exists, f"{name} to start")
 
     def expect_waiting(self, *names):
-        time.sleep(0.4)  # A waiter tests the lock ahead of it at least every 64 ms.
+        time.sleep(0.4)  # A waiter tests the lock ahead of it at least every 100 ms.
         for name in names:
             self.assertFalse(Path(f"{name}.started").exists(), f"{name} started out of turn")
 
