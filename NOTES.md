@@ -19,6 +19,8 @@
 - A job has arrived once it has its ticket. Jobs that start at the same instant get theirs in any
   order.
 - The queue's folder has to exist already, so that a mistyped name can't start a second line.
+- A pipe, a link or a folder with a ticket's name counts as an abandoned ticket, and is swept up. A
+  folder that has something in it is left where it is.
 - A command that can't be started is only found out when its turn comes.
 - A command finds the ticket open at the two lowest free descriptors, usually 3 and 4. If the caller
   has a folder or a device other than a terminal open at one of those, the ticket replaces it, with

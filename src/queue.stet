@@ -76,11 +76,7 @@ pub fn Queue.join(self, role: Role, arrival: Arrival, deadline: MonotonicTime) -
   _issuing = @folder.lock(wait) catch io.Error { reason: :busy, .. } { fail GaveUp {} }
   ahead = @issued()
   ticket = line.next_ticket(ahead, role) else fail @folder.error("", :too_many)
-
-  // A job that was killed here has left its draft. Each user has their own, since in a sticky
-  // folder they couldn't remove another's.
-  draft = "ticket-draft-{Process.user()}"
-  @folder.remove(draft, durable: false)
+  draft = @clear_draft()
   file = @folder.create_new(draft, none, mode: 0o600)
   file.lock(0s)
   file.add(arrival.line())
@@ -91,14 +87,41 @@ pub fn Queue.join(self, role: Role, arrival: Arrival, deadline: MonotonicTime) -
   Place { ticket, ahead, file }
 }
 
+// Returns a free name to prepare a ticket under. A job that was killed meanwhile has left its
+// draft. Each user has their own, since in a sticky folder they couldn't remove another's.
+fn Queue.clear_draft(self) -> Text {
+  var draft = "ticket-draft-{Process.user()}"
+  while not @remove_if_possible(draft) and @folder.exists(draft) { draft.add("+") }
+  draft
+}
+
+// Returns false for another user's file in a sticky folder, or a folder that has something in it.
+fn Queue.remove_if_possible(self, name: Str) -> Bool {
+  @folder.remove(name, durable: false) catch io.Error { reason: :denied | :not_empty, .. } {
+    return false
+  }
+
+  true
+}
+
+// Returns none if the ticket has been swept up. A folder, a pipe or a link with its name is none
+// too, since no job can have been issued that.
+fn Queue.open_ticket(self, ticket: Ticket) -> io.File? {
+  @folder.open(file_name(ticket)) catch e {
+    if e.reason is :missing | :is_folder | :not_file | :link { return none }
+    fail e
+  }
+}
+
 // Fails if it can't tell.
 fn Queue.is_abandoned(self, ticket: Ticket) -> Bool {
   // Only the lock decides, and never a ticket's age or its pid.
   claim if succeeds and result {
-    io.File.lock returned _ or io.Folder.open failed io.Error { reason: :missing, .. }
+    io.File.lock returned _
+      or io.Folder.open failed io.Error { reason: :missing | :is_folder | :not_file | :link, .. }
   }
 
-  file = @folder.open(file_name(ticket)) catch io.Error { reason: :missing, .. } { return true }
+  file = @open_ticket(ticket) else return true
 
   // The test is a shared lock, so that two who test at once don't take each other for the holder.
   file.lock(0s, shared: true) catch io.Error { reason: :busy, .. } { return false }
@@ -107,7 +130,7 @@ fn Queue.is_abandoned(self, ticket: Ticket) -> Bool {
 
 // Returns none if the label is damaged, or the ticket has been swept up.
 pub fn Queue.label(self, ticket: Ticket) -> Label? {
-  file = @folder.open(file_name(ticket)) catch io.Error { reason: :missing, .. } { return none }
+  file = try @open_ticket(ticket)
   contents = try file.read_exact(0, min(file.size(), max_label_bytes))
   Label.parse(contents.utf8_lossy())
 }
@@ -138,8 +161,7 @@ pub fn Queue.sweep(self, place: Place) -> List<Ticket> {
 }
 
 fn Queue.discard(self, ticket: Ticket) {
-  // In a sticky folder only its owner can remove it. Until they do, it's in nobody's way.
-  @folder.remove(file_name(ticket), durable: false) catch io.Error { reason: :denied, .. } {}
+  _ = @remove_if_possible(file_name(ticket))  // If it stays, it's in nobody's way.
 }
 
 pub fn Queue.wait_for_turn(self, place: Place, deadline: MonotonicTime) {

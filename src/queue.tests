@@ -63,6 +63,18 @@ test "a draft that a killed job left is no obstacle" {
   expect queue.arrive(:writer).ticket.number == 1
 }
 
+test "a folder with a ticket's or a draft's name is no obstacle, and keeps what's in it" {
+  name = each("ticket-1-writer", "ticket-draft-0")
+  queue = new_queue()
+  io.make_folders("queue/{name}")
+  io.save("queue/{name}/tiles.db", "")
+  place = queue.arrive(:writer)
+  expect queue.sweep(place).is_empty()
+  queue.wait_for_turn(place, in_time(0s))
+  expect held_names(queue) == file_name(place.ticket)
+  expect io.exists("queue/{name}/tiles.db")
+}
+
 test "a job's label can be read, and one that's damaged still holds its place" {
   queue = new_queue()
   place = queue.arrive(:writer)

@@ -2,6 +2,7 @@
 """Who runs when, with real processes and real locks."""
 import os
 import signal
+import stat
 import unittest
 
 from harness import PROGRAM, Case, gated
@@ -86,6 +87,19 @@ class Order(Case):
         inner = 'while [ ! -e outer.started ]; do sleep 0.02; done; "$0" read queue touch outer.go'
         outer = f'exec "$0" read queue sh -c "{gated("outer")}"'
         self.assertEqual(self.finish("sh", "-c", f"({inner}) & {outer}", PROGRAM), (0, b"", b""))
+
+    def test_only_a_file_can_be_a_ticket(self):
+        os.mkfifo("queue/ticket-500-writer")
+        os.mkdir("queue/ticket-501-writer")
+        os.mknod("queue/ticket-502-writer", stat.S_IFSOCK | 0o600)
+        os.symlink("nowhere", "queue/ticket-503-writer")
+        os.symlink(PROGRAM, "queue/ticket-504-writer")
+        os.makedirs("queue/ticket-505-writer/tiles")
+        self.assertEqual(self.turns("status", "queue"), (0, b"Nobody is in line.\n", b""))
+        for role in ("read", "write"):
+            self.assertEqual(self.turns(role, "queue", "echo", "ran"), (0, b"ran\n", b""))
+        self.assertEqual(sorted(os.listdir("queue")), ["ticket-505-writer", "ticket-507-writer"])
+        self.assertEqual(os.listdir("queue/ticket-505-writer"), ["tiles"])
 
 
 unittest.main()
