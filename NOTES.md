@@ -30,5 +30,8 @@
 - SIGSTOP, SIGTSTP and SIGCONT aren't passed along. To suspend a job, signal its group, as Ctrl-Z does.
 - `--wait` gives a job at least 5 s to get its ticket. That only matters while another is suspended
   in the middle of getting one, or while someone else has locked the folder.
+- The status view shows a job as `not started` from when its turn comes until it starts its command.
+  One that stays so is suspended, and is holding up the line. If its ticket's text is damaged, the
+  view can't tell, and says `has its turn`.
 - A ticket holds the first 200 bytes of its command, which anyone who can enter the folder may read.
 - A job is refused, with 125, if another job of the same queue started it. It could wait forever.

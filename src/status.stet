@@ -12,7 +12,7 @@ pub fn render(jobs: [Job], now: Moment, is_running: fn(ProcessId) -> Bool) -> Te
   held = jobs.map(job => job.ticket)
   var rows: List<List<Text>> = [["TICKET", "ROLE", "PID", "AGE", "STATE", "COMMAND"]]
   for job in jobs {
-    var state = describe_state(job.ticket.blockers(held))
+    var state = describe_state(job.ticket.blockers(held), job.label)
     var pid = "?", age = "?", command = "?"
     if job.label is some(Label { arrival, keeper }) {
       age = describe_age(now - arrival.time)
@@ -33,9 +33,16 @@ pub fn render(jobs: [Job], now: Moment, is_running: fn(ProcessId) -> Bool) -> Te
   unicode.format_table(rows, [:right, :left, :right, :right])
 }
 
-fn describe_state(blockers: [Ticket]) -> Text {
-  if blockers.is_empty() { return "running" }
+// A job whose turn has come may be suspended. It's only running once its keeper has signed the
+// label.
+fn describe_state(blockers: [Ticket], label: Label?) -> Text {
+  if not blockers.is_empty() { return describe_wait(blockers) }
 
+  legible = label else return "has its turn"
+  if legible.keeper is none { "not started" } else { "running" }
+}
+
+fn describe_wait(blockers: [Ticket]) -> Text {
   named = blockers.first_items(max_blockers_named).map(ticket => "{ticket.number}").join(", ")
   others = blockers.size - max_blockers_named
   if others > 0 { "waiting for {named} and {others} more" } else { "waiting for {named}" }

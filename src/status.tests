@@ -30,6 +30,13 @@ test "the view says who waits for whom, and which process to signal" {
     """
 }
 
+test "a job whose turn has come is only running if it has a keeper" {
+  signed = job(1, :writer, 0s, "update").label else panic("it has a label")
+  expect describe_state([], signed) == "running"
+  expect describe_state([], Label { arrival: signed.arrival }) == "not started"
+  expect describe_state([], none) == "has its turn"
+}
+
 test "a pid that may be someone else's by now isn't shown" {
   expect render([job(1, :writer, 0s, "update")], noon, _ => false).contains("writer    ?")
 }
@@ -37,9 +44,9 @@ test "a pid that may be someone else's by now isn't shown" {
 test "a long list of blockers is cut after the earliest five" {
   var blockers = List<Ticket>()
   for number in 1..=5 { blockers.push(Ticket { number, role: :reader }) }
-  expect describe_state(blockers) == "waiting for 1, 2, 3, 4, 5"
+  expect describe_wait(blockers) == "waiting for 1, 2, 3, 4, 5"
   blockers.push(Ticket { number: 6, role: :reader })
-  expect describe_state(blockers) == "waiting for 1, 2, 3, 4, 5 and 1 more"
+  expect describe_wait(blockers) == "waiting for 1, 2, 3, 4, 5 and 1 more"
 }
 
 test "a command can't forge a row or control the terminal" {

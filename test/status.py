@@ -2,6 +2,7 @@
 """The status view of a real line."""
 import os
 import re
+import signal
 import unittest
 
 from harness import Case, children_of
@@ -30,10 +31,25 @@ class Status(Case):
         for wrapper in (first, update):
             wrapper.kill()
             wrapper.wait()
+        self.expect_started("last")
         self.assertEqual(self.rows(), [
             (1, "reader", keeper, "running, wrapper gone"),
             (3, "reader", last.pid, "running"),
         ])
+
+    def test_a_suspended_waiter_is_not_shown_as_running(self):
+        first = self.job("read", "first")
+        slow = self.job("write", "slow")
+        last = self.job("read", "last")
+        slow.send_signal(signal.SIGSTOP)
+        self.release("first")
+        self.expect_status(first, 0)
+        behind = (3, "reader", last.pid, "waiting for 2")
+        self.assertEqual(self.rows(), [(2, "writer", slow.pid, "not started"), behind])
+
+        slow.send_signal(signal.SIGCONT)
+        self.expect_started("slow")
+        self.assertEqual(self.rows(), [(2, "writer", slow.pid, "running"), behind])
 
     def test_an_empty_line_is_left_as_it_is(self):
         self.turns("write", "queue", "true")
