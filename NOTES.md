@@ -28,6 +28,7 @@
 - SIGINT, SIGQUIT and SIGWINCH reach the command once, even if they're sent to the whole process
   group. Any other signal that's sent to the group may reach it twice.
 - SIGSTOP, SIGTSTP and SIGCONT aren't passed along. To suspend a job, signal its group, as Ctrl-Z does.
+- A command starts with SIGPIPE, SIGXFSZ and SIGCHLD at their defaults, even after `trap '' PIPE`.
 - `--wait` gives a job at least 5 s to get its ticket. That only matters while another is suspended
   in the middle of getting one, or while someone else has locked the folder.
 - The status view shows a job as `not started` from when its turn comes until it starts its command.

@@ -22,7 +22,9 @@ Don't delete anything in it while jobs are in line.
 - **Giving up.** A job waits for as long as it takes, or for `--wait TIME`. Killing a waiter also
   takes it out of the line.
 - **Signals** that are sent to the wrapper go on to its command. The command keeps your terminal,
-  streams and descriptors, and your variables apart from those that begin with `STET_`.
+  streams and descriptors, and your variables apart from those that begin with `STET_`. It ignores
+  the signals that you ignore, except SIGPIPE, SIGXFSZ and SIGCHLD, and starts with none blocked. To
+  have it ignore one of those, put `env --ignore-signal=PIPE` in front of it.
 - **The exit status** is the command's, even if it died of a signal. The wrapper's own codes are 124
   (it gave up), 125 (it failed or was misused), 126 (the command can't be run) and 127 (not found).
 - **A turn lasts** until the command and every process that it started have ended, even if the

@@ -3,13 +3,14 @@
 import fcntl
 import os
 import signal
+import subprocess
 import sys
 import termios
 import time
 import unittest
 from pathlib import Path
 
-from harness import PROGRAM, Case, children_of, default_signals, eventually, gated
+from harness import PATIENCE, PROGRAM, Case, children_of, default_signals, eventually, gated
 
 # Logs each signal, and exits with 3 at SIGTERM. The wakeup pipe gets a byte for every delivery.
 LISTENER = """
@@ -100,6 +101,25 @@ class Signals(Case):
         os.killpg(wrapper.pid, signal.SIGHUP)
         self.release("job")
         self.expect_status(wrapper, 0)
+
+    def test_which_signals_a_command_starts_with_ignored_or_blocked(self):
+        catchable = signal.valid_signals() - {signal.SIGKILL, signal.SIGSTOP}
+
+        def found_by_command(disposition, blocked):
+            """Returns the signals that it has blocked, and those that it ignores."""
+            def prepare():
+                for number in catchable:
+                    signal.signal(number, disposition)
+                signal.pthread_sigmask(signal.SIG_SETMASK, blocked)
+
+            words = PROGRAM, "read", "queue", "sed", "-n", "/^Sig[BI]/p", "/proc/self/status"
+            wrapper = self.spawn(*words, preexec_fn=prepare, stdout=subprocess.PIPE)
+            masks = wrapper.communicate(timeout=PATIENCE)[0].split()[1::2]
+            return [{n for n in catchable if int(mask, 16) >> (n - 1) & 1} for mask in masks]
+
+        still_ignored = catchable - {signal.SIGPIPE, signal.SIGXFSZ, signal.SIGCHLD}
+        self.assertEqual(found_by_command(signal.SIG_IGN, []), [set(), still_ignored])
+        self.assertEqual(found_by_command(signal.SIG_DFL, catchable), [set(), set()])
 
     def test_sigterm_to_the_keeper_stops_a_job_that_has_lost_its_wrapper(self):
         wrapper = self.job("write", "orphan")
