@@ -22,9 +22,11 @@
 - A pipe, a link or a folder with a ticket's name counts as an abandoned ticket, and is swept up. A
   folder that has something in it is left where it is.
 - A command that can't be started is only found out when its turn comes.
-- A command finds the ticket open at the two lowest free descriptors, usually 3 and 4. If the caller
+- A command finds the ticket open at the three lowest free descriptors, usually 3 to 5. If the caller
   has a folder or a device other than a terminal open at one of those, the ticket replaces it, with
   a warning.
+- A command can't end or share its turn by unlocking those descriptors. If it asks for an fcntl lock
+  on one, it waits for its own job.
 - SIGINT, SIGQUIT and SIGWINCH reach the command once, even if they're sent to the whole process
   group. Any other signal that's sent to the group may reach it twice.
 - SIGSTOP, SIGTSTP and SIGCONT aren't passed along. To suspend a job, signal its group, as Ctrl-Z does.

@@ -21,11 +21,14 @@ pub fn inherited(number: Int) -> net.ConnId {
   }
 }
 
-// Keeps the inherited descriptors below `number`, and puts `ours` in place of that one.
-pub fn Handover.replacing(number: Int, ours: net.ConnId) -> Handover {
+// Puts `ours` in place of the inherited descriptors with these numbers, and keeps the others.
+pub fn Handover.replacing(numbers: [Int], ours: net.ConnId) -> Handover {
+  highest = numbers.max() else return Handover {}
   var passed = List<net.ConnId>()
-  for kept in first_number..number { passed.push(inherited(kept)) }
-  passed.push(ours)
+  for number in first_number..=highest {
+    passed.push(if numbers.has(number) { ours } else { inherited(number) })
+  }
+
   Handover { passed }
 }
 

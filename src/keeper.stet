@@ -2,8 +2,9 @@
 // holds the ticket until the command and everything that it started have ended, whatever becomes of
 // the wrapper.
 //
-// The command inherits the ticket too, in case the keeper is killed. That alone wouldn't do, since
-// ssh closes the descriptors that it inherits, and Python doesn't pass them to its children.
+// The command inherits one of the ticket's locks, in case the keeper is killed. That alone wouldn't
+// do, since ssh closes the descriptors that it inherits, and Python doesn't pass them to its
+// children.
 //
 // A socket, the *link*, joins the keeper to the wrapper. Usually the keeper just ends as the
 // command did. If it has to stay for processes that the command left, it sends the ending over the
@@ -16,26 +17,27 @@ import ./descriptors { Handover }
 import ./label { ProcessId }
 import ./relay
 
-// A keeper's arguments are this, the numbers of its link and its ticket, and the command.
+// A keeper's arguments are this, the numbers of its link and of its ticket's lent and kept
+// descriptors, and the command.
 pub const flag = "--keeper"
 
 pub fn run(arguments: [Text]) -> u8 {
-  if arguments.size < 3 { fail not_for_users() }
-  link_number = arguments[0].to_int() else fail not_for_users()
-  ticket_number = arguments[1].to_int() else fail not_for_users()
+  if arguments.size < 4 { fail not_for_users() }
+  numbers = arguments[..3].filter_map(argument => argument.to_int())
+  [link_number, lent_number, _] = numbers else fail not_for_users()
   link = descriptors.inherited(link_number)
-  ticket = descriptors.inherited(ticket_number)
-  if Net.write(ticket, ProcessId.own().line()) is not :sent {
+  lent = descriptors.inherited(lent_number)
+  if Net.write(lent, ProcessId.own().line()) is not :sent {
     fail Failure { message: "can't write to the ticket" }
   }
 
-  // The command mustn't inherit the link, so a copy of the ticket takes its number.
-  handover = Handover.replacing(link_number, ticket)
+  // The command mustn't inherit the link or the kept lock, so the lent one takes their numbers.
+  handover = Handover.replacing(numbers, lent)
 
   // From now on, a descendant that loses its parent becomes our child, so none gets out of sight.
   if Exec.adopt_orphans() is :failed(cause) { fail cause }
   sockets.receive_signals(relay.relayed + [:chld], signals => {
-    child = command.start(arguments[2..], handover.start_options())
+    child = command.start(arguments[3..], handover.start_options())
     ending = wait_for_command(child, link, signals)
     if has_leftovers() {
       close_streams()

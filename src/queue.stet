@@ -1,15 +1,16 @@
 // The queue on disk: a folder with a file for each ticket, such as ticket-12-writer. A job holds
-// its ticket by an exclusive lock on that file, and leaves the line by closing it or by dying.
+// its ticket by two exclusive locks on that file, and leaves the line by closing it or by dying.
 //
 // Everything here rests on two facts:
 // - A ticket is locked before it gets its name, and its holder never locks it again. So a ticket
-//   that's seen unlocked once is abandoned for good.
+//   that's seen without either lock is abandoned for good.
 // - Tickets are issued one at a time, each with a higher number than any before it. So a job knows
 //   everyone who is ahead of it from the moment that it joins.
 //
 // Nothing is synced to disk, since a power cut ends every job and every lock.
 import file_details
 import io
+import system
 import tasks
 import unix
 import ./label { Arrival, Label }
@@ -30,11 +31,16 @@ pub data GaveUp {}
 
 pub type Queue { folder: io.Folder }
 
-// A ticket that this process holds. It's given up when the last copy of `file` is closed.
+// A ticket that this process holds. Its file is open twice, with a lock on each, and it's given up
+// when the last copies of both are closed.
+//
+// Whoever has a copy of a descriptor can unlock it for everyone, as `flock -u 3` does, so the
+// command only inherits one of the two. The locks are of different kinds, which don't conflict.
 pub type Place {
   pub readonly ticket: Ticket,
   pub readonly ahead: List<Ticket>,
-  pub readonly file: io.File,
+  pub readonly lent: io.File,  // has an flock, and goes to the command too
+  pub readonly kept: io.File,  // has a lock on the first byte, and stays with this program
 }
   claim every other in @ahead { other.number < @ticket.number }
 
@@ -77,14 +83,21 @@ pub fn Queue.join(self, role: Role, arrival: Arrival, deadline: MonotonicTime) -
   ahead = @issued()
   ticket = line.next_ticket(ahead, role) else fail @folder.error("", :too_many)
   draft = @clear_draft()
-  file = @folder.create_new(draft, none, mode: 0o600)
-  file.lock(0s)
-  file.add(arrival.line())
+  lent = @folder.create_new(draft, none, mode: 0o600)
+  lent.lock(0s)
+  lent.add(arrival.line())
 
   // Other users have to open it to test its lock, whatever this one's umask is.
-  file_details.set_metadata(file, mode: 0o644)
+  file_details.set_metadata(lent, mode: 0o644)
+  kept = @folder.open_to_write(draft, create: false)
+  lock_first_byte(kept, :exclusive)
   @folder.rename_new(draft, file_name(ticket), durable: false)
-  Place { ticket, ahead, file }
+  Place { ticket, ahead, lent, kept }
+}
+
+// Fails with :busy at once if someone else's lock is in the way.
+fn lock_first_byte(file: io.File, mode: system.Lock) {
+  if Disk.lock(file.handle, 0, 1, mode) is :failed(cause) { fail file.error(cause) }
 }
 
 // Returns a free name to prepare a ticket under. A job that was killed meanwhile has left its
@@ -124,6 +137,8 @@ fn Queue.is_abandoned(self, ticket: Ticket) -> Bool {
   file = @open_ticket(ticket) else return true
 
   // The test is a shared lock, so that two who test at once don't take each other for the holder.
+  // The kept lock is tested first, since a command may let go of the lent one and take it again.
+  lock_first_byte(file, :shared) catch io.Error { reason: :busy, .. } { return false }
   file.lock(0s, shared: true) catch io.Error { reason: :busy, .. } { return false }
   true
 }

@@ -30,6 +30,16 @@ test "a ticket is held for as long as its file is open, however long that is" {
   expect held_names(queue) == "ticket-2-writer"
 }
 
+test "either lock alone holds a ticket" {
+  queue = new_queue()
+  Place { ticket, lent, kept, .. } = take queue.arrive(:writer)
+  var files: List<io.File> = [lent, kept]
+  _ = files.remove(each(0, 1))
+  expect not queue.is_abandoned(ticket)
+  files.clear()
+  expect queue.is_abandoned(ticket)
+}
+
 test "tickets are in the order of their numbers, and not of their names" {
   queue = new_queue()
   io.save("queue/ticket-8-reader", "")
@@ -79,9 +89,9 @@ test "a job's label can be read, and one that's damaged still holds its place" {
   queue = new_queue()
   place = queue.arrive(:writer)
   keeper = ProcessId { pid: 101, start_time: 2 }
-  place.file.add(keeper.line())
+  place.lent.add(keeper.line())
   expect queue.jobs() == [Job { ticket: place.ticket, label: Label { arrival: anyone, keeper } }]
-  place.file.write_at(0, "scribble")
+  place.lent.write_at(0, "scribble")
   expect queue.jobs() == [Job { ticket: place.ticket, label: none }]
 }
 

@@ -1,6 +1,7 @@
 // What the wrapper does once its turn has come: it has a keeper run the command, and passes
 // signals to it.
 import exec
+import io
 import net
 import sockets
 import tasks
@@ -37,14 +38,20 @@ fn relay_signals(link: net.Conn, signals: sockets.SignalQueue) -> Ending? {
 // Returns the keeper, and our end of its link.
 fn start_keeper(place: Place, words: [Text]) -> (exec.ChildId, net.Conn) {
   :ok(ours, theirs) = take Sockets.pair() else fail Failure { message: "can't open a socket" }
-  ticket = match Exec.from_file(place.file.handle, place.file.size()) {
+  lent = copy_for_child(place.lent)
+  kept = copy_for_child(place.kept)
+  var handover = Handover.new(), arguments: List<Text> = [keeper.flag]
+  for descriptor in [theirs.id(), lent.id(), kept.id()] {
+    arguments.push("{handover.add(descriptor)}")
+  }
+
+  (command.start_own_copy(arguments + words, handover.start_options()), ours)
+}
+
+// The copy shares the file's lock, and writes at its end.
+fn copy_for_child(file: io.File) -> net.Conn {
+  match Exec.from_file(file.handle, file.size()) {
     :ok(copied) => copied
     :failed(cause) => fail cause
   }
-
-  var handover = Handover.new()
-  link_number = handover.add(theirs.id())
-  ticket_number = handover.add(ticket.id())
-  arguments: List<Text> = [keeper.flag, "{link_number}", "{ticket_number}"]
-  (command.start_own_copy(arguments + words, handover.start_options()), ours)
 }

@@ -12,6 +12,11 @@ def python(code):
     return sys.executable, "-c", f"import os, subprocess; {code}"
 
 
+def relock(how):
+    """A shell line that unlocks or shares every descriptor that it may have inherited."""
+    return f"for n in $(seq 3 30); do flock {how} $n 2> /dev/null; done"
+
+
 class Killing(Case):
     def expect_turn_lasts(self, name):
         """Nobody gets in while the gated job runs, and the line moves on once it ends."""
@@ -36,6 +41,27 @@ class Killing(Case):
         self.expect_started("job")
         self.kill_wrapper(wrapper)
         self.expect_turn_lasts("job")
+
+    def test_a_command_cannot_unlock_its_turn(self):
+        self.join("write", "sh", "-c", f"{relock('-u')}; {gated('job')}")
+        self.expect_started("job")
+        self.expect_turn_lasts("job")
+
+    def test_a_command_cannot_share_its_turn_after_its_wrapper_is_killed(self):
+        wrapper = self.join("write", "sh", "-c", f"{relock('-s')}; {gated('job')}")
+        self.expect_started("job")
+        self.kill_wrapper(wrapper)
+        self.expect_turn_lasts("job")
+
+    def test_a_command_cannot_unlock_the_turn_of_what_it_leaves_behind(self):
+        wrapper = self.join("write", "sh", "-c", f"{relock('-u')}; ({gated('worker')}) &")
+        self.expect_status(wrapper, 0)
+        self.expect_turn_lasts("worker")
+
+    def test_a_command_does_not_inherit_the_kept_lock(self):
+        _, details, _ = self.turns("write", "queue", "sh", "-c", "cat /proc/$$/fdinfo/*")
+        kinds = {row.split()[2] for row in details.splitlines() if row.startswith(b"lock:")}
+        self.assertEqual(kinds, {b"FLOCK"})
 
     def test_a_daemon_keeps_the_turn_but_not_the_wrapper_or_its_output(self):
         daemon = f"{gated('daemon')!r}, shell=True, start_new_session=True, stdout=-3, stderr=-3"

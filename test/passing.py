@@ -27,7 +27,7 @@ class Passing(Case):
 
     def test_other_descriptors(self):
         script = 'for n; do echo "$n" >&"$n"; done'
-        for numbers in ("3", "4", "3 4", "3 5", "4 5 6", "9"):
+        for numbers in ("3", "4", "3 4", "3 5", "4 5 6", "5", "4 6", "9"):
             redirections = " ".join(f"{n}>&1" for n in numbers.split())
             line = f'"$0" read queue sh -c "$1" sh {numbers} {redirections}'
             printed = "".join(f"{n}\n" for n in numbers.split()).encode()
