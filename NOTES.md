@@ -1,6 +1,11 @@
 # Notes
 
 ## Open questions
+- **How far does rule 1 have to go when every holder of the ticket is killed?** It holds while any
+  of a job's keeper, its backstop or a process with the inherited lock is alive. If both of the first
+  two get SIGKILL, the command dies, but a descendant that doesn't have the lock runs on beside the
+  next job. A SIGKILL to the whole group does that to a descendant that has left the group. No file
+  lock can cover that. A control group could, but the spec says that only locks decide.
 - **Does a process that a command leaves behind still have its turn?** Here it does, since it may
   still be working on the tiles. The price is that a command which starts a daemon holds up the line
   until that daemon ends.
@@ -36,5 +41,7 @@
 - The status view shows a job as `not started` from when its turn comes until it starts its command.
   One that stays so is suspended, and is holding up the line. If its ticket's text is damaged, the
   view can't tell, and says `has its turn`.
+- Once a job's keeper has been killed, the status view shows no PID for what's left of it. `fuser` on
+  its ticket finds the backstop, which passes on a SIGTERM.
 - A ticket holds the first 200 bytes of its command, which anyone who can enter the folder may read.
 - A job is refused, with 125, if another job of the same queue started it. It could wait forever.

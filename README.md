@@ -32,16 +32,18 @@ Don't delete anything in it while jobs are in line.
   that it shows is passed to what's left. So don't start a daemon from a wrapped command.
 
 ## How it works
-A ticket is a file such as `ticket-12-writer`, which its job holds with `flock`. Tickets are numbered
+A ticket is a file such as `ticket-12-writer`, which its job holds locked. Tickets are numbered
 under a brief lock on the folder. A reader waits for the locks of the writers ahead of it, and a
 writer for those of everyone ahead. A ticket that isn't locked is abandoned, and the next job to
 arrive removes it.
 
-The command runs under a *keeper*, a second copy of this program that lasts for that one turn. The
-wrapper, the keeper and the command each hold the lock. If the keeper itself is killed, the command
-is killed with it, and the turn then lasts only for descendants that still have the ticket open.
+The command runs under a *keeper*, another copy of this program that lasts for that one turn, and the
+keeper under a third copy, the *backstop*. All three hold two locks on the ticket. The command
+inherits only one, an `flock`, so it can't unlock its own turn. If the keeper is killed, the command
+is killed with it, and the backstop holds the turn for whatever the command had started. If that's
+killed too, the turn lasts only for descendants that still have the inherited lock.
 
-A wrapper adds about 3 ms to a command. Waiters poll, so a turn may begin up to 100 ms after it's
+A wrapper adds about 4 ms to a command. Waiters poll, so a turn may begin up to 100 ms after it's
 free. A line of 200 took about a tenth of a core to wait, and one of 2,000 a core and a half.
 
 | In src/ | What it has |

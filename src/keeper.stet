@@ -1,27 +1,49 @@
-// The keeper is a second copy of this program that stands between the wrapper and its command. It
+// The keeper is another copy of this program that stands between the wrapper and its command. It
 // holds the ticket until the command and everything that it started have ended, whatever becomes of
-// the wrapper.
+// the wrapper. Its parent is one more copy, the *backstop*, which adopts those processes and does
+// the same if the keeper is killed.
 //
-// The command inherits one of the ticket's locks, in case the keeper is killed. That alone wouldn't
-// do, since ssh closes the descriptors that it inherits, and Python doesn't pass them to its
-// children.
-//
-// A socket, the *link*, joins the keeper to the wrapper. Usually the keeper just ends as the
-// command did. If it has to stay for processes that the command left, it sends the ending over the
-// link.
+// The command inherits one of the ticket's locks, in case both are killed. That alone wouldn't do,
+// since ssh closes the descriptors that it inherits, and Python doesn't pass them to its children.
 import exec
 import net
 import sockets
 import ./command { Ending, Failure }
 import ./descriptors { Handover }
 import ./label { ProcessId }
+import ./messages { Report }
 import ./relay
 
-// A keeper's arguments are this, the numbers of its link and of its ticket's lent and kept
-// descriptors, and the command.
+// The arguments after either flag are the numbers of the link and of the ticket's lent and kept
+// descriptors, and then the command.
+pub const backstop_flag = "--backstop"
 pub const flag = "--keeper"
 
+data Inherited { numbers: List<Int>, link: net.ConnId, lent: net.ConnId }
+
+pub fn run_backstop(arguments: [Text]) -> u8 {
+  link = begin(arguments).link
+  sockets.receive_signals(relay.relayed + [:chld], signals => {
+    keeper_flag: List<Text> = [flag]
+    keeper = command.start_own_copy(keeper_flag + arguments, Handover.new().start_options())
+    close_streams()
+    finish(command.wait_for_ending(keeper) else panic("nothing cancels this wait"), link, signals)
+  })
+}
+
 pub fn run(arguments: [Text]) -> u8 {
+  Inherited { numbers, link, lent } = begin(arguments)
+
+  // The command mustn't inherit the link or the kept lock, so the lent one takes their numbers.
+  handover = Handover.replacing(numbers, lent)
+  sockets.receive_signals(relay.relayed + [:chld], signals => {
+    child = command.start(arguments[3..], handover.start_options())
+    finish(wait_for_command(child, link, signals), link, signals)
+  })
+}
+
+// Signs the ticket's label, and becomes responsible for all of this process's descendants.
+fn begin(arguments: [Text]) -> Inherited {
   if arguments.size < 4 { fail not_for_users() }
   numbers = arguments[..3].filter_map(argument => argument.to_int())
   [link_number, lent_number, _] = numbers else fail not_for_users()
@@ -31,25 +53,23 @@ pub fn run(arguments: [Text]) -> u8 {
     fail Failure { message: "can't write to the ticket" }
   }
 
-  // The command mustn't inherit the link or the kept lock, so the lent one takes their numbers.
-  handover = Handover.replacing(numbers, lent)
-
   // From now on, a descendant that loses its parent becomes our child, so none gets out of sight.
   if Exec.adopt_orphans() is :failed(cause) { fail cause }
-  sockets.receive_signals(relay.relayed + [:chld], signals => {
-    child = command.start(arguments[3..], handover.start_options())
-    ending = wait_for_command(child, link, signals)
-    if has_leftovers() {
-      close_streams()
-      _ = Net.write(link, ending.encode())  // The wrapper may be gone.
-      while has_leftovers() { relay.step_for_leftovers(signals) }
-    }
-
-    ending.pass_on()
-  })
+  Inherited { numbers, link, lent }
 }
 
-fn not_for_users() -> Failure { Failure { message: "--keeper is for the wrapper's own use" } }
+// Reports the child's ending, waits for whatever it left behind, and ends as it did.
+fn finish(ending: Ending, link: net.ConnId, signals: sockets.SignalQueue) -> u8 {
+  is_staying = has_leftovers()
+  if is_staying { close_streams() }
+  _ = Net.write(link, Report { ending, is_staying }.encode())  // The wrapper may be gone.
+  while is_staying and has_leftovers() { relay.step_for_leftovers(signals) }
+  ending.pass_on()
+}
+
+fn not_for_users() -> Failure {
+  Failure { message: "that option is for the wrapper's own use" }
+}
 
 fn wait_for_command(child: exec.Child, link: net.ConnId, signals: sockets.SignalQueue) -> Ending {
   var from_wrapper = relay.Relay.new(link, signals)
@@ -78,7 +98,7 @@ fn has_leftovers() -> Bool {
   }
 }
 
-// Whoever reads the wrapper's output shouldn't have to wait for the keeper.
+// Whoever reads the wrapper's output shouldn't have to wait for this process.
 fn close_streams() {
   for stream in exec.Stream.all {
     if Exec.standard_stream(stream) is :ok(copied) { Net.close(copied) }

@@ -1,5 +1,6 @@
-// What a ticket's file says about its job. It has a line of JSON from when the job arrived, and a
-// second from its keeper. The order of the line never depends on any of this.
+// What a ticket's file says about its job. It has a line of JSON from when the job arrived, and
+// then one each from its backstop and its keeper. The order of the line never depends on any of
+// this.
 import json { Json }
 import shlex
 import unix
@@ -12,7 +13,7 @@ pub type Pid = Int where it > 0
 // The start time tells a process from a later one that's given the same pid.
 pub data ProcessId { pid: Pid, start_time: Int? }
 pub data Arrival { wrapper: ProcessId, time: Moment, command: Text }
-pub data Label { arrival: Arrival, keeper: ProcessId? = none }
+pub data Label { arrival: Arrival, backstop: ProcessId? = none, keeper: ProcessId? = none }
 
 pub ProcessId is Json { is_saved = true }
 pub Arrival is Json { is_saved = true }
@@ -55,18 +56,21 @@ fn summary(words: [Text]) -> Text {
 pub fn Arrival.line(self) -> Text { "{json.encode(self)}\n" }
 pub fn ProcessId.line(self) -> Text { "{json.encode(self)}\n" }
 
-// Returns none if the first line is damaged. The second may be only half written.
+// Returns none if the first line is damaged. The last may be only half written.
 pub fn Label.parse(contents: Str) -> Label? {
-  (first, rest) = contents.cut('\n')
-  arrival = try json.try_decode<Arrival>(first)
-  second = rest else return Label { arrival }
-  Label { arrival, keeper: json.try_decode<ProcessId>(second.cut('\n').0) }
+  lines = contents.lines()
+  Label {
+    arrival: try json.try_decode<Arrival>(try lines.first()),
+    backstop: json.try_decode<ProcessId>(lines.get(1) else ""),
+    keeper: json.try_decode<ProcessId>(lines.get(2) else ""),
+  }
 }
 
-test "a label reads back" (arrival: Arrival, keeper: ProcessId) {
+test "a label reads back" (arrival: Arrival, backstop: ProcessId, keeper: ProcessId) {
   expect Label.parse(arrival.line()) == Label { arrival }
-  expect Label.parse(arrival.line() + keeper.line().first_bytes(5)) == Label { arrival }
-  expect Label.parse(arrival.line() + keeper.line()) == Label { arrival, keeper }
+  begun = arrival.line() + backstop.line()
+  expect Label.parse(begun + keeper.line().first_bytes(5)) == Label { arrival, backstop }
+  expect Label.parse(begun + keeper.line()) == Label { arrival, backstop, keeper }
 }
 
 test "a command is quoted as a shell would need it, and a long one is cut" {

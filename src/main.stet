@@ -10,8 +10,10 @@ import ./queue { GaveUp, Queue }
 import ./status
 import ./wrapper
 
-// A wrapper starts nothing until its turn has come.
-claim before command.start_own_copy(_, _) { Queue.wait_for_turn returned _ }
+// A wrapper starts nothing until its turn has come. A backstop is only started by a wrapper.
+claim before command.start_own_copy(_, _) {
+  Queue.wait_for_turn returned _ or keeper.begin returned _
+}
 
 // Runs commands in the order that they arrive. Neighboring readers run together, and a writer runs
 // alone. QUEUE is a folder that they all share.
@@ -56,7 +58,8 @@ fn refuse_nesting(queue: Queue, held: [Ticket]) {
   ancestors = label.ancestors()
   for ticket in held {
     if held.any(other => ticket.waits_for(other)) { continue }  // It has started nothing yet.
-    if queue.label(ticket)?.keeper is some(process) and ancestors.has(process) {
+    running = queue.label(ticket) else continue
+    if ancestors.any(process => running.keeper == process or running.backstop == process) {
       fail Failure {
         message: "can't join this queue from inside the job with ticket {ticket.number}",
       }
@@ -83,6 +86,7 @@ fn show_status(folder: Path) -> u8 {
 
 fn serve() -> u8 {
   arguments = Env.args().map(argument => Text("{argument}"))
+  if arguments.first() == keeper.backstop_flag { return keeper.run_backstop(arguments[1..]) }
   if arguments.first() == keeper.flag { return keeper.run(arguments[1..]) }
 
   request = cli.read<Request>("turns") catch e {

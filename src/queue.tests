@@ -88,9 +88,11 @@ test "a folder with a ticket's or a draft's name is no obstacle, and keeps what'
 test "a job's label can be read, and one that's damaged still holds its place" {
   queue = new_queue()
   place = queue.arrive(:writer)
-  keeper = ProcessId { pid: 101, start_time: 2 }
-  place.lent.add(keeper.line())
-  expect queue.jobs() == [Job { ticket: place.ticket, label: Label { arrival: anyone, keeper } }]
+  backstop = ProcessId { pid: 101, start_time: 2 }
+  keeper = ProcessId { pid: 102, start_time: 2 }
+  place.lent.add(backstop.line() + keeper.line())
+  signed = Label { arrival: anyone, backstop, keeper }
+  expect queue.jobs() == [Job { ticket: place.ticket, label: signed }]
   place.lent.write_at(0, "scribble")
   expect queue.jobs() == [Job { ticket: place.ticket, label: none }]
 }

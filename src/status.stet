@@ -14,11 +14,12 @@ pub fn render(jobs: [Job], now: Moment, is_running: fn(ProcessId) -> Bool) -> Te
   for job in jobs {
     var state = describe_state(job.ticket.blockers(held), job.label)
     var pid = "?", age = "?", command = "?"
-    if job.label is some(Label { arrival, keeper }) {
+    if job.label is some(Label { arrival, keeper, backstop: _ }) {
       age = describe_age(now - arrival.time)
       command = arrival.command
 
-      // The process that's shown is the one to signal.
+      // The process that's shown is the one to signal. That's never the backstop, since someone
+      // who kills each pid in turn would then end the turn under processes that are still running.
       if is_running(arrival.wrapper) {
         pid = "{arrival.wrapper.pid}"
       } else {

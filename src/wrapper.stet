@@ -8,39 +8,50 @@ import tasks
 import ./command { Ending, Failure }
 import ./descriptors { Handover }
 import ./keeper
+import ./messages { Report, report_size }
 import ./queue { Place }
 import ./relay
 
 // Until this is called, a signal has its usual effect, so it takes a waiter out of the line.
 pub fn run(place: Place, words: [Text]) -> Ending {
   sockets.receive_signals(relay.relayed, signals => {
-    (child, link) = start_keeper(place, words)
-    relay_signals(link, signals) else {
-      command.wait_for_ending(child) else panic("nothing cancels this wait")
-    }
+    (backstop, link) = start_backstop(place, words)
+    reports = relay_signals(link, signals)
+
+    // The first report is the keeper's, unless that was killed before the command ended.
+    if reports.any(report => report.is_staying) { return reports[0].ending }
+    backstop_ending = command.wait_for_ending(backstop) else panic("nothing cancels this wait")
+    reports.first()?.ending else backstop_ending
   })
 }
 
-// Reports our signals to the keeper, until it sends the command's ending. Returns none if the link
-// closes first, as it does when the keeper ends.
-fn relay_signals(link: net.Conn, signals: sockets.SignalQueue) -> Ending? {
-  var message = List<u8>()
+// Sends our signals to the keeper, and returns the reports that come back. It stops when one says
+// that its sender is staying on, or when the keeper and the backstop have both ended.
+fn relay_signals(link: net.Conn, signals: sockets.SignalQueue) -> List<Report> {
+  var reports = List<Report>(), message = List<u8>()
   loop {
-    (outcome, received) = tasks.race(() => Net.read(link, edit message, 2), () => signals.next())
-    if Ending.decode(message) is some(ending) { return ending }
-    if outcome is :closed | :malformed { return none }
+    missing = report_size - message.size
+    (outcome, received) =
+      tasks.race(() => Net.read(link, edit message, missing), () => signals.next())
+    if Report.decode(message) is some(report) {
+      reports.push(report)
+      message.clear()
+      if report.is_staying { return reports }
+    }
 
-    // If this fails, the keeper has ended, and the next read says so.
+    if outcome is :closed | :malformed { return reports }
+
+    // If this fails, they've ended, and the next read says so.
     if received is some(signal) { _ = Net.write(link, [u8(signal.number)]) }
   }
 }
 
-// Returns the keeper, and our end of its link.
-fn start_keeper(place: Place, words: [Text]) -> (exec.ChildId, net.Conn) {
+// Returns the backstop, which starts the keeper, and our end of the link.
+fn start_backstop(place: Place, words: [Text]) -> (exec.ChildId, net.Conn) {
   :ok(ours, theirs) = take Sockets.pair() else fail Failure { message: "can't open a socket" }
   lent = copy_for_child(place.lent)
   kept = copy_for_child(place.kept)
-  var handover = Handover.new(), arguments: List<Text> = [keeper.flag]
+  var handover = Handover.new(), arguments: List<Text> = [keeper.backstop_flag]
   for descriptor in [theirs.id(), lent.id(), kept.id()] {
     arguments.push("{handover.add(descriptor)}")
   }

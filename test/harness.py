@@ -41,6 +41,13 @@ def children_of(pid):
     return found
 
 
+def helpers_of(wrapper):
+    """Returns the pids of a running job's backstop and keeper."""
+    [backstop] = children_of(wrapper.pid)
+    [keeper] = children_of(backstop)
+    return backstop, keeper
+
+
 def stop_session(process):
     try:
         os.killpg(process.pid, signal.SIGKILL)

@@ -2,10 +2,12 @@
 """A turn lasts as long as the job does, whichever of its processes are killed."""
 import os
 import signal
+import subprocess
 import sys
 import unittest
+from pathlib import Path
 
-from harness import Case, children_of, eventually, gated
+from harness import PATIENCE, PROGRAM, Case, children_of, eventually, gated, helpers_of
 
 
 def python(code):
@@ -28,6 +30,19 @@ class Killing(Case):
     def kill_wrapper(self, wrapper):
         wrapper.kill()
         self.expect_status(wrapper, -signal.SIGKILL)
+
+    def kill(self, wrapper, *names):
+        """Kills some of a job's processes, in this order."""
+        backstop, keeper = helpers_of(wrapper)
+        pids = dict(wrapper=wrapper.pid, backstop=backstop, keeper=keeper)
+        for name in names:
+            os.kill(pids[name], signal.SIGKILL)
+
+    def start_worker(self, line=gated("worker")):
+        """Returns the wrapper of a command whose child doesn't inherit the ticket."""
+        wrapper = self.join("write", *python(f"subprocess.run({line!r}, shell=True); exit(7)"))
+        self.expect_started("worker")
+        return wrapper
 
     def test_a_command_outlives_its_wrapper(self):
         wrapper = self.job("write", "update")
@@ -70,9 +85,8 @@ class Killing(Case):
         self.expect_turn_lasts("daemon")
 
     def test_a_worker_outlives_a_killed_command(self):
-        wrapper = self.join("write", *python(f"subprocess.run({gated('worker')!r}, shell=True)"))
-        self.expect_started("worker")
-        [keeper] = children_of(wrapper.pid)
+        wrapper = self.start_worker()
+        _, keeper = helpers_of(wrapper)
         [command] = children_of(keeper)
         os.kill(command, signal.SIGKILL)
         self.expect_status(wrapper, -signal.SIGKILL)
@@ -81,10 +95,52 @@ class Killing(Case):
     def test_a_worker_outlives_a_killed_keeper(self):
         wrapper = self.join("write", "sh", "-c", f"({gated('worker')}) & wait")
         self.expect_started("worker")
-        [keeper] = children_of(wrapper.pid)
+        _, keeper = helpers_of(wrapper)
         os.kill(keeper, signal.SIGKILL)
         self.expect_status(wrapper, -signal.SIGKILL)
         self.expect_turn_lasts("worker")
+
+    def test_a_worker_without_the_ticket_outlives_the_keeper(self):
+        wrapper = self.start_worker()
+        self.kill(wrapper, "keeper")
+        self.expect_status(wrapper, -signal.SIGKILL)
+        self.expect_turn_lasts("worker")
+
+    def test_a_worker_without_the_ticket_outlives_the_wrapper_and_the_keeper(self):
+        self.kill(self.start_worker(), "wrapper", "keeper")
+        self.expect_turn_lasts("worker")
+
+    def test_a_worker_without_the_ticket_outlives_the_wrapper_and_the_backstop(self):
+        self.kill(self.start_worker(), "wrapper", "backstop")
+        self.expect_turn_lasts("worker")
+
+    def test_a_killed_backstop_costs_neither_the_turn_nor_the_exit_status(self):
+        wrapper = self.start_worker()
+        self.kill(wrapper, "backstop")
+        self.expect_turn_lasts("worker")
+        self.expect_status(wrapper, 7)
+
+    def test_a_worker_with_the_ticket_outlives_all_three(self):
+        wrapper = self.join("write", "sh", "-c", f"({gated('worker')}) & wait")
+        self.expect_started("worker")
+        self.kill(wrapper, "wrapper", "backstop", "keeper")
+        self.expect_turn_lasts("worker")
+
+    def test_a_command_that_closes_its_descriptors_dies_with_all_three(self):
+        code = "os.closerange(3, 999); open('job.started', 'w'); os.execvp('sleep', ['sleep', '60'])"
+        wrapper = self.join("write", *python(code), stdout=subprocess.PIPE)
+        self.expect_started("job")
+        self.kill(wrapper, "wrapper", "backstop", "keeper")
+        self.assertEqual(wrapper.communicate(timeout=PATIENCE)[0], b"")
+
+    def test_a_worker_that_has_lost_its_keeper_cannot_wait_for_its_own_job(self):
+        inner = f"'{PROGRAM}' write queue true 2> /dev/null; echo $? > status; touch after.started"
+        wrapper = self.start_worker(f"{gated('worker')}; {inner}")
+        self.kill(wrapper, "keeper")
+        self.expect_status(wrapper, -signal.SIGKILL)
+        self.release("worker")
+        self.expect_started("after")
+        self.assertEqual(Path("status").read_text(), "125\n")
 
     def test_a_job_that_is_killed_outright_frees_the_line(self):
         wrapper = self.job("write", "update")
@@ -96,7 +152,7 @@ class Killing(Case):
     def test_orphans_are_reaped_while_the_command_runs(self):
         wrapper = self.join("read", "sh", "-c", f"(true &); (true &); {gated('job')}")
         self.expect_started("job")
-        [keeper] = children_of(wrapper.pid)
+        _, keeper = helpers_of(wrapper)
         eventually(lambda: len(children_of(keeper)) == 1, "the orphans to be reaped")
 
 

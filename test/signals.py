@@ -10,7 +10,7 @@ import time
 import unittest
 from pathlib import Path
 
-from harness import PATIENCE, PROGRAM, Case, children_of, default_signals, eventually, gated
+from harness import PATIENCE, PROGRAM, Case, default_signals, eventually, gated, helpers_of
 
 # Logs each signal, and exits with 3 at SIGTERM. The wakeup pipe gets a byte for every delivery.
 LISTENER = """
@@ -124,11 +124,21 @@ class Signals(Case):
     def test_sigterm_to_the_keeper_stops_a_job_that_has_lost_its_wrapper(self):
         wrapper = self.job("write", "orphan")
         self.expect_started("orphan")
-        [keeper] = children_of(wrapper.pid)
+        _, keeper = helpers_of(wrapper)
         wrapper.kill()
         wrapper.wait()
         self.job("write", "next")
         os.kill(keeper, signal.SIGTERM)
+        self.expect_started("next")
+
+    def test_sigterm_to_the_backstop_stops_what_a_killed_keeper_left(self):
+        wrapper = self.join("write", "sh", "-c", "sleep 60 & touch job.started; wait")
+        self.expect_started("job")
+        backstop, keeper = helpers_of(wrapper)
+        os.kill(keeper, signal.SIGKILL)
+        self.job("write", "next")
+        self.expect_waiting("next")
+        os.kill(backstop, signal.SIGTERM)
         self.expect_started("next")
 
     def test_sigterm_to_the_keeper_stops_what_a_command_left(self):

@@ -5,7 +5,7 @@ import re
 import signal
 import unittest
 
-from harness import Case, children_of
+from harness import Case, helpers_of
 
 
 class Status(Case):
@@ -27,7 +27,7 @@ class Status(Case):
             (3, "reader", last.pid, "waiting for 2"),
         ])
 
-        [keeper] = children_of(first.pid)
+        _, keeper = helpers_of(first)
         for wrapper in (first, update):
             wrapper.kill()
             wrapper.wait()
