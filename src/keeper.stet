@@ -15,14 +15,15 @@ import ./messages { Report }
 import ./relay
 
 // The arguments after either flag are the numbers of the link and of the ticket's lent and kept
-// descriptors, and then the command.
+// descriptors.
 pub const backstop_flag = "--backstop"
 pub const flag = "--keeper"
 
 data Inherited { numbers: List<Int>, link: net.ConnId, lent: net.ConnId }
 
 pub fn run_backstop(arguments: [Text]) -> u8 {
-  link = begin(arguments).link
+  Inherited { link, lent, numbers: _ } = inherit(arguments)
+  take_charge(lent)
   sockets.receive_signals(relay.relayed + [:chld], signals => {
     keeper_flag: List<Text> = [flag]
     keeper = command.start_own_copy(keeper_flag + arguments, Handover.new().start_options())
@@ -32,30 +33,33 @@ pub fn run_backstop(arguments: [Text]) -> u8 {
 }
 
 pub fn run(arguments: [Text]) -> u8 {
-  Inherited { numbers, link, lent } = begin(arguments)
+  Inherited { numbers, link, lent } = inherit(arguments)
+  words = messages.receive_command(link) else return command.wrapper_failed
+  take_charge(lent)
 
   // The command mustn't inherit the link or the kept lock, so the lent one takes their numbers.
   handover = Handover.replacing(numbers, lent)
   sockets.receive_signals(relay.relayed + [:chld], signals => {
-    child = command.start(arguments[3..], handover.start_options())
+    child = command.start(words, handover.start_options())
     finish(wait_for_command(child, link, signals), link, signals)
   })
 }
 
+fn inherit(arguments: [Text]) -> Inherited {
+  numbers = arguments.filter_map(argument => argument.to_int())
+  [link, lent, _] = numbers
+    else fail Failure { message: "that option is for the wrapper's own use" }
+  Inherited { numbers, link: descriptors.inherited(link), lent: descriptors.inherited(lent) }
+}
+
 // Signs the ticket's label, and becomes responsible for all of this process's descendants.
-fn begin(arguments: [Text]) -> Inherited {
-  if arguments.size < 4 { fail not_for_users() }
-  numbers = arguments[..3].filter_map(argument => argument.to_int())
-  [link_number, lent_number, _] = numbers else fail not_for_users()
-  link = descriptors.inherited(link_number)
-  lent = descriptors.inherited(lent_number)
+fn take_charge(lent: net.ConnId) {
   if Net.write(lent, ProcessId.own().line()) is not :sent {
     fail Failure { message: "can't write to the ticket" }
   }
 
   // From now on, a descendant that loses its parent becomes our child, so none gets out of sight.
   if Exec.adopt_orphans() is :failed(cause) { fail cause }
-  Inherited { numbers, link, lent }
 }
 
 // Reports the child's ending, waits for whatever it left behind, and ends as it did.
@@ -65,10 +69,6 @@ fn finish(ending: Ending, link: net.ConnId, signals: sockets.SignalQueue) -> u8 
   _ = Net.write(link, Report { ending, is_staying }.encode())  // The wrapper may be gone.
   while is_staying and has_leftovers() { relay.step_for_leftovers(signals) }
   ending.pass_on()
-}
-
-fn not_for_users() -> Failure {
-  Failure { message: "that option is for the wrapper's own use" }
 }
 
 fn wait_for_command(child: exec.Child, link: net.ConnId, signals: sockets.SignalQueue) -> Ending {

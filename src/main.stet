@@ -12,7 +12,7 @@ import ./wrapper
 
 // A wrapper starts nothing until its turn has come. A backstop is only started by a wrapper.
 claim before command.start_own_copy(_, _) {
-  Queue.wait_for_turn returned _ or keeper.begin returned _
+  Queue.wait_for_turn returned _ or keeper.inherit returned _
 }
 
 // Runs commands in the order that they arrive. Neighboring readers run together, and a writer runs

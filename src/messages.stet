@@ -1,5 +1,9 @@
 // The *link* is a socket with the wrapper at one end, and its backstop and keeper at the other.
-// The wrapper sends signals down it (see relay.stet), and each of the others sends back one report.
+// The wrapper sends the command down it, and then signals (see relay.stet). Each of the others
+// sends back one report.
+import bytes
+import net
+import tasks
 import ./command { Ending }
 
 pub const report_size = 3
@@ -17,4 +21,34 @@ pub fn Report.encode(self) -> [u8; 3] {
 pub fn Report.decode(message: [u8]) -> Report? {
   if message.size != report_size { return none }
   Report { ending: try Ending.decode(message[..2]), is_staying: message[2] == 1 }
+}
+
+// The command isn't among the arguments of the backstop and the keeper, or `pkill -f update.py`
+// would kill them along with it, and leave nobody to hold the turn for its children.
+pub fn send_command(link: net.Conn, words: List<Text>) {
+  encoded = bytes.encode(words)
+  var message = List<u8>()
+  message.put_be32(u32(encoded.size))
+  message.extend(encoded)
+
+  // A write gives up after 30 s by default, and the job may be suspended for longer.
+  outcome = tasks.idle_write_timeout(forever, () => Net.write(link, message))
+  if outcome is not :sent { Net.shutdown(link) }  // The keeper mustn't wait for the rest.
+}
+
+// Returns none if the wrapper was killed before it had sent all of it.
+pub fn receive_command(link: net.ConnId) -> List<Text>? {
+  size = try (try read_exactly(link, 4)).be32(0)
+  words = try bytes.try_decode<List<Text>>(try read_exactly(link, size))
+  if words.is_empty() { none } else { words }
+}
+
+fn read_exactly(link: net.ConnId, size: Int) -> List<u8>? {
+  var received = List<u8>()
+  while received.size < size {
+    missing = size - received.size
+    if Net.read(link, edit received, missing) is not :ok(_) { return none }
+  }
+
+  received
 }

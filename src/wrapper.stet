@@ -15,7 +15,8 @@ import ./relay
 // Until this is called, a signal has its usual effect, so it takes a waiter out of the line.
 pub fn run(place: Place, words: [Text]) -> Ending {
   sockets.receive_signals(relay.relayed, signals => {
-    (backstop, link) = start_backstop(place, words)
+    (backstop, link) = start_backstop(place)
+    messages.send_command(link, words)
     reports = relay_signals(link, signals)
 
     // The first report is the keeper's, unless that was killed before the command ended.
@@ -47,7 +48,7 @@ fn relay_signals(link: net.Conn, signals: sockets.SignalQueue) -> List<Report> {
 }
 
 // Returns the backstop, which starts the keeper, and our end of the link.
-fn start_backstop(place: Place, words: [Text]) -> (exec.ChildId, net.Conn) {
+fn start_backstop(place: Place) -> (exec.ChildId, net.Conn) {
   :ok(ours, theirs) = take Sockets.pair() else fail Failure { message: "can't open a socket" }
   lent = copy_for_child(place.lent)
   kept = copy_for_child(place.kept)
@@ -56,7 +57,7 @@ fn start_backstop(place: Place, words: [Text]) -> (exec.ChildId, net.Conn) {
     arguments.push("{handover.add(descriptor)}")
   }
 
-  (command.start_own_copy(arguments + words, handover.start_options()), ours)
+  (command.start_own_copy(arguments, handover.start_options()), ours)
 }
 
 // The copy shares the file's lock, and writes at its end.

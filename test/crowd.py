@@ -74,5 +74,15 @@ class Crowd(Case):
         result = self.turns("read", "queue", "sh", "-c", "echo $#", "sh", *words)
         self.assertEqual(result, (0, b"10000\n", b""))
 
+    def test_a_killed_wrapper_never_leaves_part_of_a_command_to_run(self):
+        words = ["x" * 99] * 10000
+        command = "sh", "-c", "echo $# >> counts", "sh", *words
+        for step in range(50):
+            wrapper = self.spawn(PROGRAM, "read", "queue", *command)
+            time.sleep(step / 500)
+            wrapper.kill()
+        self.assertEqual(self.turns("write", "queue", *command)[0], 0)
+        self.assertEqual(set(Path("counts").read_text().split()), {"10000"})
+
 
 unittest.main()

@@ -120,6 +120,18 @@ class Killing(Case):
         self.expect_turn_lasts("worker")
         self.expect_status(wrapper, 7)
 
+    def test_a_worker_outlives_a_kill_of_everything_that_names_its_command(self):
+        wrapper = self.start_worker()
+        backstop, keeper = helpers_of(wrapper)
+        named = [
+            pid for pid in (wrapper.pid, backstop, keeper, *children_of(keeper))
+            if b"subprocess.run" in Path(f"/proc/{pid}/cmdline").read_bytes()
+        ]
+        for pid in named:  # as pkill -9 -f does
+            os.kill(pid, signal.SIGKILL)
+        self.expect_status(wrapper, -signal.SIGKILL)
+        self.expect_turn_lasts("worker")
+
     def test_a_worker_with_the_ticket_outlives_all_three(self):
         wrapper = self.join("write", "sh", "-c", f"({gated('worker')}) & wait")
         self.expect_started("worker")
