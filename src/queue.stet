@@ -66,20 +66,63 @@ pub fn Queue.open_to_read(path: Path) -> Queue { Queue { folder: io.Folder.open_
 
 // Returns the tickets in the folder, held or not, from the earliest on.
 fn Queue.issued(self) -> List<Ticket> {
+  claim if succeeds {
+    any io.Folder.list_names(folder, path) returned names {
+      identical(folder, @folder) and path == "" and every name in names {
+        if parse_file_name(name) is some(ticket) { result.has(ticket) }
+      }
+    }
+  }
+
   @folder.list_names().filter_map(name => parse_file_name(name)).sorted_by(ticket => ticket.number)
 }
 
 // Takes the next ticket. Someone who is suspended while they take theirs holds this up, so it needs
 // a deadline too.
 pub fn Queue.join(self, role: Role, arrival: Arrival, deadline: MonotonicTime) -> Place {
-  // A ticket has no name until it's locked, and nobody who was in the folder is overlooked.
-  claim before io.Folder.rename_new(_, _, _, _, _) { io.File.lock returned _ }
+  // All that it does in the folder is done by `issue`, under an exclusive lock on that folder.
+  claim never uses files except [io.Folder.lock, Queue.issue]
+  claim before Queue.issue(queue, issuing, _, _) {
+    identical(queue, self) and any io.Folder.lock(folder, _, is_shared) returned lock {
+      identical(folder, @folder) and not is_shared and identical(lock, issuing)
+    }
+  }
+
   claim if succeeds {
-    result.ticket.role == role and Queue.issued returned result.ahead
+    result.ticket.role == role and any Queue.issue returned place { identical(place, result) }
   }
 
   wait = max(deadline - Clock.monotonic(), least_wait_to_join)
-  _issuing = @folder.lock(wait) catch io.Error { reason: :busy, .. } { fail GaveUp {} }
+  issuing = @folder.lock(wait) catch io.Error { reason: :busy, .. } { fail GaveUp {} }
+  @issue(issuing, role, arrival)
+}
+
+// The folder's lock is only borrowed, so it can't be dropped between the listing and the naming.
+fn Queue.issue(self, _issuing: io.Lock, role: Role, arrival: Arrival) -> Place {
+  // No lock is let go of or shared by hand, either.
+  claim never uses FileControl.flock except [io.File.lock]
+  claim before io.File.lock(_, _, is_shared) { not is_shared }
+  claim before Disk.lock(_, _, _, mode) { mode is :exclusive }
+
+  // A file only gets a ticket's name once it has both locks.
+  claim before io.Folder.rename_new(_, draft, _, _, _) {
+    (any io.Folder.create_new(path: name) returned lent {
+      name == draft and any io.File.lock(file) returned _ { identical(file, lent) }
+    })
+      and any io.Folder.open_to_write(path: name) returned kept {
+        name == draft and any lock_first_byte(file) returned _ { identical(file, kept) }
+      }
+  }
+
+  // The place has those locks and that name, and nobody who was in the folder is overlooked.
+  claim if succeeds {
+    result.ticket.role == role
+      and Queue.issued returned result.ahead
+      and (every io.File.lock(file, _, _) returned _ { identical(file, result.lent) })
+      and (every lock_first_byte(file, _) returned _ { identical(file, result.kept) })
+      and any io.Folder.rename_new(_, _, name, _, _) returned _ { name == file_name(result.ticket) }
+  }
+
   ahead = @issued()
   ticket = line.next_ticket(ahead, role) else fail @folder.error("", :too_many)
   draft = @clear_draft()
@@ -97,6 +140,12 @@ pub fn Queue.join(self, role: Role, arrival: Arrival, deadline: MonotonicTime) -
 
 // Fails with :busy at once if someone else's lock is in the way.
 fn lock_first_byte(file: io.File, mode: system.Lock) {
+  claim if succeeds {
+    any Disk.lock(handle, at, _, taken) returned :done {
+      identical(handle, file.handle) and at == 0 and taken == mode
+    }
+  }
+
   if Disk.lock(file.handle, 0, 1, mode) is :failed(cause) { fail file.error(cause) }
 }
 
@@ -120,18 +169,47 @@ fn Queue.remove_if_possible(self, name: Str) -> Bool {
 // Returns none if the ticket has been swept up. A folder, a pipe or a link with its name is none
 // too, since no job can have been issued that.
 fn Queue.open_ticket(self, ticket: Ticket) -> io.File? {
+  claim before io.Folder.open(folder, name) {
+    identical(folder, @folder) and name == file_name(ticket)
+  }
+
+  claim if succeeds {
+    if result is some(file) {
+      any io.Folder.open returned opened { identical(opened, file) }
+    } else {
+      io.Folder.open failed io.Error { reason: :missing | :is_folder | :not_file | :link, .. }
+    }
+  }
+
   @folder.open(file_name(ticket)) catch e {
     if e.reason is :missing | :is_folder | :not_file | :link { return none }
     fail e
   }
 }
 
+spec fn got_both_locks(file: io.File) -> Bool {
+  (any lock_first_byte(locked, mode) returned _ { identical(locked, file) and mode is :shared })
+    and any io.File.lock(locked, _, is_shared) returned _ { identical(locked, file) and is_shared }
+}
+
+spec fn was_refused_a_lock(file: io.File) -> Bool {
+  (any lock_first_byte(tried, _) failed e { identical(tried, file) and e.reason is :busy })
+    or any io.File.lock(tried, _, _) failed e { identical(tried, file) and e.reason is :busy }
+}
+
 // Fails if it can't tell.
 fn Queue.is_abandoned(self, ticket: Ticket) -> Bool {
-  // Only the lock decides, and never a ticket's age or its pid.
-  claim if succeeds and result {
-    io.File.lock returned _
-      or io.Folder.open failed io.Error { reason: :missing | :is_folder | :not_file | :link, .. }
+  // Only the locks on this ticket's own file decide, and never its age or its pid.
+  claim if succeeds {
+    any Queue.open_ticket(queue, opened) returned found {
+      identical(queue, self)
+        and opened == ticket
+        and if found is some(file) {
+          if result { got_both_locks(file) } else { was_refused_a_lock(file) }
+        } else {
+          result
+        }
+    }
   }
 
   file = @open_ticket(ticket) else return true
@@ -167,6 +245,8 @@ pub fn Queue.sweep(self, place: Place) -> List<Ticket> {
     place.ahead.has(ticket) and Queue.is_abandoned(ticket: ticket) returned true
   }
 
+  claim never uses files except [Queue.is_abandoned, Queue.discard]
+
   var held = List<Ticket>()
   for ticket in place.ahead {
     if @is_abandoned(ticket) { @discard(ticket) } else { held.push(ticket) }
@@ -176,6 +256,9 @@ pub fn Queue.sweep(self, place: Place) -> List<Ticket> {
 }
 
 fn Queue.discard(self, ticket: Ticket) {
+  claim before io.Folder.remove(_, name, _) { name == file_name(ticket) }
+  claim never uses files except [io.Folder.remove]
+
   _ = @remove_if_possible(file_name(ticket))  // If it stays, it's in nobody's way.
 }
 
