@@ -22,6 +22,9 @@ pub const flag = "--keeper"
 data Inherited { numbers: List<Int>, link: net.ConnId, lent: net.ConnId }
 
 pub fn run_backstop(arguments: [Text]) -> u8 {
+  claim before command.start_own_copy(_, _) { Exec.adopt_orphans returned :done }
+  claim after command.start_own_copy(_, _) returned _ { saw_everything_end() }
+
   Inherited { link, lent, numbers: _ } = inherit(arguments)
   take_charge(lent)
   sockets.receive_signals(relay.relayed + [:chld], signals => {
@@ -33,6 +36,9 @@ pub fn run_backstop(arguments: [Text]) -> u8 {
 }
 
 pub fn run(arguments: [Text]) -> u8 {
+  claim before command.start(_, _) { Exec.adopt_orphans returned :done }
+  claim after command.start(_, _) returned _ { saw_everything_end() }
+
   Inherited { numbers, link, lent } = inherit(arguments)
   words = messages.receive_command(link) else return command.wrapper_failed
   take_charge(lent)
@@ -43,6 +49,12 @@ pub fn run(arguments: [Text]) -> u8 {
     child = command.start(words, handover.start_options())
     finish(wait_for_command(child, link, signals), link, signals)
   })
+}
+
+// Neither process may return or fail, and so give up the ticket, until this is true.
+spec fn saw_everything_end() -> Bool {
+  command.wait_for_ending returned some(_)
+    and after command.wait_for_ending(_) returned _ { has_leftovers returned false }
 }
 
 fn inherit(arguments: [Text]) -> Inherited {
@@ -88,6 +100,10 @@ fn reap_orphans() {
 
 // Whether any process that the command started may still be running.
 fn has_leftovers() -> Bool {
+  claim if not result {
+    last Exec.adopted returned :ok([]) and last Exec.unreaped returned :ok([])
+  }
+
   loop {
     reap_orphans()
     :ok([]) = Exec.adopted() else return true

@@ -6,13 +6,42 @@ import ./command { Failure }
 import ./keeper
 import ./label { Arrival }
 import ./line { Role, Ticket }
-import ./queue { GaveUp, Queue }
+import ./queue { GaveUp, Place, Queue }
 import ./status
 import ./wrapper
 
 // A wrapper starts nothing until its turn has come. A backstop is only started by a wrapper.
 claim before command.start_own_copy(_, _) {
   Queue.wait_for_turn returned _ or keeper.inherit returned _
+}
+
+// The place that a job runs in is the one that it took and waited for, in the queue and the role
+// that its command line gave.
+claim before wrapper.run(place, _) {
+  any cli.read<Request>(_, _, _, _, _) returned request {
+    match request {
+      :read(run) => place.ticket.role is :reader and has_turn(place, run)
+      :write(run) => place.ticket.role is :writer and has_turn(place, run)
+      :status(_) => false
+    }
+  }
+}
+
+// A wrapper has no other way to start anything.
+claim never uses Exec.spawn except [wrapper.run, keeper.run_backstop, keeper.run]
+claim before keeper.run_backstop(_) { cli.read never called }
+claim before keeper.run(_) { cli.read never called }
+
+spec fn has_turn(place: Place, run: Run) -> Bool {
+  any Queue.open(path) returned queue {
+    identical(path, run.queue.path())
+      and (any Queue.join(joined) returned taken {
+        identical(joined, queue) and identical(taken, place)
+      })
+      and any Queue.wait_for_turn(watched, waiting) returned _ {
+        identical(watched, queue) and identical(waiting, place)
+      }
+  }
 }
 
 // Runs commands in the order that they arrive. Neighboring readers run together, and a writer runs

@@ -14,6 +14,13 @@ import ./relay
 
 // Until this is called, a signal has its usual effect, so it takes a waiter out of the line.
 pub fn run(place: Place, words: [Text]) -> Ending {
+  // The one process that it starts is handed both of this place's locks.
+  claim never uses Exec.spawn except [command.start_own_copy]
+  claim command.start_own_copy.calls.size <= 1
+  claim before command.start_own_copy(_, options) {
+    hands_over(options, place.lent) and hands_over(options, place.kept)
+  }
+
   sockets.receive_signals(relay.relayed, signals => {
     (backstop, link) = start_backstop(place)
     messages.send_command(link, words)
@@ -24,6 +31,13 @@ pub fn run(place: Place, words: [Text]) -> Ending {
     backstop_ending = command.wait_for_ending(backstop) else panic("nothing cancels this wait")
     reports.first()?.ending else backstop_ending
   })
+}
+
+spec fn hands_over(options: exec.Start, file: io.File) -> Bool {
+  any Exec.from_file(handle, _) returned :ok(copied) {
+    identical(handle, file.handle)
+      and any passed in options.extra_fds { identical(passed, copied.id()) }
+  }
 }
 
 // Sends our signals to the keeper, and returns the reports that come back. It stops when one says
