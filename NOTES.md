@@ -9,6 +9,9 @@
 - **Does a process that a command leaves behind still have its turn?** Here it does, since it may
   still be working on the tiles. The price is that a command which starts a daemon holds up the line
   until that daemon ends.
+- **Does rule 6 mean every signal?** The runtime can't catch some, so they aren't passed along.
+  SIGPIPE, SIGXFSZ and SIGURG are dropped, and SIGTTIN and SIGTTOU are left to job control. SIGABRT
+  and the faults, such as SIGSEGV, kill the wrapper as SIGKILL does, and the command keeps its turn.
 - **Is the shared folder shared between machines?** Here it's shared between the users of one
   machine. On NFS or SMB, the lock under which tickets are issued may not reach other machines.
 

@@ -161,3 +161,49 @@ test "the deadline covers the wait for a ticket" {
   expect queue.join(:reader, anyone, in_time(1m)) fails GaveUp {}
   expect held_names(queue) == ""
 }
+
+// A step's number picks one of the jobs that are in line.
+type Step = arrive(Role) | die(u8) | unlock_lent(u8) | sweep(u8) | plant_folder
+type Steps = List<Step> where it.size <= 24
+
+test "the queue on disk agrees with a plain list of the living, in order of arrival" (
+  steps: Steps,
+) {
+  queue = new_queue()
+  var living = List<(Role, Place)>(), issued = 0
+  for step in steps {
+    match step {
+      :arrive(role) => {
+        place = queue.arrive(role)
+        issued += 1
+        expect place.ticket == Ticket { number: issued, role }
+        living.push((role, place))
+      }
+      :plant_folder => {
+        issued += 1
+        io.make_folders("queue/ticket-{issued}-writer")
+      }
+      :die(_) | :unlock_lent(_) | :sweep(_) if living.is_empty() => {}
+      :die(n) => _ = living.remove(Int(n) % living.size)
+      :unlock_lent(n) => living[Int(n) % living.size].1.lent.unlock()
+      :sweep(n) => _ = queue.sweep(living[Int(n) % living.size].1)
+    }
+
+    expect queue.jobs().map(job => job.ticket) == living.map(job => job.1.ticket)
+    for position, job in living {
+      if position == 0 or living[..position + 1].all(other => other.0 == :reader) {
+        expect queue.wait_for_turn(job.1, in_time(0s)) succeeds
+      } else {
+        expect queue.wait_for_turn(job.1, in_time(0s)) fails GaveUp {}
+      }
+    }
+  }
+}
+
+test "a ticket whose lock can't be tested isn't taken for abandoned" {
+  queue = new_queue()
+  _running = queue.arrive(:writer)
+  waiting = queue.arrive(:writer)
+  Disk.lock.answer_next(:failed(each(:denied, :unsupported, :other)))
+  expect queue.wait_for_turn(waiting, in_time(0s)) fails io.Error { .. }
+}

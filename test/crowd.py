@@ -2,13 +2,14 @@
 """Many jobs at once. The commands check for overlaps themselves, with a lock of their own."""
 import os
 import random
+import signal
 import subprocess
 import threading
 import time
 import unittest
 from pathlib import Path
 
-from harness import PATIENCE, PROGRAM, Case
+from harness import PATIENCE, PROGRAM, Case, children_of
 
 
 def checked(role, work):
@@ -45,6 +46,21 @@ class Crowd(Case):
         self.assertEqual(self.turns("write", "queue", "true")[0], 0)
         self.assertFalse(Path("overlap").exists())
         self.assertEqual(set(statuses), {0, -9})
+
+    def test_no_overlap_whenever_a_wrapper_and_one_of_its_helpers_are_killed(self):
+        # The worker has no lock of the job's, and its shell is the one that dies with the keeper.
+        command = "sh", "-c", '"$@" 3>&- 4>&- 5>&- & wait', "sh", *checked("write", "sleep 0.04")
+        for step in range(60):
+            wrapper = self.spawn(PROGRAM, "write", "queue", *command)
+            time.sleep(step / 5000)
+            os.killpg(wrapper.pid, signal.SIGSTOP)  # The job stands still while we look for them.
+            backstops = children_of(wrapper.pid)
+            keepers = [keeper for backstop in backstops for keeper in children_of(backstop)]
+            for pid in [wrapper.pid, *[backstops, keepers][step % 2][:1]]:
+                os.kill(pid, signal.SIGKILL)
+            os.killpg(wrapper.pid, signal.SIGCONT)
+            self.assertEqual(self.turns("write", "queue", *checked("write", "sleep 0.01"))[0], 0)
+        self.assertFalse(Path("overlap").exists())
 
     def test_a_long_line_is_served_in_order(self):
         self.job("write", "gate")

@@ -50,6 +50,13 @@ class Killing(Case):
         self.kill_wrapper(wrapper)
         self.expect_turn_lasts("update")
 
+    def test_a_command_outlives_a_wrapper_that_is_aborted(self):
+        wrapper = self.job("write", "update")
+        self.expect_started("update")
+        wrapper.send_signal(signal.SIGABRT)
+        self.expect_status(wrapper, -signal.SIGABRT)
+        self.expect_turn_lasts("update")
+
     def test_a_command_that_closes_its_descriptors_outlives_its_wrapper(self):
         code = f"os.closerange(3, 999); os.execvp('sh', ['sh', '-c', {gated('job')!r}])"
         wrapper = self.join("read", *python(code))
