@@ -1,10 +1,10 @@
 # Notes
 
 ## Open questions
-- **How far does rule 1 have to go when every holder of the ticket is killed?** It holds while any
-  of a job's keeper, its backstop or a process with the inherited lock is alive. If both of the first
-  two get SIGKILL, the command dies, but a descendant that doesn't have the lock runs on beside the
-  next job. A SIGKILL to the whole group does that to a descendant that has left the group. No file
+- **How far does rule 1 have to go when every holder of the ticket is killed?** It holds while a
+  job's keeper, its backstop or a process with the inherited lock is alive. If the keeper and the
+  backstop both get SIGKILL, the command dies, but a descendant without that lock runs on beside the
+  next job. So does one that has left the process group, if the whole group gets SIGKILL. No file
   lock can cover that. A control group could, but the spec says that only locks decide.
 - **Does a process that a command leaves behind still have its turn?** Here it does, since it may
   still be working on the tiles. The price is that a command which starts a daemon holds up the line

@@ -21,10 +21,11 @@ Don't delete anything in it while jobs are in line.
 
 - **Giving up.** A job waits for as long as it takes, or for `--wait TIME`. Killing a waiter also
   takes it out of the line.
-- **Signals** that are sent to the wrapper go on to its command. The command keeps your terminal,
-  streams and descriptors, and your variables apart from those that begin with `STET_`. It ignores
-  the signals that you ignore, except SIGPIPE, SIGXFSZ and SIGCHLD, and starts with none blocked. To
-  have it ignore one of those, put `env --ignore-signal=PIPE` in front of it.
+- **Signals** that are sent to the wrapper go on to its command, if it can catch them. The
+  command keeps your terminal, streams and descriptors, and your variables apart from those that
+  begin with `STET_`. It ignores the signals that you ignore, except SIGPIPE, SIGXFSZ and SIGCHLD,
+  and starts with none blocked. To have it ignore one of those, put
+  `env --ignore-signal=PIPE` in front of it.
 - **The exit status** is the command's, even if it died of a signal. The wrapper's own codes are 124
   (it gave up), 125 (it failed or was misused), 126 (the command can't be run) and 127 (not found).
 - **A turn lasts** until the command and every process that it started have ended, even if the
@@ -50,24 +51,43 @@ free. A line of 200 took about a tenth of a core to wait, and one of 2,000 a cor
 |-|-|
 | line.stet | Who waits for whom |
 | queue.stet, label.stet | The tickets on disk, and what's written in them |
-| wrapper.stet, keeper.stet, relay.stet | Holding the turn while the command runs, and passing signals |
+| wrapper.stet, keeper.stet | Holding the turn while the command runs |
+| messages.stet, relay.stet | Passing the command, its signals and its ending between them |
 | command.stet, descriptors.stet | Starting a process, and ending as it did |
 | status.stet, main.stet | The status view, and the command line |
 
 ## What's proved
-- By the rule for who waits for whom, a writer never has its turn together with anyone, and no
+- **Who waits for whom.** By that rule, a writer never has its turn together with anyone, and no
   newcomer passes a writer. Readers with no writer ahead may all run, and so may whoever is first.
-- A new ticket's number is higher than all those that its wrapper found in the folder.
-- A wrapper starts nothing until each of those tickets that it has to wait for has tested as
-  abandoned, and a sweep only picks earlier tickets that have tested so.
-- That test only passes by getting a lock, or by finding a file missing.
+- **Taking a ticket.** The folder is locked exclusively from before it's listed until the new ticket
+  has its name. By then the ticket has both of its locks, and its number is higher than that of
+  every ticket that was recognized in the listing.
+- **Abandoned tickets.** A ticket only counts as abandoned if both locks could be had on the file
+  with its name, or if there's no regular file by that name. It only counts as held if one of them
+  was refused as busy. A sweep only removes earlier tickets that have tested as abandoned.
+- **Starting.** `read` runs under a reader's ticket and `write` under a writer's, in the queue that
+  was named. A wrapper starts nothing until everyone that this ticket waits for has tested as
+  abandoned. It then starts at most one process, which is handed that same ticket's two locks.
+- **Staying.** The backstop and the keeper arrange to adopt orphans before they start their child.
+  Unless it's killed or panics, neither ends until it has seen that child end, and has then found
+  no adopted process left.
+
+Each proof is about one process, and the calls that it makes. That several of them together never
+overlap also rests on Linux's locks, and on what follows. No proof says that a job ever starts.
 
 ## What's only tested
-That the folder is listed in full, that the right files are locked and removed, and that jobs which
-arrive together get different numbers. src/races.tests pauses and kills jobs at their file operations,
-on a simulated machine.
+- **The queue as a whole:** that every ticket's name is recognized, that jobs which arrive together
+  get different numbers, and that the line clears. src/queue.tests compares it with a plain list, and
+  src/races.tests pauses and kills jobs at their file operations, on a simulated machine.
+- **Holding the turn:** that the locks reach the keeper and stay open there and in the backstop, that
+  the command inherits only one, and that the turn outlasts any kill that spares the keeper or the
+  backstop.
+- **The rest:** reading the command line, passing on the command, signals, exit statuses, `--wait`,
+  refusing a nested job and the status view.
 
-Holding the lock for the whole turn, signals, exit statuses, `--wait` and the status view are only
-tested too. The scripts in test/ use real processes and terminals, and kill wrappers at random in a
-crowd. They need Python 3 and flock(1). Sharing a queue between several users hasn't been tried,
-beyond checking a ticket's permissions.
+The scripts in test/ use real processes and terminals, and kill wrappers at random in a crowd. They
+need Python 3 and flock(1). slow/suspended.py takes two minutes, and is run by hand. Sharing a queue
+between several users hasn't been tried, beyond checking a ticket's permissions.
+
+NOTES.md's open questions have the one kill that can still cause an overlap, and the signals that
+aren't passed along.
