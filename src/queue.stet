@@ -146,6 +146,8 @@ fn lock_first_byte(file: io.File, mode: system.Lock) {
     }
   }
 
+  claim if fails io.Error { reason: :busy, .. } { Disk.lock returned :failed(:busy) }
+
   if Disk.lock(file.handle, 0, 1, mode) is :failed(cause) { fail file.error(cause) }
 }
 
