@@ -21,7 +21,7 @@ Don't delete anything in it while jobs are in line.
 
 - **Giving up.** A job waits for as long as it takes, or for `--wait TIME`. Killing a waiter also
   takes it out of the line.
-- **Signals** that are sent to the wrapper go on to its command, if it can catch them. The
+- **Signals** that the wrapper can catch go on to its command, and NOTES.md lists the others. The
   command keeps your terminal, streams and descriptors, and your variables apart from those that
   begin with `STET_`. It ignores the signals that you ignore, except SIGPIPE, SIGXFSZ and SIGCHLD,
   and starts with none blocked. To have it ignore one of those, put
