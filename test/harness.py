@@ -41,6 +41,10 @@ def children_of(pid):
     return found
 
 
+def is_asleep(process):
+    return Path(f"/proc/{process.pid}/stat").read_bytes().rpartition(b")")[2].split()[0] == b"S"
+
+
 def helpers_of(wrapper):
     """Returns the pids of a running job's backstop and keeper."""
     [backstop] = children_of(wrapper.pid)

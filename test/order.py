@@ -1,11 +1,12 @@
 #!/usr/bin/env python3
 """Who runs when, with real processes and real locks."""
+import fcntl
 import os
 import signal
 import stat
 import unittest
 
-from harness import PROGRAM, Case, gated
+from harness import PROGRAM, Case, eventually, gated, is_asleep
 
 
 class Order(Case):
@@ -37,6 +38,23 @@ class Order(Case):
         self.expect_waiting("slow", "last")
         slow.send_signal(signal.SIGCONT)
         self.expect_started("slow")
+
+    def test_no_reader_passes_a_writer_that_is_still_waiting_for_its_ticket(self):
+        folder = os.open("queue", os.O_RDONLY)
+        self.addCleanup(os.close, folder)
+        fcntl.flock(folder, fcntl.LOCK_EX)  # as a job does while it takes its ticket
+        writer = self.spawn(PROGRAM, "write", "queue", "sh", "-c", gated("update"))
+        eventually(lambda: is_asleep(writer), "the writer to wait")
+        self.expect_waiting("update")
+        writer.send_signal(signal.SIGSTOP)  # so that the reader is sure to try the lock first
+        self.spawn(PROGRAM, "read", "queue", "sh", "-c", gated("late"))
+        fcntl.flock(folder, fcntl.LOCK_UN)
+        self.expect_waiting("late")
+        writer.send_signal(signal.SIGCONT)
+        self.expect_started("update")
+        self.expect_waiting("late")
+        self.release("update")
+        self.expect_started("late")
 
     def test_a_dead_waiter_lets_its_neighbors_run_together(self):
         for number in (signal.SIGKILL, signal.SIGTERM, signal.SIGINT):
