@@ -76,6 +76,35 @@ test "wherever a job is paused, others who come meanwhile take fair turns" with 
   })
 }
 
+fn run_job_after(delay: Duration, role: Role) -> Turn {
+  _ = tasks.sleep(delay)
+  run_job(role) else panic("nothing has failed")
+}
+
+// This goes by when the jobs were started, and not by their numbers.
+test "wherever a job is paused, no reader passes a writer that came before it" with scenarios {
+  with_queue(() => {
+    paused = each(Role.all)
+    operation = each(1..=40)
+    (_, later) = sim.pause_at_file_operation(
+      operation,
+      2500ms,
+      () => run_job(paused),
+      _ => {
+        tasks.all(
+          () => run_job_after(0s, :writer),
+          () => tasks.map([10ms, 1s, 2490ms, 2501ms], delay => run_job_after(delay, :reader)),
+        )
+      },
+    )
+
+    if operation == 40 { expect later is none }  // So no operation was left out.
+    if later is some((writer, readers)) {
+      for reader in readers { expect writer.ended <= reader.began }
+    }
+  })
+}
+
 test "whatever is killed or fails, the others take fair turns and the line clears" with scenarios {
   with_queue(() => {
     roles: [Role] = [:reader, :writer, :reader, :writer]
