@@ -24,8 +24,8 @@
 6. My command gets the signals that I send to its wrapper, and I get its exit status.
 
 ## Other rules
-- A job has arrived once it has its ticket. Jobs that start at the same instant get theirs in any
-  order.
+- A writer has arrived once it has posted its notice. That's one new file, which took up to 60 ms on
+  an overloaded machine. Otherwise, jobs that are waiting for their tickets get them in any order.
 - The queue's folder has to exist already, so that a mistyped name can't start a second line.
 - A pipe, a link or a folder with a ticket's name counts as an abandoned ticket, and is swept up. A
   folder that has something in it is left where it is.

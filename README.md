@@ -36,7 +36,8 @@ Don't delete anything in it while jobs are in line.
 A ticket is a file such as `ticket-12-writer`, which its job holds locked. Tickets are numbered
 under a brief lock on the folder. A reader waits for the locks of the writers ahead of it, and a
 writer for those of everyone ahead. A ticket that isn't locked is abandoned, and the next job to
-arrive removes it.
+arrive removes it. The folder's lock isn't first-come, so a writer posts a *notice*, another locked
+file, before it asks for that. A reader who finds one waits until that writer has its ticket.
 
 The command runs under a *keeper*, another copy of this program that lasts for that one turn, and the
 keeper under a third copy, the *backstop*. All three hold two locks on the ticket. The command
@@ -51,6 +52,7 @@ free. A line of 200 took about a tenth of a core to wait, and one of 2,000 a cor
 |-|-|
 | line.stet | Who waits for whom |
 | queue.stet, label.stet | The tickets on disk, and what's written in them |
+| notices.stet, polling.stet | Letting a waiting writer get its ticket first, and waiting for a lock |
 | wrapper.stet, keeper.stet | Holding the turn while the command runs |
 | messages.stet, relay.stet | Passing the command, its signals and its ending between them |
 | command.stet, descriptors.stet | Starting a process, and ending as it did |
@@ -61,7 +63,9 @@ free. A line of 200 took about a tenth of a core to wait, and one of 2,000 a cor
   newcomer passes a writer. Readers with no writer ahead may all run, and so may whoever is first.
 - **Taking a ticket.** The folder is locked exclusively from before it's listed until the new ticket
   has its name. By then the ticket has both of its locks, and its number is higher than that of
-  every ticket that was recognized in the listing.
+  every ticket that was recognized in the listing. A writer only asks for the folder's lock between
+  posting and withdrawing a notice, and a reader only after it has looked for notices. That a notice
+  holds readers back is only tested.
 - **Abandoned tickets.** A ticket only counts as abandoned if both locks could be had on the file
   with its name, or if there's no regular file by that name. It only counts as held if one of them
   was refused as busy. A sweep only removes earlier tickets that have tested as abandoned.

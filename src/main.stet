@@ -6,7 +6,9 @@ import ./command { Failure }
 import ./keeper
 import ./label { Arrival }
 import ./line { Role, Ticket }
-import ./queue { GaveUp, Place, Queue }
+import ./notices
+import ./polling { GaveUp }
+import ./queue { Place, Queue }
 import ./status
 import ./wrapper
 
@@ -31,6 +33,9 @@ claim before wrapper.run(place, _) {
 claim never uses Exec.spawn except [wrapper.run, keeper.run_backstop, keeper.run]
 claim before keeper.run_backstop(_) { cli.read never called }
 claim before keeper.run(_) { cli.read never called }
+
+// Nothing is removed but a ticket that's swept up, a draft or a notice.
+claim never uses io.Folder.remove except [Queue.sweep, Queue.clear_draft, notices.discard]
 
 spec fn has_turn(place: Place, run: Run) -> Bool {
   any Queue.open(path) returned queue {

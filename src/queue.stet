@@ -11,23 +11,17 @@
 import file_details
 import io
 import system
-import tasks
 import unix
 import ./label { Arrival, Label }
 import ./line { Role, Ticket }
+import ./notices
+import ./polling { GaveUp, Polling }
 
 // Even a job that won't wait for its turn waits for others who are taking tickets at that moment.
 const least_wait_to_join = 5s
 
-// The runtime has no lock that blocks, so waiters poll. Its own polling is so frequent that a few
-// hundred waiters would take a whole core from the jobs that are running.
-const longest_pause = 100ms
-
 // Several times the longest label. A command could write more, as it has the file open.
 const max_label_bytes = 8192
-
-// The deadline passed before the job's turn came.
-pub data GaveUp {}
 
 pub type Queue { folder: io.Folder }
 
@@ -80,6 +74,45 @@ fn Queue.issued(self) -> List<Ticket> {
 // Takes the next ticket. Someone who is suspended while they take theirs holds this up, so it needs
 // a deadline too.
 pub fn Queue.join(self, role: Role, arrival: Arrival, deadline: MonotonicTime) -> Place {
+  // A writer asks for its ticket under a notice, and a reader only after the notices that it found.
+  claim before Queue.take_ticket(_, _, _, _) {
+    match role {
+      :reader => any notices.let_writers_go_first(folder) returned _ { identical(folder, @folder) }
+      :writer => notices.Posted.withdraw never called
+        and any notices.post(folder) returned _ { identical(folder, @folder) }
+    }
+  }
+
+  claim never uses files except [
+    Queue.take_ticket,
+    notices.let_writers_go_first,
+    notices.post,
+    notices.Posted.withdraw,
+  ]
+
+  claim if succeeds {
+    result.ticket.role == role
+      and any Queue.take_ticket(queue) returned place {
+        identical(queue, self) and identical(place, result)
+      }
+  }
+
+  give_up_at = max(deadline, Clock.monotonic() + least_wait_to_join)
+  match role {
+    :reader => {
+      notices.let_writers_go_first(@folder, give_up_at)
+      @take_ticket(role, arrival, give_up_at)
+    }
+    :writer => {
+      notice = notices.post(@folder)
+      place = @take_ticket(role, arrival, give_up_at)
+      notice.withdraw(@folder)
+      place
+    }
+  }
+}
+
+fn Queue.take_ticket(self, role: Role, arrival: Arrival, deadline: MonotonicTime) -> Place {
   // All that it does in the folder is done by `issue`, under an exclusive lock on that folder.
   claim never uses files except [io.Folder.lock, Queue.issue]
   claim before Queue.issue(queue, issuing, _, _) {
@@ -92,7 +125,7 @@ pub fn Queue.join(self, role: Role, arrival: Arrival, deadline: MonotonicTime) -
     result.ticket.role == role and any Queue.issue returned place { identical(place, result) }
   }
 
-  wait = max(deadline - Clock.monotonic(), least_wait_to_join)
+  wait = max(deadline - Clock.monotonic(), 0s)
   issuing = @folder.lock(wait) catch io.Error { reason: :busy, .. } { fail GaveUp {} }
   @issue(issuing, role, arrival)
 }
@@ -274,12 +307,7 @@ pub fn Queue.wait_for_turn(self, place: Place, deadline: MonotonicTime) {
 
   // The nearest is usually the last to leave, so the others then take one test each.
   for blocker in reverse place.ticket.blockers(place.ahead) {
-    var pause = 1ms
-    while not @is_abandoned(blocker) {
-      time_left = deadline - Clock.monotonic()
-      if time_left <= 0s { fail GaveUp {} }
-      _ = tasks.sleep(min(pause, time_left))
-      pause = min(pause + pause / 4, longest_pause)
-    }
+    var polling = Polling.until(deadline)
+    while not @is_abandoned(blocker) { polling.pause() }
   }
 }

@@ -1,4 +1,5 @@
 import system { FakeDisk }
+import tasks
 import ./label { ProcessId }
 
 with Fs, Disk, FileInfo, FileControl = FakeDisk.new(), Process = unix.FakeProcess.new()
@@ -59,6 +60,7 @@ test "no other file is taken for a ticket" {
     "ticket-1-reader~",
     "ticket-99999999999999999999-writer",
     "ticket-draft-1000",
+    "ticket-wanted-1-2",
   )
   expect parse_file_name(name) is none
 }
@@ -73,12 +75,13 @@ test "a draft that a killed job left is no obstacle" {
   expect queue.arrive(:writer).ticket.number == 1
 }
 
-test "a folder with a ticket's or a draft's name is no obstacle, and keeps what's in it" {
-  name = each("ticket-1-writer", "ticket-draft-0")
+test "a folder with one of the queue's names is no obstacle, and keeps what's in it" {
+  role = each(Role.all)
+  name = each("ticket-1-writer", "ticket-draft-0", "ticket-wanted-1-2")
   queue = new_queue()
   io.make_folders("queue/{name}")
   io.save("queue/{name}/tiles.db", "")
-  place = queue.arrive(:writer)
+  place = queue.arrive(role)
   expect queue.sweep(place).is_empty()
   queue.wait_for_turn(place, in_time(0s))
   expect held_names(queue) == file_name(place.ticket)
@@ -160,6 +163,25 @@ test "the deadline covers the wait for a ticket" {
   _suspended = io.lock("queue/")
   expect queue.join(:reader, anyone, in_time(1m)) fails GaveUp {}
   expect held_names(queue) == ""
+}
+
+test "a reader waits for a writer's notice for as long as that's held, or until its deadline" {
+  queue = new_queue()
+  notice = notices.post(queue.folder)
+  deadline = in_time(1m)
+  expect queue.join(:reader, anyone, deadline) fails GaveUp {}
+  expect deadline <= Clock.monotonic() < deadline + 1s
+  _ = take notice  // as if its writer were killed
+  _ = queue.join(:reader, anyone, in_time(0s))
+  expect io.list_names("queue").join(" ") == "ticket-1-reader"
+}
+
+test "a writer doesn't wait for another's notice, and leaves none of its own" {
+  queue = new_queue()
+  notice = notices.post(queue.folder)
+  _ = queue.join(:writer, anyone, in_time(0s))
+  notice.withdraw(queue.folder)
+  expect io.list_names("queue").join(" ") == "ticket-1-writer"
 }
 
 // A step's number picks one of the jobs that are in line.

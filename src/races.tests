@@ -1,5 +1,6 @@
 // Several jobs at once on a simulated machine, where any of them can be paused or killed at any
 // file operation. They use the real queue, and sleep in place of running a command.
+import io
 import sim
 import tasks
 import unix
@@ -21,7 +22,18 @@ fn take_turn(role: Role) {
   Console.print("{place.ticket.number} {began} {Process.read_clock(:since_boot)}")
 }
 
+// Does what a job does that's slow to take its ticket.
+fn hold_folder() {
+  _lock = io.lock("queue/")
+  _ = tasks.sleep(4s)
+}
+
 fn stand_in() -> u8 {
+  if Env.args()[0] == "hold" {
+    hold_folder() catch _ { return 1 }
+    return 0
+  }
+
   role = Role.from_name(Env.args()[0]) else panic("the test names a role")
   take_turn(role) catch _ { return 1 }
   0
@@ -101,6 +113,35 @@ test "wherever a job is paused, no reader passes a writer that came before it" w
     if operation == 40 { expect later is none }  // So no operation was left out.
     if later is some((writer, readers)) {
       for reader in readers { expect writer.ended <= reader.began }
+    }
+  })
+}
+
+test "a reader that comes while a writer posts its notice can't cost it that" with scenarios {
+  with_queue(() => {
+    operation = each(1..=40)
+    (first, later) = sim.pause_at_file_operation(
+      operation,
+      2s,
+      () => run_job(:writer),
+      writer => {
+        tasks.all(
+          () => run_command("hold").exit_code,
+          () => run_job_after(10ms, :reader),
+          () => {
+            // The writer has gone on by now. It's paused again, so that it can't win by luck.
+            _ = tasks.sleep(2500ms)
+            sim.pause(writer, 10s)
+            run_job_after(0s, :reader)
+          },
+        )
+      },
+    )
+
+    if operation == 40 { expect later is none }  // So no operation was left out.
+    if later is some((exit_code, _, reader)) {
+      expect exit_code == 0
+      expect (first else panic("nothing has failed")).ended <= reader.began
     }
   })
 }
