@@ -44,6 +44,7 @@
 - The status view shows a job as `not started` from when its turn comes until it starts its command.
   One that stays so is suspended, and is holding up the line. If its ticket's text is damaged, the
   view can't tell, and says `has its turn`.
+- The status view names a writer that's waiting for its ticket below the table, but not a reader.
 - Once a job's keeper has been killed, the status view shows no PID for what's left of it. `fuser` on
   its ticket finds the backstop, which passes on a SIGTERM.
 - A ticket holds the first 200 bytes of its command, which anyone who can enter the folder may read.

@@ -37,27 +37,46 @@ pub fn post(folder: io.Folder) -> Posted {
 
 pub fn Posted.withdraw(take self, folder: io.Folder) { discard(folder, @notice) }
 
+fn list(folder: io.Folder) -> List<Notice> {
+  folder.list_names().filter_map(name => parse_file_name(name))
+}
+
+// Returns the pids of the writers that are waiting for their tickets.
+pub fn writers(folder: io.Folder) -> List<Pid> {
+  list(folder).filter(notice => inspect(folder, notice) is :held).map(notice => notice.pid)
+}
+
 // Waits until the writers that want a ticket now have theirs, or have left.
 pub fn let_writers_go_first(folder: io.Folder, deadline: MonotonicTime) {
-  for notice in folder.list_names().filter_map(name => parse_file_name(name)) {
+  for notice in list(folder) {
     var polling = Polling.until(deadline)
-    while not sweep_unless_held(folder, notice) { polling.pause() }
+    loop {
+      match inspect(folder, notice) {
+        :held => polling.pause()
+        :absent => break
+        :unlocked(file) => {
+          // Our lock lasts until it's removed, so a writer who is still posting it will find out.
+          discard(folder, notice)
+          file.unlock()
+          break
+        }
+      }
+    }
   }
 }
 
-// Returns false if the notice is held.
-fn sweep_unless_held(folder: io.Folder, notice: Notice) -> Bool {
+// An unlocked notice comes with a shared lock of ours on it.
+type State = held | absent | unlocked(io.File)
+
+fn inspect(folder: io.Folder, notice: Notice) -> State {
   // One that we may not read is another user's, who hasn't finished posting it.
   file = folder.open(file_name(notice)) catch e {
-    if e.reason is :missing | :is_folder | :not_file | :link | :denied { return true }
+    if e.reason is :missing | :is_folder | :not_file | :link | :denied { return :absent }
     fail e
   }
 
-  // Our lock lasts until it's removed, so a writer who is still posting it is sure to find out.
-  file.lock(0s, shared: true) catch io.Error { reason: :busy, .. } { return false }
-  discard(folder, notice)
-  file.unlock()
-  true
+  file.lock(0s, shared: true) catch io.Error { reason: :busy, .. } { return :held }
+  :unlocked(file)
 }
 
 fn discard(folder: io.Folder, notice: Notice) {

@@ -12,7 +12,7 @@ import file_details
 import io
 import system
 import unix
-import ./label { Arrival, Label }
+import ./label { Arrival, Label, Pid }
 import ./line { Role, Ticket }
 import ./notices
 import ./polling { GaveUp, Polling }
@@ -270,6 +270,8 @@ pub fn Queue.jobs(self) -> List<Job> {
     if @is_abandoned(ticket) { none } else { job }
   })
 }
+
+pub fn Queue.writers_without_tickets(self) -> List<Pid> { notices.writers(@folder) }
 
 // Removes the abandoned tickets that are ahead of `place`, and returns the others. The highest
 // ticket is never ahead of anyone, so it stays, and no number is issued twice. That's why this

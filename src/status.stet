@@ -1,6 +1,6 @@
 // The status view: a table of who is running, and who is waiting for whom.
 import unicode
-import ./label { Label, ProcessId }
+import ./label { Label, Pid, ProcessId }
 import ./line { Ticket }
 import ./queue { Job }
 
@@ -32,6 +32,11 @@ pub fn render(jobs: [Job], now: Moment, is_running: fn(ProcessId) -> Bool) -> Te
   }
 
   unicode.format_table(rows, [:right, :left, :right, :right])
+}
+
+// These have no row yet, but one that's suspended holds up every reader who comes.
+pub fn render_notices(writers: [Pid]) -> Text {
+  writers.map(pid => "The writer with PID {pid} is waiting for its ticket.\n").join("")
 }
 
 // A job whose turn has come may be suspended. It's only running once its keeper has signed the

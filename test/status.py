@@ -1,11 +1,12 @@
 #!/usr/bin/env python3
 """The status view of a real line."""
+import fcntl
 import os
 import re
 import signal
 import unittest
 
-from harness import Case, helpers_of
+from harness import PROGRAM, Case, eventually, helpers_of
 
 
 class Status(Case):
@@ -50,6 +51,17 @@ class Status(Case):
         slow.send_signal(signal.SIGCONT)
         self.expect_started("slow")
         self.assertEqual(self.rows(), [(2, "writer", slow.pid, "running"), behind])
+
+    def test_a_writer_that_is_waiting_for_its_ticket_is_shown_until_it_dies(self):
+        folder = os.open("queue", os.O_RDONLY)
+        self.addCleanup(os.close, folder)
+        fcntl.flock(folder, fcntl.LOCK_EX)
+        writer = self.spawn(PROGRAM, "write", "queue", "true")
+        shown = b"Nobody is in line.\nThe writer with PID %d is waiting for its ticket.\n" % writer.pid
+        eventually(lambda: self.turns("status", "queue") == (0, shown, b""), "the notice")
+        writer.kill()
+        writer.wait()
+        self.assertEqual(self.turns("status", "queue"), (0, b"Nobody is in line.\n", b""))
 
     def test_an_empty_line_is_left_as_it_is(self):
         self.turns("write", "queue", "true")
