@@ -81,6 +81,14 @@ class Signals(Case):
             wrapper.send_signal(signal.SIGINT)
             self.expect_heard("INT")
 
+    def test_a_signal_to_the_keeper_does_not_swallow_a_later_one_to_the_wrapper(self):
+        wrapper = self.listen()
+        _, keeper = helpers_of(wrapper)
+        os.kill(keeper, signal.SIGINT)  # as the command's `kill -INT $PPID` does
+        time.sleep(0.5)
+        wrapper.send_signal(signal.SIGINT)
+        self.expect_heard("INT")
+
     def test_ctrl_c_reaches_a_command_that_has_left_the_group(self):
         keyboard, options = self.terminal()
         wrapper = self.listen("import os; os.setpgid(0, 0)", **options)
