@@ -1,6 +1,7 @@
 #!/usr/bin/env python3
 """Signals reach the command once, whether they come from kill or from a terminal."""
 import fcntl
+import itertools
 import os
 import signal
 import subprocess
@@ -88,6 +89,31 @@ class Signals(Case):
         time.sleep(0.5)
         wrapper.send_signal(signal.SIGINT)
         self.expect_heard("INT")
+
+    def test_whoever_was_signaled_before_a_signal_to_the_wrapper_arrives_once(self):
+        wrapper = self.listen()
+        backstop, keeper = helpers_of(wrapper)
+        targets = dict(wrapper=wrapper.pid, backstop=backstop, keeper=keeper, group=-wrapper.pid)
+        names = "INT QUIT WINCH HUP USR1".split()
+
+        def send_to(target):
+            for name in names:
+                os.kill(targets[target], signal.Signals["SIG" + name])
+
+        for earlier in itertools.product(targets, repeat=2):
+            for target in earlier:
+                send_to(target)
+                time.sleep(0.02)
+            time.sleep(0.4)
+            before = len(Path("heard").read_text().split())
+
+            def heard():
+                return sorted(Path("heard").read_text().split()[before:])
+
+            send_to("wrapper")
+            eventually(lambda: len(heard()) >= len(names), f"the signals after those to {earlier}")
+            time.sleep(0.05)  # A duplicate would come in this time.
+            self.assertEqual(heard(), sorted(names), earlier)
 
     def test_ctrl_c_reaches_a_command_that_has_left_the_group(self):
         keyboard, options = self.terminal()
