@@ -1,12 +1,19 @@
 // The *link* is a socket with the wrapper at one end, and its backstop and keeper at the other.
 // The wrapper sends the command down it, and then signals (see relay.stet). Each of the others
-// sends back one report.
+// sends back one report, and before that the keeper may ask the wrapper to catch up.
 import bytes
 import net
 import tasks
 import ./command { Ending }
 
 pub const report_size = 3
+
+// The keeper sends this in place of a report. The wrapper then passes on every signal that it has
+// had so far, followed by `caught_up`, which is no signal's number.
+pub const catch_up: [u8; 3] = ['?', 0, 0]
+pub const caught_up: u8 = 0
+
+claim Report.decode(catch_up) is none
 
 // How the sender's child ended, and whether the sender stays on for processes that it left behind.
 pub data Report { ending: Ending, is_staying: Bool }

@@ -3,19 +3,23 @@
 // The wrapper, the keeper and the command share a process group, so Ctrl-C reaches all three. Many
 // programs take a second one as "stop without cleaning up", so that one mustn't be passed on. The
 // wrapper can't tell it from a `kill -INT` of its own process, but the keeper can: it got it too.
+// If the wrapper turns out not to have had it, it wasn't sent to the group, and is forgotten.
 import exec
 import net
 import sockets
 import tasks
 import unix { SignalKind }
+import ./messages
 
 // Job control isn't passed along, since the shell stops and continues the whole group.
 pub const relayed: List<SignalKind> =
   SignalKind.all.filter(signal => signal.can_be_received and signal is not :chld | :tstp | :cont)
 
 pub type Relay {
-  link: net.ConnId?,  // none once the wrapper is gone
-  sent_to_group: Set<SignalKind> = Set(),
+  link: net.ConnId?,                       // none once the wrapper is gone
+  sent_to_group: Set<SignalKind> = Set(),  // we've had these, and expect the wrapper to report them
+  is_wrapper_catching_up: Bool = false,
+  noted_meanwhile: Set<SignalKind> = Set(),  // those that came after it was asked to
 }
 
 // Call this just after the command has started. It wasn't there for any signal that came earlier,
@@ -41,13 +45,28 @@ pub fn Relay.step(edit self, child: exec.Child, signals: sockets.SignalQueue) {
   while received is some(signal) {
     // Only a terminal's signals are noted. A SIGTERM that we get too may come from a kill by name,
     // which misses the command.
-    if signal is :int | :quit | :winch { @sent_to_group.add(signal) }
+    if signal is :int | :quit | :winch {
+      @sent_to_group.add(signal)
+      @noted_meanwhile.add(signal)
+    }
+
     if signal is :term and @link is none { _ = Exec.signal(child, :term, false) }
     received = signals.next(0s)
   }
 
   for number in numbers {
     if SignalKind.of_number(number) is some(signal) { @pass_on(signal, child) }
+    if number == messages.caught_up {
+      @sent_to_group = @sent_to_group.intersection(@noted_meanwhile)
+      @is_wrapper_catching_up = false
+    }
+  }
+
+  // It's only asked once at a time, so a suspended wrapper can't make the link fill up.
+  if not @sent_to_group.is_empty() and not @is_wrapper_catching_up {
+    _ = Net.write(link, messages.catch_up)  // The wrapper may be gone.
+    @is_wrapper_catching_up = true
+    @noted_meanwhile.clear()
   }
 }
 

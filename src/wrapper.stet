@@ -56,10 +56,17 @@ fn relay_signals(link: net.Conn, signals: sockets.SignalQueue) -> List<Report> {
 
     if outcome is :closed | :malformed { return reports }
 
-    // If this fails, they've ended, and the next read says so.
-    if received is some(signal) { _ = Net.write(link, [u8(signal.number)]) }
+    if received is some(signal) { send(link, u8(signal.number)) }
+    if message == messages.catch_up {
+      message.clear()
+      while signals.next(0s) is some(signal) { send(link, u8(signal.number)) }
+      send(link, messages.caught_up)
+    }
   }
 }
+
+// If this fails, the keeper and the backstop have ended, and the next read says so.
+fn send(link: net.Conn, byte: u8) { _ = Net.write(link, [byte]) }
 
 // Returns the backstop, which starts the keeper, and our end of the link.
 fn start_backstop(place: Place) -> (exec.ChildId, net.Conn) {

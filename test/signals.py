@@ -115,6 +115,17 @@ class Signals(Case):
             time.sleep(0.05)  # A duplicate would come in this time.
             self.assertEqual(heard(), sorted(names), earlier)
 
+    def test_a_signal_to_the_group_arrives_once_however_slow_the_wrapper_is(self):
+        wrapper = self.listen()
+        wrapper.send_signal(signal.SIGSTOP)
+        for name in ("INT", "QUIT"):
+            os.killpg(wrapper.pid, signal.Signals["SIG" + name])
+            self.expect_heard(name)
+        wrapper.send_signal(signal.SIGCONT)
+        time.sleep(0.4)
+        wrapper.send_signal(signal.SIGUSR1)
+        self.expect_heard("USR1")
+
     def test_ctrl_c_reaches_a_command_that_has_left_the_group(self):
         keyboard, options = self.terminal()
         wrapper = self.listen("import os; os.setpgid(0, 0)", **options)
