@@ -46,6 +46,11 @@ class Passing(Case):
         self.assertEqual(self.turns("write", "queue", "./plain")[0], 126)
         self.assertEqual(self.turns("write", "queue", "true")[0], 0)
 
+    def test_a_script_that_names_no_interpreter_runs(self):
+        Path("update").write_text('echo "updated $1"; exit 3\n')
+        Path("update").chmod(0o755)
+        self.assertEqual(self.turns("write", "queue", "./update", "a b"), (3, b"updated a b\n", b""))
+
     def test_mistakes_run_nothing(self):
         for words in (
             [],
