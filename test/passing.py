@@ -1,5 +1,7 @@
 #!/usr/bin/env python3
 """What passes through the wrapper, between the caller and the command."""
+import itertools
+import os
 import signal
 import unittest
 from pathlib import Path
@@ -50,6 +52,25 @@ class Passing(Case):
         Path("update").write_text('echo "updated $1"; exit 3\n')
         Path("update").chmod(0o755)
         self.assertEqual(self.turns("write", "queue", "./update", "a b"), (3, b"updated a b\n", b""))
+
+    def test_any_file_runs_or_fails_as_it_does_under_env(self):
+        body = b'printf "[%s]" "$@"; exit 3\n'
+        contents = dict(
+            script=b"#!/bin/sh\n" + body,
+            plain=body,
+            killed=b"kill -TERM $$\n",
+            empty=b"",
+            orphan=b"#!/no/such/interpreter\n" + body,
+        )
+        os.mkdir("bin")
+        search = "env", f"PATH=missing:bin:{os.environ['PATH']}"
+        for kind, mode, prefix in itertools.product(contents, (0o755, 0o644), ("", "./bin/")):
+            name = f"{kind} $x;{mode:o}"
+            Path("bin", name).write_bytes(contents[kind])
+            Path("bin", name).chmod(mode)
+            words = prefix + name, "", "-c", "a b", "$HOME"
+            wrapped = self.finish(*search, PROGRAM, "read", "queue", *words)
+            self.assertEqual(wrapped[:2], self.finish(*search, *words)[:2], words[0])
 
     def test_mistakes_run_nothing(self):
         for words in (
