@@ -36,12 +36,16 @@ pub fn start(words: [Text], options: exec.Start) -> exec.Child {
   require words.size > 0
 
   program = words[0]
-  match exec.start(exec.any_program(program, words[1..]), options) {
+  var outcome = exec.start(exec.any_program(program, words[1..]), options)
+  if outcome is :not_runnable {
+    // A script with no #! line is the shell's to run, as it would be without the wrapper.
+    by_shell: List<Text> = ["-c", `exec "$@"`, "turns"]
+    outcome = exec.start(exec.any_program("/bin/sh", by_shell + words), options)
+  }
+
+  match take outcome {
     :started(child) => child
-    :not_runnable => fail Failure {
-      code: cannot_run,
-      message: "{program}: it isn't a program, or a script that begins with #!",
-    }
+    :not_runnable => fail Failure { code: cannot_run, message: "{program}: it isn't a program" }
     :failed(:missing) => fail Failure { code: not_found, message: "{program}: command not found" }
     :failed(cause) => fail Failure { code: cannot_run, message: "{program}: {cause}" }
   }
