@@ -5,6 +5,7 @@ import os
 import signal
 import stat
 import unittest
+from pathlib import Path
 
 from harness import PROGRAM, Case, eventually, gated, is_asleep
 
@@ -118,6 +119,12 @@ class Order(Case):
             self.assertEqual(self.turns(role, "queue", "echo", "ran"), (0, b"ran\n", b""))
         self.assertEqual(sorted(os.listdir("queue")), ["ticket-505-writer", "ticket-507-writer"])
         self.assertEqual(os.listdir("queue/ticket-505-writer"), ["tiles"])
+
+    def test_a_ticket_with_the_last_number_is_named(self):
+        Path("queue/ticket-9223372036854775807-reader").touch()
+        status, output, errors = self.turns("write", "queue", "echo", "ran")
+        self.assertEqual((status, output), (125, b""))
+        self.assertIn(b"ticket-9223372036854775807-reader", errors)
 
 
 unittest.main()
