@@ -1,6 +1,7 @@
 #!/usr/bin/env python3
 """Who runs when, with real processes and real locks."""
 import fcntl
+import itertools
 import os
 import signal
 import stat
@@ -125,6 +126,23 @@ class Order(Case):
         status, output, errors = self.turns("write", "queue", "echo", "ran")
         self.assertEqual((status, output), (125, b""))
         self.assertIn(b"ticket-9223372036854775807-reader", errors)
+
+    def test_whatever_is_planted_jobs_run_or_say_what_to_remove(self):
+        numbers = [0, 1, 2**31 - 1, 2**63 - 2, 2**63 - 1, 2**63]
+        names = [f"ticket-{n}-writer" for n in numbers] + ["ticket-wanted-1-2"]
+        names.append(f"ticket-draft-{os.geteuid()}")
+        for case, (name, plant) in enumerate(itertools.product(names, (Path.touch, os.mkfifo))):
+            queue = Path(f"queue{case}")
+            queue.mkdir()
+            plant(queue / name)
+            for role in ("read", "write", "read"):
+                result = self.turns(role, queue, "echo", "ran")
+                for entry in queue.iterdir():
+                    if entry.name.encode() in result[2]:
+                        entry.unlink()
+                        result = self.turns(role, queue, "echo", "ran")
+                        break
+                self.assertEqual(result, (0, b"ran\n", b""), name)
 
 
 unittest.main()
