@@ -8,7 +8,7 @@ import ./label { Arrival }
 import ./line { Role, Ticket }
 import ./notices
 import ./polling { GaveUp }
-import ./queue { Place, Queue }
+import ./queue { OutOfNumbers, Place, Queue }
 import ./status
 import ./wrapper
 
@@ -141,6 +141,10 @@ fn main() -> u8 {
     match e {
       Failure(failure) => io.report(failure.code, "turns: {failure.message}")
       GaveUp(_) => io.report(command.gave_up, "turns: gave up waiting for a turn")
+      OutOfNumbers(last) => io.report(
+        command.wrapper_failed,
+        "turns: no number can follow {last.name}, so remove that file once nobody is in line",
+      )
       io.Error(cause) => io.report(command.wrapper_failed, "turns: {cause}")
       system.FsError(cause) => io.report(command.wrapper_failed, "turns: can't start: {cause}")
     }

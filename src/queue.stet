@@ -23,6 +23,9 @@ const least_wait_to_join = 5s
 // Several times the longest label. A command could write more, as it has the file open.
 const max_label_bytes = 8192
 
+// The file with this name has the highest number that there is.
+pub data OutOfNumbers { name: Text }
+
 pub type Queue { folder: io.Folder }
 
 // A ticket that this process holds. Its file is open twice, with a lock on each, and it's given up
@@ -157,7 +160,8 @@ fn Queue.issue(self, _issuing: io.Lock, role: Role, arrival: Arrival) -> Place {
   }
 
   ahead = @issued()
-  ticket = line.next_ticket(ahead, role) else fail @folder.error("", :too_many)
+  ticket = line.next_ticket(ahead, role)
+    else fail OutOfNumbers { name: file_name(ahead[ahead.size - 1]) }
   draft = @clear_draft()
   lent = @folder.create_new(draft, none, mode: 0o600)
   lent.lock(0s)
