@@ -72,9 +72,10 @@ free. A line of 200 took about a tenth of a core to wait, and one of 2,000 a cor
 - **Starting.** `read` runs under a reader's ticket and `write` under a writer's, in the queue that
   was named. A wrapper starts nothing until everyone that this ticket waits for has tested as
   abandoned. It then starts at most one process, which is handed that same ticket's two locks.
+- **Keeping the locks.** Once a ticket is issued, no code unlocks it or takes its locks again.
 - **Staying.** The backstop and the keeper arrange to adopt orphans before they start their child.
-  Unless it's killed or panics, neither ends until it has seen that child end, and has then found
-  no adopted process left.
+  Unless it's killed or panics, neither ends until the system has told it of a child's end, and it
+  has then found no adopted process running, and after that none that has exited.
 
 Each proof is about one process, and the calls that it makes. That several of them together never
 overlap also rests on Linux's locks, and on what follows. No proof says that a job ever starts.

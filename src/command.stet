@@ -62,6 +62,15 @@ pub fn start_own_copy(arguments: [Text], options: exec.Start) -> exec.ChildId {
 
 // Waits for the child to end. Returns none if the wait is canceled first.
 pub fn wait_for_ending(child: exec.Child) -> Ending? {
+  claim if result is some(ending) {
+    any exec.wait_for_end(waited) returned outcome {
+      identical(waited, child) and match ending {
+        :exited(code) => outcome == :exited(Int(code))
+        :killed(signal) => outcome == :killed(Int(signal))
+      }
+    }
+  }
+
   match exec.wait_for_end(child) {
     :exited(code) => :exited(u8(code))
     :killed(signal) => :killed(u8(signal))

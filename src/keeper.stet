@@ -100,8 +100,11 @@ fn reap_orphans() {
 
 // Whether any process that the command started may still be running.
 fn has_leftovers() -> Bool {
+  // The order matters, since a process may exit and leave a child between the two calls.
   claim if not result {
-    last Exec.adopted returned :ok([]) and last Exec.unreaped returned :ok([])
+    last Exec.adopted returned :ok([])
+      and last Exec.unreaped returned :ok([])
+      and after Exec.adopted returned _ { Exec.unreaped called }
   }
 
   loop {

@@ -37,6 +37,17 @@ claim before keeper.run(_) { cli.read never called }
 // Nothing is removed but a ticket that's swept up, a draft or a notice.
 claim never uses io.Folder.remove except [Queue.sweep, Queue.clear_draft, notices.discard]
 
+// Once a ticket is issued, nothing unlocks it or changes its locks. These open their own files.
+claim never uses Disk.lock except [Queue.issue, Queue.is_abandoned]
+
+claim never uses FileControl.flock except [
+  Queue.take_ticket,
+  Queue.is_abandoned,
+  notices.post,
+  notices.writers,
+  notices.let_writers_go_first,
+]
+
 spec fn has_turn(place: Place, run: Run) -> Bool {
   any Queue.open(path) returned queue {
     identical(path, run.queue.path())

@@ -260,6 +260,12 @@ fn Queue.is_abandoned(self, ticket: Ticket) -> Bool {
   true
 }
 
+spec fn saw_abandoned(queue: Queue, ticket: Ticket) -> Bool {
+  any Queue.is_abandoned(asked, tested) returned true {
+    identical(asked, queue) and tested == ticket
+  }
+}
+
 // Returns none if the label is damaged, or the ticket has been swept up.
 pub fn Queue.label(self, ticket: Ticket) -> Label? {
   file = try @open_ticket(ticket)
@@ -282,8 +288,8 @@ pub fn Queue.writers_without_tickets(self) -> List<Pid> { notices.writers(@folde
 // needs no lock: a name that it has tested can't have become someone else's by the time it's
 // removed.
 pub fn Queue.sweep(self, place: Place) -> List<Ticket> {
-  claim before Queue.discard(_, ticket) {
-    place.ahead.has(ticket) and Queue.is_abandoned(ticket: ticket) returned true
+  claim before Queue.discard(queue, ticket) {
+    identical(queue, self) and place.ahead.has(ticket) and saw_abandoned(self, ticket)
   }
 
   claim never uses files except [Queue.is_abandoned, Queue.discard]
@@ -307,7 +313,7 @@ pub fn Queue.wait_for_turn(self, place: Place, deadline: MonotonicTime) {
   // The turn only comes once everyone that this job waits for has been seen to leave.
   claim if succeeds {
     every other in place.ahead {
-      if place.ticket.waits_for(other) { Queue.is_abandoned(ticket: other) returned true }
+      if place.ticket.waits_for(other) { saw_abandoned(self, other) }
     }
   }
 
