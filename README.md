@@ -22,15 +22,19 @@ Don't delete anything in it while jobs are in line.
 - **Giving up.** A job waits for as long as it takes, or for `--wait TIME`. Killing a waiter also
   takes it out of the line.
 - **Signals** that the wrapper can catch go on to its command, and NOTES.md lists the others. The
-  command keeps your terminal, streams and descriptors, and your variables apart from those that
-  begin with `STET_`. It ignores the signals that you ignore, except SIGPIPE, SIGXFSZ and SIGCHLD,
-  and starts with none blocked. To have it ignore one of those, put
-  `env --ignore-signal=PIPE` in front of it.
+  command ignores the signals that you ignore, except SIGPIPE, SIGXFSZ and SIGCHLD, and starts with
+  none blocked. To have it ignore one of those, put `env --ignore-signal=PIPE` in front of it.
+- **The command keeps** your terminal and streams, and your variables apart from those that begin
+  with `STET_`. It keeps your other descriptors too, but the lowest may not survive if they're
+  devices: write `9> /dev/null` and not `3> /dev/null`.
 - **The exit status** is the command's, even if it died of a signal. The wrapper's own codes are 124
   (it gave up), 125 (it failed or was misused), 126 (the command can't be run) and 127 (not found).
 - **A turn lasts** until the command and every process that it started have ended, even if the
-  wrapper is killed or has returned. The status then says `wrapper gone`, and a SIGTERM to the PID
-  that it shows is passed to what's left. So don't start a daemon from a wrapped command.
+  wrapper is killed or has returned. So don't start a daemon from a wrapped command. The status then
+  says `wrapper gone`. A SIGTERM to the PID that it shows goes to the command, or once that has
+  ended to the processes that have lost their parents. Repeat it if those leave children too.
+- **Don't kill by the program's file,** as `pidof /path/to/turns` does, since that finds a job's
+  helpers too. Signal the PID that the status shows.
 
 ## How it works
 A ticket is a file such as `ticket-12-writer`, which its job holds locked. Tickets are numbered
@@ -92,7 +96,7 @@ overlap also rests on Linux's locks, and on what follows. No proof says that a j
 
 The scripts in test/ use real processes and terminals, and kill wrappers at random in a crowd. They
 need Python 3 and flock(1). slow/suspended.py takes two minutes, and is run by hand. Sharing a queue
-between several users hasn't been tried, beyond checking a ticket's permissions.
+between users has only been tried by hand, as one user among files that belonged to others.
 
-NOTES.md's open questions have the one kill that can still cause an overlap, and the signals that
-aren't passed along.
+NOTES.md's open questions have what can still cause an overlap or a jam, and the signals and
+descriptors that aren't passed along.
