@@ -21,7 +21,7 @@ Don't delete anything in it while jobs are in line.
 
 - **Giving up.** A job waits for as long as it takes, or for `--wait TIME`. Killing a waiter also
   takes it out of the line.
-- **Signals** that the wrapper can catch go on to its command, and NOTES.md lists the others. The
+- **Signals** that the wrapper can catch go on to its command, and Limits lists the others. The
   command ignores the signals that you ignore, except SIGPIPE, SIGXFSZ and SIGCHLD, and starts with
   none blocked. To have it ignore one of those, put `env --ignore-signal=PIPE` in front of it.
 - **The command keeps** your terminal and streams, and your variables apart from those that begin
@@ -35,6 +35,28 @@ Don't delete anything in it while jobs are in line.
   ended to the processes that have lost their parents. Repeat it if those leave children too.
 - **Don't kill by the program's file,** as `pidof /path/to/turns` does, since that finds a job's
   helpers too. Signal the PID that the status shows.
+
+## Limits
+- **A queue is for one machine.** On NFS or SMB, its locks may not reach the others.
+- **Everyone who may write to the queue's folder is trusted.** Deleting a held ticket lets the next
+  job overlap its holder. Planting one that others can't read, or that has the highest possible
+  number, makes every job end with 125 and name the file, until it's removed.
+- **Put the queue on a disk that the tiles can't fill.** A job that can't write its ticket ends with
+  125, even one that would have freed space.
+- **SIGKILL aimed at both of a job's helpers,** by their pids or by the program's file, may allow an
+  overlap. The command dies, but a process that it started may run on beside the next job.
+- **Some signals aren't passed along.** SIGPIPE, SIGXFSZ, SIGURG and SIGCHLD are dropped, and so is
+  SIGHUP under nohup. SIGTSTP, SIGSTOP, SIGCONT, SIGTTIN and SIGTTOU only act on the wrapper, so to
+  suspend a job, signal its group, as Ctrl-Z does. SIGKILL, SIGABRT, the faults (SIGSEGV, SIGBUS,
+  SIGILL, SIGFPE, SIGTRAP and SIGSYS) and signals 16, 32 and 33 kill the wrapper, and the command
+  keeps its turn.
+- **A signal may be doubled or lost.** SIGINT, SIGQUIT and SIGWINCH arrive once if they're sent to
+  the group, as by Ctrl-C, but can be lost if they're sent to the wrapper and its helpers one by one.
+  Any other is never lost that way, but may arrive twice from the group. Repeats of a signal may
+  merge, even of a real-time one.
+- **The wrapper needs three descriptors,** and takes the lowest that it can, usually 3 to 5. It steps
+  over your files, pipes, stream sockets and terminals. A pipe that's stepped over loses its
+  non-blocking mode, for the caller too, and stepping over more than 61 ends with 125.
 
 ## How it works
 A ticket is a file such as `ticket-12-writer`, which its job holds locked. Tickets are numbered
@@ -97,6 +119,3 @@ overlap also rests on Linux's locks, and on what follows. No proof says that a j
 The scripts in test/ use real processes and terminals, and kill wrappers at random in a crowd. They
 need Python 3 and flock(1). slow/suspended.py takes two minutes, and is run by hand. Sharing a queue
 between users has only been tried by hand, as one user among files that belonged to others.
-
-NOTES.md's open questions have what can still cause an overlap or a jam, and the signals and
-descriptors that aren't passed along.
