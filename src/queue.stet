@@ -159,6 +159,9 @@ fn Queue.issue(self, _issuing: io.Lock, role: Role, arrival: Arrival) -> Place {
       and any io.Folder.rename_new(_, _, name, _, _) returned _ { name == file_name(result.ticket) }
   }
 
+  // The command can't write to the ticket by the descriptor that it inherits.
+  claim if succeeds { any io.Folder.open returned opened { identical(opened, result.lent) } }
+
   ahead = @issued()
   ticket = line.next_ticket(ahead, role)
     else fail OutOfNumbers { name: file_name(ahead[ahead.size - 1]) }

@@ -1,10 +1,23 @@
 #!/usr/bin/env python3
 """What the command finds at each descriptor above 2, and that none of them writes to a ticket."""
+import itertools
 import os
+import signal
 import unittest
 from pathlib import Path
 
-from harness import PROGRAM, Case
+from harness import PROGRAM, Case, gated, helpers_of
+
+OPENINGS = dict(closed="{n}>&-", null="{n}<> /dev/null", file="{n}> log{n}", device="{n}<> /dev/zero")
+
+
+def lost_devices(kinds):
+    """The wrapper takes the three lowest numbers that aren't files, and needs one that isn't null."""
+    taken = []
+    for number, kind in kinds.items():
+        if kind != "file" and (len(taken) < 3 or all(kinds[n] == "null" for n in taken)):
+            taken.append(number)
+    return [number for number in taken if kinds[number] == "device"]
 
 
 class Descriptors(Case):
@@ -37,6 +50,54 @@ class Descriptors(Case):
         warning = b"turns: descriptor 3 can't be passed to the command\n"
         self.assertEqual(result, (7, b"3 failed\n", warning))
         self.assertEqual(Path("log").read_text(), "kept\n")
+
+    def test_whatever_is_open_each_write_goes_where_it_should_or_fails(self):
+        job = """
+            for n in 3 4 5 6 7 8 9; do (eval "echo secret $n >&$n") 2> /dev/null && echo $n; done
+            for n; do eval "cat <&$n" || exit; done
+        """
+        for low in itertools.product(OPENINGS, repeat=4):
+            kinds = dict(enumerate([*low, "closed", "closed", "null"], 3))
+            lost = lost_devices(kinds)
+            nulls = " ".join(str(n) for n, kind in kinds.items() if kind == "null")
+            openings = " ".join(OPENINGS[kind].format(n=n) for n, kind in kinds.items())
+            result = self.shell(f'"$0" write queue sh job.sh {nulls} {openings}', job)
+
+            written = [n for n, kind in kinds.items() if kind != "closed" and n not in lost]
+            printed = b"".join(b"%d\n" % n for n in written)
+            warnings = b"".join(b"turns: descriptor %d can't be passed to the command\n" % n for n in lost)
+            self.assertEqual(result, (0, printed, warnings), openings)
+            for n in (n for n, kind in kinds.items() if kind == "file"):
+                self.assertEqual(Path(f"log{n}").read_text(), f"secret {n}\n", openings)
+            [ticket] = Path("queue").iterdir()
+            self.assertNotIn("secret", ticket.read_text(), openings)
+
+    def test_dev_null_works_at_any_number(self):
+        job = 'for n; do echo secret >&"$n" && cat <&"$n" || exit; done'
+        for numbers in (range(3, 64), [10, 63, 64, 200, 1000]):
+            openings = " ".join(f"{n}<> /dev/null" for n in numbers)
+            line = f'"$0" read queue bash job.sh {" ".join(map(str, numbers))} {openings}'
+            self.assertEqual(self.shell(line, job), (0, b"", b""))
+
+    def test_dev_null_passes_through_a_job_inside_another(self):
+        os.mkdir("other")
+        line = '"$0" read other "$0" read queue sh job.sh 3> /dev/null'
+        job = "echo secret >&3 && ! (echo secret >&4) 2> /dev/null"
+        self.assertEqual(self.shell(line, job), (0, b"", b""))
+
+    def test_dev_null_costs_a_job_neither_its_signals_nor_its_locks(self):
+        nulls = "3> /dev/null 4> /dev/null 5> /dev/null"
+        job = f"flock -u 6; trap 'touch heard.started' USR1; {gated('job')}"
+        wrapper = self.spawn("sh", "-c", f'exec "$0" write queue sh -c "$1" {nulls}', PROGRAM, job)
+        self.expect_started("job")
+        wrapper.send_signal(signal.SIGUSR1)
+        self.expect_started("heard")
+        for pid in (helpers_of(wrapper)[0], wrapper.pid):
+            os.kill(pid, signal.SIGKILL)
+        self.job("write", "next")
+        self.expect_waiting("next")
+        self.release("job")
+        self.expect_started("next")
 
 
 unittest.main()
