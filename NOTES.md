@@ -1,7 +1,10 @@
 # Notes
 
 ## Open questions
-None.
+- **Does rule 7 cover root opening a descriptor again by name?** Here it doesn't. A ticket's mode
+  refuses `> /dev/fd/3` to other users, but no mode stops root. So if a job that's run as root does
+  that with a descriptor that was never opened, or that couldn't be passed, it overwrites its ticket's
+  text. The locks still hold. Closing that would take away the command's own lock on its ticket.
 
 ## Rules that must always hold
 1. A writer never overlaps anyone, whatever signal is sent to a wrapper or to its process group, and
@@ -24,7 +27,9 @@ None.
   folder that has something in it is left where it is.
 - A command that can't be started is only found out when its turn comes.
 - A command can't end or share its turn by unlocking the ticket's descriptors. If it asks for an
-  fcntl lock on one, it waits for its own job.
+  fcntl lock on one, that fails, or if it's a shared one, waits for its own job.
+- A descriptor from 3 to 5 that the caller never opened is usually open on the ticket, only to read.
+  So `>&3` is accepted, and it's the write that fails.
 - The caller's descriptors above 2 stay open until the turn ends, even if the wrapper has returned.
 - A script with no `#!` line is run by /bin/sh.
 - If a command dies of signal 16, 32 or 33, the wrapper exits with 128 plus that number.

@@ -19,14 +19,14 @@ import ./relay
 pub const backstop_flag = "--backstop"
 pub const flag = "--keeper"
 
-data Inherited { numbers: List<Int>, link: net.ConnId, lent: net.ConnId }
+data Inherited { numbers: List<Int>, link: net.ConnId, lent: net.ConnId, kept: net.ConnId }
 
 pub fn run_backstop(arguments: [Text]) -> u8 {
   claim before command.start_own_copy(_, _) { Exec.adopt_orphans returned :done }
   claim after command.start_own_copy(_, _) returned _ { saw_everything_end() }
 
-  Inherited { link, lent, numbers: _ } = inherit(arguments)
-  take_charge(lent)
+  Inherited { link, kept, .. } = inherit(arguments)
+  take_charge(kept)
   sockets.receive_signals(relay.relayed + [:chld], signals => {
     keeper_flag: List<Text> = [flag]
     keeper = command.start_own_copy(keeper_flag + arguments, Handover.new().start_options())
@@ -39,11 +39,12 @@ pub fn run(arguments: [Text]) -> u8 {
   claim before command.start(_, _) { Exec.adopt_orphans returned :done }
   claim after command.start(_, _) returned _ { saw_everything_end() }
 
-  Inherited { numbers, link, lent } = inherit(arguments)
+  Inherited { numbers, link, lent, kept } = inherit(arguments)
   words = messages.receive_command(link) else return command.wrapper_failed
-  take_charge(lent)
+  take_charge(kept)
 
   // The command mustn't inherit the link or the kept lock, so the lent one takes their numbers.
+  // That one is read-only, so a write to any of them fails.
   handover = Handover.replacing(numbers, lent)
   sockets.receive_signals(relay.relayed + [:chld], signals => {
     child = command.start(words, handover.start_options())
@@ -59,14 +60,19 @@ spec fn saw_everything_end() -> Bool {
 
 fn inherit(arguments: [Text]) -> Inherited {
   numbers = arguments.filter_map(argument => argument.to_int())
-  [link, lent, _] = numbers
+  [link, lent, kept] = numbers
     else fail Failure { message: "that option is for the wrapper's own use" }
-  Inherited { numbers, link: descriptors.inherited(link), lent: descriptors.inherited(lent) }
+  Inherited {
+    numbers,
+    link: descriptors.inherited(link),
+    lent: descriptors.inherited(lent),
+    kept: descriptors.inherited(kept),
+  }
 }
 
 // Signs the ticket's label, and becomes responsible for all of this process's descendants.
-fn take_charge(lent: net.ConnId) {
-  if Net.write(lent, ProcessId.own().line()) is not :sent {
+fn take_charge(kept: net.ConnId) {
+  if Net.write(kept, ProcessId.own().line()) is not :sent {
     fail Failure { message: "can't write to the ticket" }
   }
 

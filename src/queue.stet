@@ -20,7 +20,7 @@ import ./polling { GaveUp, Polling }
 // Even a job that won't wait for its turn waits for others who are taking tickets at that moment.
 const least_wait_to_join = 5s
 
-// Several times the longest label. A command could write more, as it has the file open.
+// Several times the longest label. A damaged ticket could be any size.
 const max_label_bytes = 8192
 
 // The file with this name has the highest number that there is.
@@ -36,7 +36,7 @@ pub type Queue { folder: io.Folder }
 pub type Place {
   pub readonly ticket: Ticket,
   pub readonly ahead: List<Ticket>,
-  pub readonly lent: io.File,  // has an flock, and goes to the command too
+  pub readonly lent: io.File,  // is read-only, has an flock, and goes to the command too
   pub readonly kept: io.File,  // has a lock on the first byte, and stays with this program
 }
   claim every other in @ahead { other.number < @ticket.number }
@@ -142,10 +142,10 @@ fn Queue.issue(self, _issuing: io.Lock, role: Role, arrival: Arrival) -> Place {
 
   // A file only gets a ticket's name once it has both locks.
   claim before io.Folder.rename_new(_, draft, _, _, _) {
-    (any io.Folder.create_new(path: name) returned lent {
+    (any io.Folder.open(path: name) returned lent {
       name == draft and any io.File.lock(file) returned _ { identical(file, lent) }
     })
-      and any io.Folder.open_to_write(path: name) returned kept {
+      and any io.Folder.create_new(path: name) returned kept {
         name == draft and any lock_first_byte(file) returned _ { identical(file, kept) }
       }
   }
@@ -160,20 +160,23 @@ fn Queue.issue(self, _issuing: io.Lock, role: Role, arrival: Arrival) -> Place {
   }
 
   // The command can't write to the ticket by the descriptor that it inherits.
-  claim if succeeds { any io.Folder.open returned opened { identical(opened, result.lent) } }
+  claim if succeeds {
+    any io.Folder.open returned opened { identical(opened, result.lent) }
+  }
 
   ahead = @issued()
   ticket = line.next_ticket(ahead, role)
     else fail OutOfNumbers { name: file_name(ahead[ahead.size - 1]) }
   draft = @clear_draft()
-  lent = @folder.create_new(draft, none, mode: 0o600)
-  lent.lock(0s)
-  lent.add(arrival.line())
-
-  // Other users have to open it to test its lock, whatever this one's umask is.
-  file_details.set_metadata(lent, mode: 0o644)
-  kept = @folder.open_to_write(draft, create: false)
+  kept = @folder.create_new(draft, none, mode: 0o600)
   lock_first_byte(kept, :exclusive)
+  kept.add(arrival.line())
+
+  // Other users have to open it to test its lock, whatever this one's umask is. Nobody may open it
+  // to write, as a command's `> /dev/fd/3` would.
+  file_details.set_metadata(kept, mode: 0o444)
+  lent = @folder.open(draft)
+  lent.lock(0s)
   @folder.rename_new(draft, file_name(ticket), durable: false)
   Place { ticket, ahead, lent, kept }
 }

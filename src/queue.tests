@@ -93,10 +93,10 @@ test "a job's label can be read, and one that's damaged still holds its place" {
   place = queue.arrive(:writer)
   backstop = ProcessId { pid: 101, start_time: 2 }
   keeper = ProcessId { pid: 102, start_time: 2 }
-  place.lent.add(backstop.line() + keeper.line())
+  place.kept.add(backstop.line() + keeper.line())
   signed = Label { arrival: anyone, backstop, keeper }
   expect queue.jobs() == [Job { ticket: place.ticket, label: signed }]
-  place.lent.write_at(0, "scribble")
+  place.kept.write_at(0, "scribble")
   expect queue.jobs() == [Job { ticket: place.ticket, label: none }]
 }
 

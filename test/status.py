@@ -68,9 +68,9 @@ class Status(Case):
         self.assertEqual(self.turns("status", "queue"), (0, b"Nobody is in line.\n", b""))
         self.assertEqual(os.listdir("queue"), ["ticket-1-writer"])
 
-    def test_other_users_can_test_a_ticket_whatever_the_umask(self):
+    def test_other_users_can_test_a_ticket_and_none_can_write_it_whatever_the_umask(self):
         self.job("write", "private", umask=0o077)
-        self.assertEqual(os.stat("queue/ticket-1-writer").st_mode & 0o777, 0o644)
+        self.assertEqual(os.stat("queue/ticket-1-writer").st_mode & 0o777, 0o444)
 
 
 unittest.main()
