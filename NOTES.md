@@ -30,6 +30,8 @@
   fcntl lock on one, that fails, or if it's a shared one, waits for its own job.
 - A descriptor from 3 to 5 that the caller never opened is usually open on the ticket, only to read.
   So `>&3` is accepted, and it's the write that fails.
+- A low descriptor on /dev/null may reach the command open for both reading and writing, whichever
+  way the caller opened it.
 - The caller's descriptors above 2 stay open until the turn ends, even if the wrapper has returned.
 - A script with no `#!` line is run by /bin/sh.
 - If a command dies of signal 16, 32 or 33, the wrapper exits with 128 plus that number.

@@ -2,7 +2,8 @@
 
 Wraps commands in a first-come queue built from file locks, so that a steady stream of readers can't
 shut out a writer. Neighboring readers run together, and a writer runs alone. There's no daemon. It's
-for Linux, and for a queue on a local disk.
+for Linux, and for a queue on a local disk. It uses /dev/null, /bin/sh and, from /usr/bin or /bin,
+stat(1).
 
 Build it with `stet build`, and copy tmp/main to your PATH as `turns`. Then:
 
@@ -25,8 +26,8 @@ Don't delete anything in it while jobs are in line.
   command ignores the signals that you ignore, except SIGPIPE, SIGXFSZ and SIGCHLD, and starts with
   none blocked. To have it ignore one of those, put `env --ignore-signal=PIPE` in front of it.
 - **The command keeps** your terminal and streams, and your variables apart from those that begin
-  with `STET_`. It keeps your other descriptors too, but the lowest may not survive if they're
-  devices: write `9> /dev/null` and not `3> /dev/null`.
+  with `STET_`. It keeps your other descriptors too, including those on /dev/null, but see Limits
+  for folders and other devices. A write to one that you never opened fails.
 - **The exit status** is the command's, even if it died of a signal. The wrapper's own codes are 124
   (it gave up), 125 (it failed or was misused), 126 (the command can't be run) and 127 (not found).
 - **A turn lasts** until the command and every process that it started have ended, even if the
@@ -55,8 +56,10 @@ Don't delete anything in it while jobs are in line.
   Any other is never lost that way, but may arrive twice from the group. Repeats of a signal may
   merge, even of a real-time one.
 - **The wrapper needs three descriptors,** and takes the lowest that it can, usually 3 to 5. It steps
-  over your files, pipes, stream sockets and terminals. A pipe that's stepped over loses its
-  non-blocking mode, for the caller too, and stepping over more than 61 ends with 125.
+  over your files, pipes, stream sockets and terminals, and opens /dev/null again for the command.
+  Anything else that's in its way, such as a folder or another device, is lost with a warning, and a
+  write to it fails, so give that a higher number. A pipe that's stepped over loses its non-blocking
+  mode, for the caller too, and stepping over more than 61 ends with 125.
 
 ## How it works
 A ticket is a file such as `ticket-12-writer`, which its job holds locked. Tickets are numbered
@@ -97,7 +100,8 @@ free. A line of 200 took about a tenth of a core to wait, and one of 2,000 a cor
   was refused as busy. A sweep only removes earlier tickets that have tested as abandoned.
 - **Starting.** `read` runs under a reader's ticket and `write` under a writer's, in the queue that
   was named. A wrapper starts nothing until everyone that this ticket waits for has tested as
-  abandoned. It then starts at most one process, which is handed that same ticket's two locks.
+  abandoned. Apart from stat(1), it then starts at most one process, which is handed that same
+  ticket's two locks. The one that's meant for the command was opened only to read.
 - **Keeping the locks.** Once a ticket is issued, no code unlocks it or takes its locks again.
 - **Staying.** The backstop and the keeper arrange to adopt orphans before they start their child.
   Unless it's killed or panics, neither ends until the system has told it of a child's end, and it

@@ -60,6 +60,21 @@ pub fn start_own_copy(arguments: [Text], options: exec.Start) -> exec.ChildId {
   }
 }
 
+// A *tool* is one of the system's small programs. Neither the user's PATH nor any other variable of
+// theirs has a say in what it does.
+fn tool_options() -> exec.Start {
+  exec.Start {
+    settings: [exec.unset("*"), exec.EnvVar { name: "PATH", value: "/usr/bin:/bin" }],
+    passes_inherited_fds: true,
+  }
+}
+
+// Returns what the tool prints, or none if it fails.
+pub fn ask_tool(tool: Literal, arguments: [Text]) -> Text? {
+  result = exec.run(exec.any_program(tool, arguments), tool_options()) catch _ { return none }
+  copy try (try result.output_if_ok()).utf8()
+}
+
 // Waits for the child to end. Returns none if the wait is canceled first.
 pub fn wait_for_ending(child: exec.Child) -> Ending? {
   claim if result is some(ending) {

@@ -2,12 +2,31 @@
 //
 // A child's extra descriptors are numbered from 3 up, and replace any inherited ones with those
 // numbers. Starting from a higher number is no way out, since that closes all those below it. So
-// the user's are handed over again at their own numbers, and ours fill the gaps.
+// the user's are handed over again at their own numbers, and ours fill the gaps. The runtime can't
+// hand over /dev/null, so its numbers count as gaps, and the keeper puts it back for the command.
 import exec
 import net
 import system
+import ./command { Failure }
 
 const first_number = 3
+
+// The numbers at which the helpers find our descriptors, and those where the user had /dev/null.
+// The link and the kept lock may be at one of those, but the lent lock isn't.
+pub data Layout { link: Int, lent: Int, kept: Int, nulls: List<Int> }
+
+pub fn Layout.arguments(self) -> List<Text> {
+  numbers: List<Int> = [@link, @lent, @kept]
+  (numbers + @nulls).map(number => Text("{number}"))
+}
+
+pub fn Layout.parse(arguments: [Text]) -> Layout? {
+  numbers = arguments.filter_map(argument => argument.to_int())
+  [link, lent, kept, ..] = numbers else return none
+  Layout { link, lent, kept, nulls: numbers[3..] }
+}
+
+test "a layout reads back" (layout: Layout) { expect Layout.parse(layout.arguments()) == layout }
 
 pub type Handover { passed: List<net.ConnId> = [] }
 
@@ -21,34 +40,75 @@ pub fn inherited(number: Int) -> net.ConnId {
   }
 }
 
-// Puts `ours` in place of the inherited descriptors with these numbers, and keeps the others.
-pub fn Handover.replacing(numbers: [Int], ours: net.ConnId) -> Handover {
-  highest = numbers.max() else return Handover {}
+// Puts our descriptors in the lowest gaps between the user's.
+pub fn Handover.for_helpers(
+  link: net.ConnId,
+  lent: net.ConnId,
+  kept: net.ConnId,
+) -> (Handover, Layout) {
+  var passed = List<net.ConnId>(), free = List<Int>(), nulls = List<Int>()
+  while free.is_empty() or free.size + nulls.size < 3 {
+    number = first_number + passed.size
+    theirs = inherited(number) catch cause {
+      match cause {
+        :closed => free.push(number)
+        :invalid if is_null(number) => nulls.push(number)
+        :invalid => {
+          // It's a folder or a device, which the runtime can't hand over again.
+          Log.line("turns: descriptor {number} can't be passed to the command")
+          free.push(number)
+        }
+        else => fail cause
+      }
+
+      lent
+    }
+
+    passed.push(theirs)
+  }
+
+  gaps = free + nulls
+  layout = Layout { lent: gaps[0], link: gaps[1], kept: gaps[2], nulls }
+  passed[layout.link - first_number] = link
+  passed[layout.kept - first_number] = kept
+  (Handover { passed }, layout)
+}
+
+// The command mustn't inherit the link or the kept lock. It gets /dev/null wherever the user had
+// that, and the lent lock in the other gaps. That one is read-only, so a write to it fails.
+pub fn Handover.for_command(layout: Layout) -> Handover {
   var passed = List<net.ConnId>()
+  highest = max(layout.lent, max(layout.link, layout.kept))
   for number in first_number..=highest {
-    passed.push(if numbers.has(number) { ours } else { inherited(number) })
+    is_ours = number == layout.link or number == layout.kept
+    passed.push(
+      if layout.nulls.has(number) {
+        make_null(number)
+      } else {
+        inherited(if is_ours { layout.lent } else { number })
+      }
+    )
   }
 
   Handover { passed }
 }
 
-// Puts `ours` at the next number that's free, and returns that number.
-pub fn Handover.add(edit self, ours: net.ConnId) -> Int {
-  loop {
-    number = first_number + @passed.size
-    theirs = inherited(number) catch cause {
-      // One that's :invalid is a folder or a device, which the runtime can't hand over again.
-      if cause is not :closed | :invalid { fail cause }
-      if cause is :invalid {
-        Log.line("turns: descriptor {number} can't be passed to the command")
-      }
+// The runtime only looks into /proc/self/fd for a program that may read anything, so stat(1) does.
+pub fn is_null(number: Int) -> Bool {
+  kind = command.ask_tool("stat", ["-L", "-c", "%F %t,%T", "/proc/self/fd/{number}"])
+  kind == "character special file 1,3\n"
+}
 
-      @passed.push(ours)
-      return number
-    }
-
-    @passed.push(theirs)
+// Closing a Conn for an inherited descriptor puts /dev/null at its number. Any other Conn for it
+// still reaches the old file from this process, but gives a child what's now at that number.
+fn make_null(number: Int) -> net.ConnId {
+  for_child = inherited(number)
+  Net.close(inherited(number))
+  if Exec.inherited(system.any_setting("{number}")) is :ok(_) {
+    fail Failure { message: "can't open /dev/null" }
   }
+
+  for_child
 }
 
 // The child gets our streams and descriptors. It stays in our process group, so that it can use the

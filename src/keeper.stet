@@ -9,17 +9,16 @@ import exec
 import net
 import sockets
 import ./command { Ending, Failure }
-import ./descriptors { Handover }
+import ./descriptors { Handover, Layout }
 import ./label { ProcessId }
 import ./messages { Report }
 import ./relay
 
-// The arguments after either flag are the numbers of the link and of the ticket's lent and kept
-// descriptors.
+// The arguments after either flag are a Layout.
 pub const backstop_flag = "--backstop"
 pub const flag = "--keeper"
 
-data Inherited { numbers: List<Int>, link: net.ConnId, lent: net.ConnId, kept: net.ConnId }
+data Inherited { layout: Layout, link: net.ConnId, kept: net.ConnId }
 
 pub fn run_backstop(arguments: [Text]) -> u8 {
   claim before command.start_own_copy(_, _) { Exec.adopt_orphans returned :done }
@@ -39,13 +38,10 @@ pub fn run(arguments: [Text]) -> u8 {
   claim before command.start(_, _) { Exec.adopt_orphans returned :done }
   claim after command.start(_, _) returned _ { saw_everything_end() }
 
-  Inherited { numbers, link, lent, kept } = inherit(arguments)
+  Inherited { layout, link, kept } = inherit(arguments)
   words = messages.receive_command(link) else return command.wrapper_failed
   take_charge(kept)
-
-  // The command mustn't inherit the link or the kept lock, so the lent one takes their numbers.
-  // That one is read-only, so a write to any of them fails.
-  handover = Handover.replacing(numbers, lent)
+  handover = Handover.for_command(layout)
   sockets.receive_signals(relay.relayed + [:chld], signals => {
     child = command.start(words, handover.start_options())
     finish(wait_for_command(child, link, signals), link, signals)
@@ -59,14 +55,12 @@ spec fn saw_everything_end() -> Bool {
 }
 
 fn inherit(arguments: [Text]) -> Inherited {
-  numbers = arguments.filter_map(argument => argument.to_int())
-  [link, lent, kept] = numbers
+  layout = Layout.parse(arguments)
     else fail Failure { message: "that option is for the wrapper's own use" }
   Inherited {
-    numbers,
-    link: descriptors.inherited(link),
-    lent: descriptors.inherited(lent),
-    kept: descriptors.inherited(kept),
+    layout,
+    link: descriptors.inherited(layout.link),
+    kept: descriptors.inherited(layout.kept),
   }
 }
 

@@ -14,8 +14,8 @@ import ./relay
 
 // Until this is called, a signal has its usual effect, so it takes a waiter out of the line.
 pub fn run(place: Place, words: [Text]) -> Ending {
-  // The one process that it starts is handed both of this place's locks.
-  claim never uses Exec.spawn except [command.start_own_copy]
+  // Apart from asking about descriptors, it starts one process, with both of this place's locks.
+  claim never uses Exec.spawn except [command.start_own_copy, descriptors.is_null]
   claim command.start_own_copy.calls.size <= 1
   claim before command.start_own_copy(_, options) {
     hands_over(options, place.lent) and hands_over(options, place.kept)
@@ -73,12 +73,9 @@ fn start_backstop(place: Place) -> (exec.ChildId, net.Conn) {
   :ok(ours, theirs) = take Sockets.pair() else fail Failure { message: "can't open a socket" }
   lent = copy_for_child(place.lent)
   kept = copy_for_child(place.kept)
-  var handover = Handover.new(), arguments: List<Text> = [keeper.backstop_flag]
-  for descriptor in [theirs.id(), lent.id(), kept.id()] {
-    arguments.push("{handover.add(descriptor)}")
-  }
-
-  (command.start_own_copy(arguments, handover.start_options()), ours)
+  (handover, layout) = Handover.for_helpers(theirs.id(), lent.id(), kept.id())
+  flag: List<Text> = [keeper.backstop_flag]
+  (command.start_own_copy(flag + layout.arguments(), handover.start_options()), ours)
 }
 
 // The copy shares the file's lock, and writes at its end.
