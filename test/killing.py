@@ -19,6 +19,12 @@ def relock(how):
     return f"for n in $(seq 3 30); do flock {how} $n 2> /dev/null; done"
 
 
+def update_script(step):
+    """A command that runs a shell line under timeout, so in another group, and with no lock."""
+    close = 'for n in {3..30}; do eval "exec $n>&-"; done'
+    return "bash", "-c", f'{close}; timeout {2 * PATIENCE} sh -c "$0"; true', step
+
+
 class Killing(Case):
     def expect_turn_lasts(self, name):
         """Nobody gets in while the gated job runs, and the line moves on once it ends."""
@@ -167,6 +173,32 @@ class Killing(Case):
         self.job("write", "next")
         os.killpg(wrapper.pid, signal.SIGKILL)
         self.expect_started("next")
+
+    def test_a_step_in_its_own_group_outlives_a_kill_of_the_wrappers_group(self):
+        wrapper = self.join("write", *update_script(gated("step")))
+        self.expect_started("step")
+        os.killpg(wrapper.pid, signal.SIGKILL)
+        self.expect_status(wrapper, -signal.SIGKILL)
+        self.job("read", "next")
+        self.expect_waiting("next")
+        self.assertRegex(self.turns("status", "queue")[1], rb"1 +writer .* running, wrapper gone")
+        self.release("step")
+        self.expect_started("next")
+
+    def test_a_step_in_its_own_group_outlives_a_timeout_around_the_wrapper(self):
+        job = PROGRAM, "read", "queue", *update_script(gated("step"))
+        timeout = self.spawn("timeout", "-s", "KILL", "1h", *job)
+        self.expect_started("step")
+        timeout.send_signal(signal.SIGALRM)  # The hour is up.
+        self.expect_status(timeout, -signal.SIGKILL)
+        self.expect_turn_lasts("step")
+
+    def test_the_line_moves_on_at_once_if_nothing_survives_a_kill_of_the_group(self):
+        wrapper = self.join("write", "sh", "-c", "touch job.started; sleep 60; true")
+        self.expect_started("job")
+        os.killpg(wrapper.pid, signal.SIGKILL)
+        result = self.turns("write", "--wait", "3s", "queue", "echo", "next")
+        self.assertEqual(result, (0, b"next\n", b""))
 
     def test_orphans_are_reaped_while_the_command_runs(self):
         wrapper = self.join("read", "sh", "-c", f"(true &); (true &); {gated('job')}")
