@@ -62,6 +62,18 @@ class Crowd(Case):
             self.assertEqual(self.turns("write", "queue", *checked("write", "sleep 0.01"))[0], 0)
         self.assertFalse(Path("overlap").exists())
 
+    def test_no_overlap_and_no_jam_whenever_a_wrappers_group_is_killed(self):
+        # The worker is in a session of its own, and has no lock of the job's.
+        worker = "setsid", *checked("write", "sleep 0.04")
+        command = "sh", "-c", '"$@" 3>&- 4>&- 5>&- & wait', "sh", *worker
+        for step in range(150):
+            wrapper = self.spawn(PROGRAM, "write", "queue", *command)
+            time.sleep(step / 10000)
+            for number in [[signal.SIGKILL], [signal.SIGSTOP, signal.SIGKILL], [32]][step % 3]:
+                os.killpg(wrapper.pid, number)
+            self.assertEqual(self.turns("write", "queue", *checked("write", "sleep 0.01"))[0], 0)
+        self.assertFalse(Path("overlap").exists())
+
     def test_a_long_line_is_served_in_order(self):
         self.job("write", "gate")
         roles = ["write" if n % 10 == 0 else "read" for n in range(300)]

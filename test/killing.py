@@ -1,9 +1,13 @@
 #!/usr/bin/env python3
 """A turn lasts as long as the job does, whichever of its processes are killed."""
+import contextlib
+import fcntl
+import itertools
 import os
 import signal
 import subprocess
 import sys
+import time
 import unittest
 from pathlib import Path
 
@@ -199,6 +203,31 @@ class Killing(Case):
         os.killpg(wrapper.pid, signal.SIGKILL)
         result = self.turns("write", "--wait", "3s", "queue", "echo", "next")
         self.assertEqual(result, (0, b"next\n", b""))
+
+    def test_a_step_keeps_the_turn_whatever_signal_the_wrapper_or_its_group_is_sent(self):
+        # Each job has its own folder and queue, so that they can all run at once.
+        step = "touch step.started; flock -s ../gate true"
+        gate = open("gate", "w")
+        self.addCleanup(gate.close)
+        fcntl.flock(gate, fcntl.LOCK_EX)
+        jobs = {}
+        for send, number in itertools.product((os.kill, os.killpg), range(1, 65)):
+            folder = Path(f"{send.__name__}-{number}")
+            (folder / "queue").mkdir(parents=True)
+            words = "prlimit", "--core=0", PROGRAM, "write", "queue", *update_script(step)
+            jobs[folder] = self.spawn(*words, cwd=folder, stderr=subprocess.DEVNULL)
+            self.expect_started(folder / "step")
+            send(jobs[folder].pid, number)
+
+        time.sleep(0.4)
+        for folder in jobs:
+            status = self.turns("read", "--wait", "0s", folder / "queue", "true")[0]
+            self.assertEqual(status, 124, f"a reader overlapped the step after {folder}")
+        gate.close()
+        for folder, wrapper in jobs.items():
+            with contextlib.suppress(ProcessLookupError):
+                os.killpg(wrapper.pid, signal.SIGCONT)
+            self.assertEqual(self.turns("read", folder / "queue", "true")[0], 0, folder)
 
     def test_orphans_are_reaped_while_the_command_runs(self):
         wrapper = self.join("read", "sh", "-c", f"(true &); (true &); {gated('job')}")

@@ -140,6 +140,18 @@ class Signals(Case):
         os.write(keyboard, b"4\n2\n")
         self.expect_status(wrapper, 42)
 
+    def test_a_shell_can_suspend_a_job_and_bring_it_back_to_the_terminal(self):
+        keyboard, options = self.terminal()
+        job = "touch job.started; read a; exit $a"
+        line = '"$0" write queue sh -c "$1"; touch suspended.started; read _; fg'
+        shell = self.spawn("bash", "-mc", line, PROGRAM, job, **options)
+        self.expect_started("job")
+        os.write(keyboard, b"\x1a")
+        self.expect_started("suspended")
+        self.assertEqual(self.turns("read", "--wait", "0s", "queue", "true")[0], 124)
+        os.write(keyboard, b"4\n2\n")
+        self.expect_status(shell, 2)
+
     def test_nohup_still_protects_the_command(self):
         wrapper = self.spawn("nohup", PROGRAM, "read", "queue", "sh", "-c", gated("job"))
         self.expect_started("job")
