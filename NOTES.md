@@ -42,7 +42,9 @@
   One that stays so is suspended, and is holding up the line. If its ticket's text is damaged, the
   view can't tell, and says `has its turn`.
 - The status view names a writer that's waiting for its ticket below the table, but not a reader.
-- Once a job's keeper has been killed, the status view shows no PID for what's left of it. `fuser` on
-  its ticket finds the backstop, which passes on a SIGTERM.
+- Once a job's keeper has been killed, as by `kill -9 %1`, the status view shows no PID for what's
+  left of it. `fuser` on its ticket finds the backstop, which passes on a SIGTERM.
+- Without setsid(1), a job ends with 125 when its turn comes, and runs nothing. Without stat(1),
+  /dev/null counts as any other device.
 - A ticket holds the first 200 bytes of its command, which anyone who can enter the folder may read.
 - A job is refused, with 125, if another job of the same queue started it. It could wait forever.

@@ -3,7 +3,7 @@
 Wraps commands in a first-come queue built from file locks, so that a steady stream of readers can't
 shut out a writer. Neighboring readers run together, and a writer runs alone. There's no daemon. It's
 for Linux, and for a queue on a local disk. It uses /dev/null, /bin/sh and, from /usr/bin or /bin,
-stat(1).
+setsid(1) and stat(1).
 
 Build it with `stet build`, and copy tmp/main to your PATH as `turns`. Then:
 
@@ -31,7 +31,7 @@ Don't delete anything in it while jobs are in line.
 - **The exit status** is the command's, even if it died of a signal. The wrapper's own codes are 124
   (it gave up), 125 (it failed or was misused), 126 (the command can't be run) and 127 (not found).
 - **A turn lasts** until the command and every process that it started have ended, even if the
-  wrapper is killed or has returned. So don't start a daemon from a wrapped command. The status then
+  wrapper or its whole process group is killed, or the wrapper has returned. So don't start a daemon from a wrapped command. The status then
   says `wrapper gone`. A SIGTERM to the PID that it shows goes to the command, or once that has
   ended to the processes that have lost their parents. Repeat it if those leave children too.
 - **Don't kill by the program's file,** as `pidof /path/to/turns` does, since that finds a job's
@@ -73,6 +73,10 @@ keeper under a third copy, the *backstop*. All three hold two locks on the ticke
 inherits only one, an `flock`, so it can't unlock its own turn. If the keeper is killed, the command
 is killed with it, and the backstop holds the turn for whatever the command had started. If that's
 killed too, the turn lasts only for descendants that still have the inherited lock.
+
+The keeper and the command are in the wrapper's process group. The backstop starts the keeper there
+and then moves to a session of its own, and only then does the wrapper hand over the command. So no
+signal to the group reaches both helpers while a command runs.
 
 A wrapper adds about 4 ms to a command. Waiters poll, so a turn may begin up to 100 ms after it's
 free. A line of 200 took about a tenth of a core to wait, and one of 2,000 a core and a half.

@@ -75,6 +75,15 @@ pub fn ask_tool(tool: Literal, arguments: [Text]) -> Text? {
   copy try (try result.output_if_ok()).utf8()
 }
 
+// Has setsid(1) start this program again in this same process, which keeps its children and its
+// descriptors above 2. It only returns if that fails.
+pub fn restart_in_own_session(own_copy: exec.Child, arguments: [Text]) -> Failure {
+  // The program is found through a running copy, since its file may have been replaced or removed.
+  program: List<Text> = ["/proc/{Exec.pid(own_copy)}/exe"]
+  cause = exec.replace(exec.any_program("setsid", program + arguments), tool_options())
+  Failure { message: "can't run setsid: {cause}" }
+}
+
 // Waits for the child to end. Returns none if the wait is canceled first.
 pub fn wait_for_ending(child: exec.Child) -> Ending? {
   claim if result is some(ending) {

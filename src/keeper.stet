@@ -3,6 +3,11 @@
 // the wrapper. Its parent is one more copy, the *backstop*, which adopts those processes and does
 // the same if the keeper is killed.
 //
+// The keeper is in the wrapper's process group, where the command has to be. The backstop mustn't
+// be, or one signal to that group could kill both. A process can only get into that group by being
+// started from it, so the backstop starts the keeper there and then leaves. The wrapper holds the
+// command back until it has.
+//
 // The command inherits one of the ticket's locks, in case both are killed. That alone wouldn't do,
 // since ssh closes the descriptors that it inherits, and Python doesn't pass them to its children.
 import exec
@@ -14,22 +19,33 @@ import ./label { ProcessId }
 import ./messages { Report }
 import ./relay
 
-// The arguments after either flag are a Layout.
+// Each flag is followed by a Layout, and `apart_flag` has the keeper's pid in front of that.
 pub const backstop_flag = "--backstop"
+pub const apart_flag = "--backstop-apart"
 pub const flag = "--keeper"
 
 data Inherited { layout: Layout, link: net.ConnId, kept: net.ConnId }
 
-pub fn run_backstop(arguments: [Text]) -> u8 {
-  claim before command.start_own_copy(_, _) { Exec.adopt_orphans returned :done }
-  claim after command.start_own_copy(_, _) returned _ { saw_everything_end() }
+// Starts the keeper, and then goes on as `run_backstop` in a session of its own.
+pub fn begin_backstop(arguments: [Text]) -> u8 {
+  _ = inherit(arguments)
+  keeper_flag: List<Text> = [flag]
+  keeper = command.start_own_copy(keeper_flag + arguments, Handover.new().start_options())
+  next: List<Text> = [apart_flag, "{Exec.pid(keeper)}"]
+  fail command.restart_in_own_session(keeper, next + arguments)
+}
 
-  Inherited { link, kept, .. } = inherit(arguments)
+pub fn run_backstop(arguments: [Text]) -> u8 {
+  claim before messages.send_ready(_) { Exec.adopt_orphans returned :done }
+  claim after messages.send_ready(_) returned _ { saw_everything_end() }
+
+  keeper_pid = arguments.first()?.to_int() else fail misuse()
+  Inherited { link, kept, .. } = inherit(arguments[1..])
   take_charge(kept)
+  keeper = take_child(keeper_pid)
   sockets.receive_signals(relay.relayed + [:chld], signals => {
-    keeper_flag: List<Text> = [flag]
-    keeper = command.start_own_copy(keeper_flag + arguments, Handover.new().start_options())
     close_streams()
+    messages.send_ready(link)
     finish(command.wait_for_ending(keeper) else panic("nothing cancels this wait"), link, signals)
   })
 }
@@ -55,12 +71,23 @@ spec fn saw_everything_end() -> Bool {
 }
 
 fn inherit(arguments: [Text]) -> Inherited {
-  layout = Layout.parse(arguments)
-    else fail Failure { message: "that option is for the wrapper's own use" }
+  layout = Layout.parse(arguments) else fail misuse()
   Inherited {
     layout,
     link: descriptors.inherited(layout.link),
     kept: descriptors.inherited(layout.kept),
+  }
+}
+
+fn misuse() -> Failure {
+  Failure { message: "that option is for the wrapper's own use" }
+}
+
+// Finds a child that this process started before it was restarted.
+fn take_child(pid: Int) -> exec.ChildId {
+  match take Exec.take_adopted(pid) {
+    :ok(child) => child.into_id()
+    :failed(cause) => fail cause
   }
 }
 

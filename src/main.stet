@@ -30,8 +30,8 @@ claim before wrapper.run(place, _) {
 }
 
 // A wrapper has no other way to start anything.
-claim never uses Exec.spawn except [wrapper.run, keeper.run_backstop, keeper.run]
-claim before keeper.run_backstop(_) { cli.read never called }
+claim never uses Exec.spawn except [wrapper.run, keeper.begin_backstop, keeper.run]
+claim before keeper.begin_backstop(_) { cli.read never called }
 claim before keeper.run(_) { cli.read never called }
 
 // Nothing is removed but a ticket that's swept up, a draft or a notice.
@@ -132,7 +132,8 @@ fn show_status(folder: Path) -> u8 {
 
 fn serve() -> u8 {
   arguments = Env.args().map(argument => Text("{argument}"))
-  if arguments.first() == keeper.backstop_flag { return keeper.run_backstop(arguments[1..]) }
+  if arguments.first() == keeper.backstop_flag { return keeper.begin_backstop(arguments[1..]) }
+  if arguments.first() == keeper.apart_flag { return keeper.run_backstop(arguments[1..]) }
   if arguments.first() == keeper.flag { return keeper.run(arguments[1..]) }
 
   request = cli.read<Request>("turns") catch e {

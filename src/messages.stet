@@ -1,7 +1,9 @@
 // The *link* is a socket with the wrapper at one end, and its backstop and keeper at the other.
-// The wrapper sends the command down it, and then signals (see relay.stet). Each of the others
-// sends back one report, and before that the keeper may ask the wrapper to catch up.
+// Once the backstop says that it's ready, the wrapper sends the command down it, and then signals
+// (see relay.stet). Each of the others sends back one report, and before that the keeper may ask
+// the wrapper to catch up.
 import bytes
+import exec
 import net
 import tasks
 import ./command { Ending }
@@ -28,6 +30,16 @@ pub fn Report.encode(self) -> [u8; 3] {
 pub fn Report.decode(message: [u8]) -> Report? {
   if message.size != report_size { return none }
   Report { ending: try Ending.decode(message[..2]), is_staying: message[2] == 1 }
+}
+
+// The backstop has left the wrapper's process group, and will adopt what the keeper leaves.
+pub fn send_ready(link: net.ConnId) { _ = Net.write(link, ['r']) }  // The wrapper may be gone.
+
+// Returns false if the backstop ends first. The link doesn't close then, since the keeper has it.
+pub fn receive_ready(link: net.Conn, backstop: exec.ChildId) -> Bool {
+  var received = List<u8>()
+  _ = tasks.race(() => Net.read(link, edit received, 1), () => Exec.wait_without_reaping(backstop))
+  not received.is_empty()
 }
 
 // The command isn't among the arguments of the backstop and the keeper, or `pkill -f update.py`

@@ -21,10 +21,16 @@ pub fn run(place: Place, words: [Text]) -> Ending {
     hands_over(options, place.lent) and hands_over(options, place.kept)
   }
 
+  // The command can't start while a signal to our group could still kill the backstop.
+  claim before messages.send_command(_, _) { messages.receive_ready returned true }
+
   sockets.receive_signals(relay.relayed, signals => {
     (backstop, link) = start_backstop(place)
-    messages.send_command(link, words)
-    reports = relay_signals(link, signals)
+    var reports = List<Report>()
+    if messages.receive_ready(link, backstop) {
+      messages.send_command(link, words)
+      reports = relay_signals(link, signals)
+    }
 
     // The first report is the keeper's, unless that was killed before the command ended.
     if reports.any(report => report.is_staying) { return reports[0].ending }

@@ -2,6 +2,7 @@
 """What passes through the wrapper, between the caller and the command."""
 import itertools
 import os
+import shutil
 import signal
 import unittest
 from pathlib import Path
@@ -38,6 +39,23 @@ class Passing(Case):
     def test_a_descriptor_that_cannot_be_passed_is_reported(self):
         result = self.finish("sh", "-c", '"$0" read queue echo ran 3< .', PROGRAM)
         self.assertEqual(result, (0, b"ran\n", b"turns: descriptor 3 can't be passed to the command\n"))
+
+    def test_the_callers_variables_reach_the_command_and_do_not_choose_our_tools(self):
+        for tool in ("setsid", "stat"):
+            Path(tool).write_text("#!/bin/sh\nexit 9\n")
+            Path(tool).chmod(0o755)
+        variables = [f"PATH={os.getcwd()}", "odd-name=a b", "BASH_FUNC_f%%=() { :; }"]
+        job = "env", "-i", *variables, PROGRAM, "read", "queue", shutil.which("env")
+        status, output, errors = self.finish("sh", "-c", '"$@" 3> /dev/null', "sh", *job)
+        self.assertEqual((status, sorted(output.decode().splitlines()), errors), (0, sorted(variables), b""))
+
+    def test_a_job_runs_although_the_program_was_removed_while_it_waited(self):
+        self.job("write", "first")
+        shutil.copy(PROGRAM, "turns")
+        waiter = self.spawn("./turns", "write", "queue", "sh", "-c", "exit 7")
+        os.remove("turns")
+        self.release("first")
+        self.expect_status(waiter, 7)
 
     def test_commands_that_cannot_start(self):
         Path("plain").touch()
