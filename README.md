@@ -76,9 +76,10 @@ killed too, the turn lasts only for descendants that still have the inherited lo
 
 The keeper and the command are in the wrapper's process group. The backstop starts the keeper there
 and then moves to a session of its own, and only then does the wrapper hand over the command. So no
-signal to the group reaches both helpers while a command runs.
+signal to the group reaches both helpers while a command runs. For the moment that the move takes,
+a *waker* sees to it that the backstop isn't left suspended outside the group.
 
-A wrapper adds about 4 ms to a command. Waiters poll, so a turn may begin up to 100 ms after it's
+A wrapper adds about 7 ms to a command. Waiters poll, so a turn may begin up to 100 ms after it's
 free. A line of 200 took about a tenth of a core to wait, and one of 2,000 a core and a half.
 
 | In src/ | What it has |
@@ -86,7 +87,7 @@ free. A line of 200 took about a tenth of a core to wait, and one of 2,000 a cor
 | line.stet | Who waits for whom |
 | queue.stet, label.stet | The tickets on disk, and what's written in them |
 | notices.stet, polling.stet | Letting a waiting writer get its ticket first, and waiting for a lock |
-| wrapper.stet, keeper.stet | Holding the turn while the command runs |
+| wrapper.stet, keeper.stet, waker.stet | Holding the turn while the command runs |
 | messages.stet, relay.stet | Passing the command, its signals and its ending between them |
 | command.stet, descriptors.stet | Starting a process, and ending as it did |
 | status.stet, main.stet | The status view, and the command line |

@@ -18,8 +18,10 @@ import ./descriptors { Handover, Layout }
 import ./label { ProcessId }
 import ./messages { Report }
 import ./relay
+import ./waker
 
-// Each flag is followed by a Layout, and `apart_flag` has the keeper's pid in front of that.
+// Each flag is followed by a Layout. `apart_flag` has the keeper's and the waker's pids before
+// that.
 pub const backstop_flag = "--backstop"
 pub const apart_flag = "--backstop-apart"
 pub const flag = "--keeper"
@@ -31,18 +33,20 @@ pub fn begin_backstop(arguments: [Text]) -> u8 {
   _ = inherit(arguments)
   keeper_flag: List<Text> = [flag]
   keeper = command.start_own_copy(keeper_flag + arguments, Handover.new().start_options())
-  next: List<Text> = [apart_flag, "{Exec.pid(keeper)}"]
-  fail command.restart_in_own_session(keeper, next + arguments)
+  its_waker = waker.start()
+  next: List<Text> = [apart_flag, "{Exec.pid(keeper)}", "{Exec.pid(its_waker)}"]
+  fail command.restart_in_own_session(its_waker, next + arguments)
 }
 
 pub fn run_backstop(arguments: [Text]) -> u8 {
   claim before messages.send_ready(_) { Exec.adopt_orphans returned :done }
   claim after messages.send_ready(_) returned _ { saw_everything_end() }
 
-  keeper_pid = arguments.first()?.to_int() else fail misuse()
-  Inherited { link, kept, .. } = inherit(arguments[1..])
+  [keeper_pid, waker_pid, ..] = arguments else fail misuse()
+  Inherited { link, kept, .. } = inherit(arguments[2..])
   take_charge(kept)
   keeper = take_child(keeper_pid)
+  _ = exec.stop(take_child(waker_pid), :kill, 0s)
   sockets.receive_signals(relay.relayed + [:chld], signals => {
     close_streams()
     messages.send_ready(link)
@@ -84,8 +88,8 @@ fn misuse() -> Failure {
 }
 
 // Finds a child that this process started before it was restarted.
-fn take_child(pid: Int) -> exec.ChildId {
-  match take Exec.take_adopted(pid) {
+fn take_child(pid: Str) -> exec.ChildId {
+  match take Exec.take_adopted(pid.to_int() else fail misuse()) {
     :ok(child) => child.into_id()
     :failed(cause) => fail cause
   }

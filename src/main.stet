@@ -10,6 +10,7 @@ import ./notices
 import ./polling { GaveUp }
 import ./queue { OutOfNumbers, Place, Queue }
 import ./status
+import ./waker
 import ./wrapper
 
 // A wrapper starts nothing until its turn has come. A backstop is only started by a wrapper.
@@ -135,6 +136,7 @@ fn serve() -> u8 {
   if arguments.first() == keeper.backstop_flag { return keeper.begin_backstop(arguments[1..]) }
   if arguments.first() == keeper.apart_flag { return keeper.run_backstop(arguments[1..]) }
   if arguments.first() == keeper.flag { return keeper.run(arguments[1..]) }
+  if arguments.first() == waker.flag { return waker.run() }
 
   request = cli.read<Request>("turns") catch e {
     _ = cli.report(e)

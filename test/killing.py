@@ -11,7 +11,7 @@ import time
 import unittest
 from pathlib import Path
 
-from harness import PATIENCE, PROGRAM, Case, children_of, eventually, gated, helpers_of
+from harness import PATIENCE, PROGRAM, Case, children_of, eventually, gated, helpers_of, stop_session
 
 
 def python(code):
@@ -228,6 +228,39 @@ class Killing(Case):
             with contextlib.suppress(ProcessLookupError):
                 os.killpg(wrapper.pid, signal.SIGCONT)
             self.assertEqual(self.turns("read", folder / "queue", "true")[0], 0, folder)
+
+    def stop_backstop_as_it_leaves(self, *command):
+        """Does what a SIGSTOP to the group does now and then, and returns the wrapper."""
+        for _ in range(500):
+            wrapper = self.spawn(PROGRAM, "write", "queue", *command)
+            children = Path(f"/proc/{wrapper.pid}/task/{wrapper.pid}/children")
+            with contextlib.suppress(ProcessLookupError, FileNotFoundError):
+                while wrapper.poll() is None and not (found := children.read_text().split()):
+                    pass
+                if wrapper.returncode is None:
+                    backstop = int(found[0])
+                    while os.getsid(backstop) != backstop:
+                        pass
+                    os.killpg(wrapper.pid, signal.SIGSTOP)
+                    os.kill(backstop, signal.SIGSTOP)
+                    time.sleep(0.01)
+                    [ticket] = Path("queue").iterdir()
+                    if ticket.read_text().count("\n") == 1:  # It hasn't signed, so it isn't ready.
+                        return wrapper
+                    os.kill(backstop, signal.SIGCONT)
+            stop_session(wrapper)
+            self.turns("write", "queue", "true")
+        self.fail("the backstop was always too quick")
+
+    def test_a_job_that_is_suspended_as_its_backstop_leaves_the_group_can_be_continued(self):
+        wrapper = self.stop_backstop_as_it_leaves("sh", "-c", "exit 7")
+        os.killpg(wrapper.pid, signal.SIGCONT)
+        self.expect_status(wrapper, 7)
+
+    def test_a_job_that_is_suspended_as_its_backstop_leaves_the_group_can_be_killed(self):
+        wrapper = self.stop_backstop_as_it_leaves("true")
+        os.killpg(wrapper.pid, signal.SIGKILL)
+        self.assertEqual(self.turns("write", "queue", "true")[0], 0)
 
     def test_orphans_are_reaped_while_the_command_runs(self):
         wrapper = self.join("read", "sh", "-c", f"(true &); (true &); {gated('job')}")

@@ -159,6 +159,22 @@ class Signals(Case):
         self.release("job")
         self.expect_status(wrapper, 0)
 
+    def test_an_ignored_signal_to_the_group_does_no_harm_however_early_it_comes(self):
+        numbers = signal.SIGHUP, signal.SIGINT, signal.SIGWINCH
+
+        def ignore():
+            for number in numbers:
+                signal.signal(number, signal.SIG_IGN)
+
+        for _ in range(50):
+            wrapper = self.spawn(PROGRAM, "write", "queue", "sh", "-c", "exit 7", preexec_fn=ignore)
+            for number in itertools.cycle(numbers):
+                os.killpg(wrapper.pid, number)
+                time.sleep(0.00005)
+                if wrapper.poll() is not None:
+                    break
+            self.expect_status(wrapper, 7)
+
     def test_which_signals_a_command_starts_with_ignored_or_blocked(self):
         catchable = signal.valid_signals() - {signal.SIGKILL, signal.SIGSTOP}
 
