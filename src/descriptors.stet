@@ -32,6 +32,11 @@ pub type Handover { passed: List<net.ConnId> = [] }
 
 pub fn Handover.new() -> Handover { Handover {} }
 
+pub spec fn Handover.has_at(self, number: Int, descriptor: net.ConnId) -> Bool {
+  first_number <= number < first_number + @passed.size
+    and identical(@passed[number - first_number], descriptor)
+}
+
 // It stays open until this task ends.
 pub fn inherited(number: Int) -> net.ConnId {
   match Exec.inherited(system.any_setting("{number}")) {
@@ -46,8 +51,32 @@ pub fn Handover.for_helpers(
   lent: net.ConnId,
   kept: net.ConnId,
 ) -> (Handover, Layout) {
+  // Each is where the layout says, so none has displaced another.
+  claim if succeeds {
+    result.0.has_at(result.1.link, link)
+      and result.0.has_at(result.1.lent, lent)
+      and result.0.has_at(result.1.kept, kept)
+  }
+
+  // So the keeper never puts /dev/null in place of the command's lock.
+  claim if succeeds { not result.1.nulls.has(result.1.lent) }
+
   var passed = List<net.ConnId>(), free = List<Int>(), nulls = List<Int>()
   while free.is_empty() or free.size + nulls.size < 3 {
+    invariant every n in free { first_number <= n < first_number + passed.size }
+    invariant every n in nulls { first_number <= n < first_number + passed.size }
+    invariant every n in free {
+      not nulls.has(n) and identical(passed[n - first_number], lent)
+    }
+
+    invariant every i in 0..free.size {
+      every j in 0..i { free[j] < free[i] }
+    }
+
+    invariant every i in 0..nulls.size {
+      every j in 0..i { nulls[j] < nulls[i] }
+    }
+
     number = first_number + passed.size
     theirs = inherited(number) catch cause {
       match cause {
