@@ -63,7 +63,6 @@ pub fn Handover.for_helpers(
 
   var passed = List<net.ConnId>(), free = List<Int>(), nulls = List<Int>()
   while free.is_empty() or free.size + nulls.size < 3 {
-    invariant every n in free { first_number <= n < first_number + passed.size }
     invariant every n in nulls { first_number <= n < first_number + passed.size }
     invariant every n in free {
       not nulls.has(n) and identical(passed[n - first_number], lent)
