@@ -1,5 +1,6 @@
 #!/usr/bin/env python3
 """Many jobs at once. The commands check for overlaps themselves, with a lock of their own."""
+import contextlib
 import os
 import random
 import signal
@@ -16,6 +17,11 @@ def checked(role, work):
     """A command that holds the lock on `tiles` while it works, and reports if that was taken."""
     kind = "-s" if role == "read" else "-x"
     return "sh", "-c", f"exec 9>> tiles; flock -n {kind} 9 || touch overlap; {work}"
+
+
+def eldest_child(pid):
+    """Returns a list of at most one. A backstop's is its keeper, and not its waker."""
+    return [int(word) for word in Path(f"/proc/{pid}/task/{pid}/children").read_text().split()[:1]]
 
 
 class Crowd(Case):
@@ -53,11 +59,12 @@ class Crowd(Case):
         for step in range(60):
             wrapper = self.spawn(PROGRAM, "write", "queue", *command)
             time.sleep(step / 5000)
-            os.killpg(wrapper.pid, signal.SIGSTOP)  # The job stands still while we look for them.
+            os.killpg(wrapper.pid, signal.SIGSTOP)  # The keeper stands still while we look for it.
             backstops = children_of(wrapper.pid)
-            keepers = [keeper for backstop in backstops for keeper in children_of(backstop)]
-            for pid in [wrapper.pid, *[backstops, keepers][step % 2][:1]]:
-                os.kill(pid, signal.SIGKILL)
+            keepers = [child for pid in backstops for child in eldest_child(pid)]
+            for pid in [wrapper.pid, *[backstops, keepers][step % 2]]:
+                with contextlib.suppress(ProcessLookupError):  # The job may have just ended.
+                    os.kill(pid, signal.SIGKILL)
             os.killpg(wrapper.pid, signal.SIGCONT)
             self.assertEqual(self.turns("write", "queue", *checked("write", "sleep 0.01"))[0], 0)
         self.assertFalse(Path("overlap").exists())
