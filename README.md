@@ -5,7 +5,8 @@ shut out a writer. Neighboring readers run together, and a writer runs alone. Th
 for Linux, and for a queue on a local disk. It uses /dev/null, /bin/sh and, from /usr/bin or /bin,
 setsid(1) and stat(1).
 
-Build it with `stet build`, and copy tmp/main to your PATH as `turns`. Then:
+Build it with `stet build`, and copy tmp/main to your PATH as `turns`, where its users can both read
+and run it. Then:
 
     $ mkdir queue
     $ turns read queue sleep 20 &
@@ -31,9 +32,11 @@ Don't delete anything in it while jobs are in line.
 - **The exit status** is the command's, even if it died of a signal. The wrapper's own codes are 124
   (it gave up), 125 (it failed or was misused), 126 (the command can't be run) and 127 (not found).
 - **A turn lasts** until the command and every process that it started have ended, even if the
-  wrapper or its whole process group is killed, or the wrapper has returned. So don't start a daemon from a wrapped command. The status then
-  says `wrapper gone`. A SIGTERM to the PID that it shows goes to the command, or once that has
-  ended to the processes that have lost their parents. Repeat it if those leave children too.
+  wrapper or its whole process group is killed, or the wrapper has returned. So don't start a daemon
+  from a wrapped command. The status then says `wrapper gone`. A SIGTERM to the PID that it shows
+  goes to the command, or once that has ended to the processes that have lost their parents. Repeat
+  it if those leave children too. After a kill of the group it shows no PID, and `fuser` on the
+  ticket finds the one to signal.
 - **Don't kill by the program's file,** as `pidof /path/to/turns` does, since that finds a job's
   helpers too. Signal the PID that the status shows.
 
@@ -45,7 +48,8 @@ Don't delete anything in it while jobs are in line.
 - **Put the queue on a disk that the tiles can't fill.** A job that can't write its ticket ends with
   125, even one that would have freed space.
 - **SIGKILL aimed at both of a job's helpers,** by their pids or by the program's file, may allow an
-  overlap. The command dies, but a process that it started may run on beside the next job.
+  overlap. So may killing the backstop that way, and then the wrapper's group. The command dies, but
+  a process that it started may run on beside the next job.
 - **Some signals aren't passed along.** SIGPIPE, SIGXFSZ, SIGURG and SIGCHLD are dropped, and so is
   SIGHUP under nohup. SIGTSTP, SIGSTOP, SIGCONT, SIGTTIN and SIGTTOU only act on the wrapper, so to
   suspend a job, signal its group, as Ctrl-Z does. SIGKILL, SIGABRT, the faults (SIGSEGV, SIGBUS,
@@ -68,11 +72,12 @@ writer for those of everyone ahead. A ticket that isn't locked is abandoned, and
 arrive removes it. The folder's lock isn't first-come, so a writer posts a *notice*, another locked
 file, before it asks for that. A reader who finds one waits until that writer has its ticket.
 
-The command runs under a *keeper*, another copy of this program that lasts for that one turn, and the
-keeper under a third copy, the *backstop*. All three hold two locks on the ticket. The command
-inherits only one, an `flock`, so it can't unlock its own turn. If the keeper is killed, the command
-is killed with it, and the backstop holds the turn for whatever the command had started. If that's
-killed too, the turn lasts only for descendants that still have the inherited lock.
+The command runs under a *keeper*, another copy of this program that lasts for that one turn, and
+the keeper under a third copy, the *backstop*. All three hold two locks on the ticket. The command
+inherits only one, an `flock` on a read-only descriptor, so it can't unlock its own turn. If the
+keeper is killed, the command is killed with it, and the backstop holds the turn for whatever the
+command had started. If that's killed too, the turn lasts only for descendants that still have the
+inherited lock.
 
 The keeper and the command are in the wrapper's process group. The backstop starts the keeper there
 and then moves to a session of its own, and only then does the wrapper hand over the command. So no
@@ -108,9 +113,11 @@ free. A line of 200 took about a tenth of a core to wait, and one of 2,000 a cor
   abandoned. Apart from stat(1), it then starts at most one process, which is handed that same
   ticket's two locks. The one that's meant for the command was opened only to read.
 - **Keeping the locks.** Once a ticket is issued, no code unlocks it or takes its locks again.
-- **Staying.** The backstop and the keeper arrange to adopt orphans before they start their child.
-  Unless it's killed or panics, neither ends until the system has told it of a child's end, and it
-  has then found no adopted process running, and after that none that has exited.
+- **Staying.** The keeper arranges to adopt orphans before it starts the command, and the backstop
+  before it says that it's ready. The wrapper only sends the command once its wait for that word has
+  succeeded. From then on, unless it's killed or panics, neither helper ends until the system has
+  told it of a child's end, and it has then found no adopted process running, and after that none
+  that has exited.
 
 Each proof is about one process, and the calls that it makes. That several of them together never
 overlap also rests on Linux's locks, and on what follows. No proof says that a job ever starts.
@@ -120,11 +127,14 @@ overlap also rests on Linux's locks, and on what follows. No proof says that a j
   get different numbers, and that the line clears. src/queue.tests compares it with a plain list, and
   src/races.tests pauses and kills jobs at their file operations, on a simulated machine.
 - **Holding the turn:** that the locks reach the keeper and stay open there and in the backstop, that
-  the command inherits only one, and that the turn outlasts any kill that spares the keeper or the
+  the command inherits only one, that the backstop has left the wrapper's group when it's ready, and
+  that the turn outlasts any signal to that group, and any kill that spares the keeper or the
   backstop.
+- **The command's descriptors:** that /dev/null and your own reach it, and that a write to any other
+  fails.
 - **The rest:** reading the command line, passing on the command, signals, exit statuses, `--wait`,
   refusing a nested job and the status view.
 
 The scripts in test/ use real processes and terminals, and kill wrappers at random in a crowd. They
-need Python 3 and flock(1). slow/suspended.py takes two minutes, and is run by hand. Sharing a queue
-between users has only been tried by hand, as one user among files that belonged to others.
+need Python 3, bash and util-linux. slow/suspended.py takes two minutes, and is run by hand. Sharing
+a queue between users has only been tried by hand, as one user among files that belonged to others.
