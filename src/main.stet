@@ -33,6 +33,7 @@ claim before wrapper.run(place, _) {
 // A wrapper has no other way to start anything.
 claim never uses Exec.spawn except [wrapper.run, keeper.begin_backstop, keeper.run]
 claim before keeper.begin_backstop(_) { cli.read never called }
+claim before keeper.run_backstop(_) { cli.read never called }
 claim before keeper.run(_) { cli.read never called }
 
 // Nothing is removed but a ticket that's swept up, a draft or a notice.
