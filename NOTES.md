@@ -1,10 +1,7 @@
 # Notes
 
 ## Open questions
-- **Does rule 7 cover root opening a descriptor again by name?** Here it doesn't. A ticket's mode
-  refuses `> /dev/fd/3` to other users, but no mode stops root. So if a job that's run as root does
-  that with a descriptor that was never opened, or that couldn't be passed, it overwrites its ticket's
-  text. The locks still hold. Closing that would take away the command's own lock on its ticket.
+None.
 
 ## Rules that must always hold
 1. A writer never overlaps anyone, whatever signal is sent to a wrapper or to its process group, and
@@ -16,8 +13,13 @@
 5. A dead job can't jam the line.
 6. My command gets the signals that I send to its wrapper, apart from those that README.md lists,
    and I get its exit status.
-7. Nothing that a command writes to a descriptor it was started with ends up in a ticket.
+7. Nothing that a command writes to a descriptor it was started with ends up in a ticket. Root
+   opening one again by name is a limit in README.md.
 8. Only locks decide whether a ticket is abandoned.
+9. Ending a job never signals a process outside it, even one that shares its process group or has
+   been given one of its old pids.
+10. A job is only ended by its own limit, never early, or by a `stop` that names its ticket.
+11. A writer never overlaps anything that's left of a job that's being ended.
 
 ## Other rules
 - A writer has arrived once it has posted its notice. That's one new file, which took up to 60 ms on
@@ -48,3 +50,10 @@
   /dev/null counts as any other device.
 - A ticket holds the first 200 bytes of its command, which anyone who can enter the folder may read.
 - A job is refused, with 125, if another job of the same queue started it. It could wait forever.
+- Ending a job sends one SIGTERM to the command and all that it started, parents first, and
+  continues them. After the grace, 10 s or `--grace`, whatever remains gets SIGKILL.
+- `--limit` ends a job that long after its command starts, even if it's suspended or its wrapper's
+  group has been killed. `turns stop` ends one now, or takes it out of the line if it hasn't started.
+- The wrapper of a job that's ended exits with 123 if its command was running, with 124 if that never
+  started, and otherwise with the command's own status.
+- The status view shows the time that a running job has left, and `stopping` while it's being ended.

@@ -64,6 +64,8 @@ Don't delete anything in it while jobs are in line.
   Anything else that's in its way, such as a folder or another device, is lost with a warning, and a
   write to it fails, so give that a higher number. A pipe that's stepped over loses its non-blocking
   mode, for the caller too, and stepping over more than 61 ends with 125.
+- **Root can overwrite a ticket's text** by opening a descriptor again by name, as in `> /dev/fd/3`,
+  if that one was never opened or couldn't be passed. The locks still hold.
 
 ## How it works
 A ticket is a file such as `ticket-12-writer`, which its job holds locked. Tickets are numbered
