@@ -1,0 +1,24 @@
+// A /proc on the fake disk.
+import io
+import ./label { Pid, ProcessId }
+
+pub fn stat_line(pid: Int, name: Str, state: Str, parent: Int, threads: Int, start: Int) -> Text {
+  "{pid} ({name}) {state} {parent} 7 7 0 -1 4194368 6 4 0 2 0 0 2 2 20 0 {threads} 0 {start} 47 4\n"
+}
+
+// Gives this pid to a process, in place of any that had it.
+pub fn put(pid: Pid, parent: Int, start: Int = 1, state: Str = "S") -> ProcessId {
+  io.make_folders("/proc/{pid}/task")
+  io.save("/proc/{pid}/stat", stat_line(pid, "sh", state, parent, 1, start))
+  ProcessId { pid, start_time: start }
+}
+
+pub fn list_child(parent: Int, thread: Int, child: Int) {
+  io.make_folders("/proc/{parent}/task/{thread}")
+  io.append_lines("/proc/{parent}/task/{thread}/children", "{child}\n")
+}
+
+pub fn fork(parent: Int, child: Pid) -> ProcessId {
+  list_child(parent, parent, child)
+  put(child, parent)
+}

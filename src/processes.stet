@@ -1,0 +1,85 @@
+// Finding a job's processes in /proc, and signaling them. A process is always named by its pid and
+// its start time together, so one that's later given the same pid is never taken for it.
+import io
+import unix { SignalKind }
+import ./label { Pid, ProcessId }
+
+// One that has exited hasn't been reaped yet.
+pub type State = active | suspended | exited
+
+pub data Sighting { id: ProcessId, parent: Int, state: State }
+
+fn parse_stat(pid: Pid, stat: [u8]) -> Sighting? {
+  // The name comes first, in parentheses, and may have any bytes in it.
+  (_, after_name) = stat.cut_last(')')
+  fields = (try after_name).words().list()
+  if fields.size < 20 { return none }
+
+  // A process whose first thread has exited shows as a zombie, though its others run on.
+  has_other_threads = (try fields[17].to_int()) > 1
+  state: State = match fields[0] {
+    ['T'] | ['t'] => :suspended
+    ['Z'] | ['X'] if not has_other_threads => :exited
+    else => :active
+  }
+
+  id = ProcessId { pid, start_time: try fields[19].to_int() }
+  Sighting { id, parent: try fields[1].to_int(), state }
+}
+
+// Returns none if it's gone or can't be seen. A process that's missed is only spared a signal,
+// since the end of a turn never depends on anything here.
+pub fn with_pid(pid: Int) -> Sighting? {
+  stat = io.read("/proc/{pid}/stat") catch _ { return none }
+  parse_stat(try Pid.of(pid), stat)
+}
+
+pub fn state_of(process: ProcessId) -> State? {
+  found = try with_pid(process.pid)
+  if found.id == process { found.state } else { none }
+}
+
+// Each thread has its own children.
+fn listed_children(pid: Pid) -> List<Int> {
+  var pids = Set<Int>()
+  threads = io.list_names("/proc/{pid}/task") catch _ { return [] }
+  for thread in threads {
+    listed = io.read("/proc/{pid}/task/{thread}/children") catch _ { continue }
+    pids.extend(listed.words().filter_map(word => word.to_int()))
+  }
+
+  pids.keys()
+}
+
+pub fn children(parent: ProcessId) -> List<Sighting> {
+  found = listed_children(parent.pid)
+    .filter_map(pid => with_pid(pid))
+    .filter(child => child.parent == parent.pid)
+
+  // If the parent still has its pid now, it had it when each of those named that as its parent's.
+  if state_of(parent) is none { [] } else { found }
+}
+
+// Parents come before their children. Any that start or lose their parents meanwhile may be missed.
+pub fn descendants(root: ProcessId) -> List<Sighting> {
+  var found = children(root), next = 0
+  while next < found.size {
+    found.append(children(found[next].id))
+    next += 1
+  }
+
+  found
+}
+
+pub type Delivery = sent | gone | refused
+
+pub fn signal(process: ProcessId, kind: SignalKind) -> Delivery {
+  start_time = process.start_time else return :refused
+  if process.pid == 1 { return :refused }
+
+  match ProcessControl.signal_exact(process.pid, start_time, kind) {
+    :done => :sent
+    :failed(:missing) => :gone
+    :failed(_) => :refused
+  }
+}
