@@ -3,7 +3,8 @@ import exec
 import sockets
 import unix
 
-// The wrapper's own exit codes. They're those of timeout(1), which few commands use themselves.
+// The wrapper's own exit codes. Most are those of timeout(1), which few commands use themselves.
+pub const cut_short: u8 = 123
 pub const gave_up: u8 = 124
 pub const wrapper_failed: u8 = 125
 const cannot_run: u8 = 126
@@ -77,10 +78,16 @@ pub fn ask_tool(tool: Literal, arguments: [Text]) -> Text? {
 
 // Has setsid(1) start this program again in this same process, which keeps its children and its
 // descriptors above 2. It only returns if that fails.
-pub fn restart_in_own_session(own_copy: exec.Child, arguments: [Text]) -> Failure {
+pub fn restart_in_own_session(
+  own_copy: exec.Child,
+  arguments: [Text],
+  variable: exec.EnvVar,
+) -> Failure {
   // The program is found through a running copy, since its file may have been replaced or removed.
   program: List<Text> = ["/proc/{Exec.pid(own_copy)}/exe"]
-  cause = exec.replace(exec.any_program("setsid", program + arguments), tool_options())
+  var options = tool_options()
+  options.settings.push(variable)
+  cause = exec.replace(exec.any_program("setsid", program + arguments), options)
   Failure { message: "can't run setsid: {cause}" }
 }
 

@@ -5,6 +5,7 @@
 // the user's are handed over again at their own numbers, and ours fill the gaps. The runtime can't
 // hand over /dev/null, so its numbers count as gaps, and the keeper puts it back for the command.
 import exec
+import io
 import net
 import system
 import ./command { Failure }
@@ -149,4 +150,20 @@ pub fn Handover.start_options(self) -> exec.Start {
     extra_fds: @passed,
     passes_inherited_fds: true,
   }
+}
+
+pub fn Handover.helper_options(self, layout: Layout) -> exec.Start {
+  exec.Start { ..@start_options(), settings: [layout.ticket_variable()] }
+}
+
+// A helper can only read its ticket by a path that the limits list, so a variable gives it one. The
+// runtime keeps a variable with this prefix from the command.
+pub fn Layout.ticket_variable(self) -> exec.EnvVar {
+  exec.EnvVar { name: "STET_TURNS_TICKET", value: system.any_setting("/proc/self/fd/{@lent}") }
+}
+
+// Returns none if this process isn't a helper.
+pub fn open_ticket() -> io.File? {
+  path = try Env.get("STET_TURNS_TICKET")
+  io.open("{path}")
 }

@@ -11,31 +11,38 @@
 // The command inherits one of the ticket's locks, in case both are killed. That alone wouldn't do,
 // since ssh closes the descriptors that it inherits, and Python doesn't pass them to its children.
 import exec
+import io
 import net
 import sockets
+import unix
 import ./command { Ending, Failure }
 import ./descriptors { Handover, Layout }
 import ./label { ProcessId }
 import ./messages { Report }
+import ./processes
 import ./relay
+import ./stopping { Tree }
+import ./terms { Terms }
 import ./waker
+import ./watch { Watch }
 
-// Each flag is followed by a Layout. `apart_flag` has the keeper's and the waker's pids before
-// that.
+// Each flag is followed by Terms and a Layout. Before those, `apart_flag` has the keeper's and the
+// waker's pids, and `flag` has the backstop's.
 pub const backstop_flag = "--backstop"
 pub const apart_flag = "--backstop-apart"
 pub const flag = "--keeper"
 
-data Inherited { layout: Layout, link: net.ConnId, kept: net.ConnId }
+data Inherited { terms: Terms, layout: Layout, link: net.ConnId, kept: net.ConnId, ticket: io.File }
 
 // Starts the keeper, and then goes on as `run_backstop` in a session of its own.
 pub fn begin_backstop(arguments: [Text]) -> u8 {
-  _ = inherit(arguments)
-  keeper_flag: List<Text> = [flag]
-  keeper = command.start_own_copy(keeper_flag + arguments, Handover.new().start_options())
+  inherited = inherit(arguments)
+  layout = inherited.layout
+  keeper_flag: List<Text> = [flag, "{Process.pid()}"]
+  keeper = command.start_own_copy(keeper_flag + arguments, Handover.new().helper_options(layout))
   its_waker = waker.start()
   next: List<Text> = [apart_flag, "{Exec.pid(keeper)}", "{Exec.pid(its_waker)}"]
-  fail command.restart_in_own_session(its_waker, next + arguments)
+  fail command.restart_in_own_session(its_waker, next + arguments, layout.ticket_variable())
 }
 
 pub fn run_backstop(arguments: [Text]) -> u8 {
@@ -43,14 +50,20 @@ pub fn run_backstop(arguments: [Text]) -> u8 {
   claim after messages.send_ready(_) returned _ { saw_everything_end() }
 
   [keeper_pid, waker_pid, ..] = arguments else fail misuse()
-  Inherited { link, kept, .. } = inherit(arguments[2..])
+  Inherited { terms, link, kept, ticket, .. } = take inherit(arguments[2..])
   take_charge(kept)
   keeper = take_child(keeper_pid)
   _ = exec.stop(take_child(waker_pid), :kill, 0s)
+  tree = Tree { helper: identify(Process.pid()), keeper: identify(Exec.pid(keeper)) }
+  watch = Watch { terms, ticket, link, kept, tree, backstop: Process.pid() }
   sockets.receive_signals(relay.relayed + [:chld], signals => {
     close_streams()
     messages.send_ready(link)
-    finish(command.wait_for_ending(keeper) else panic("nothing cancels this wait"), link, signals)
+    ending = watch.during(() => {
+      finish(command.wait_for_ending(keeper) else panic("nothing cancels this wait"), link, signals)
+    })
+
+    ending.pass_on()
   })
 }
 
@@ -58,13 +71,17 @@ pub fn run(arguments: [Text]) -> u8 {
   claim before command.start(_, _) { Exec.adopt_orphans returned :done }
   claim after command.start(_, _) returned _ { saw_everything_end() }
 
-  Inherited { layout, link, kept } = inherit(arguments)
+  backstop = arguments.first()?.to_int() else fail misuse()
+  Inherited { terms, layout, link, kept, ticket } = take inherit(arguments[1..])
+  keeper = identify(Process.pid())
+  watch = Watch { terms, ticket, link, kept, tree: Tree { helper: keeper, keeper }, backstop }
   words = messages.receive_command(link) else return command.wrapper_failed
   take_charge(kept)
   handover = Handover.for_command(layout)
   sockets.receive_signals(relay.relayed + [:chld], signals => {
     child = command.start(words, handover.start_options())
-    finish(wait_for_command(child, link, signals), link, signals)
+    if processes.with_pid(Exec.pid(child)) is some(started) { watch.note(:command(started.id)) }
+    watch.during(() => finish(wait_for_command(child, link, signals), link, signals)).pass_on()
   })
 }
 
@@ -75,12 +92,19 @@ spec fn saw_everything_end() -> Bool {
 }
 
 fn inherit(arguments: [Text]) -> Inherited {
-  layout = Layout.parse(arguments) else fail misuse()
+  [terms, ..] = arguments else fail misuse()
+  layout = Layout.parse(arguments[1..]) else fail misuse()
   Inherited {
+    terms: Terms.parse(terms) else fail misuse(),
     layout,
     link: descriptors.inherited(layout.link),
     kept: descriptors.inherited(layout.kept),
+    ticket: descriptors.open_ticket() else fail misuse(),
   }
+}
+
+fn identify(pid: Int) -> ProcessId {
+  processes.with_pid(pid)?.id else fail Failure { message: "can't find a helper in /proc" }
 }
 
 fn misuse() -> Failure {
@@ -105,13 +129,13 @@ fn take_charge(kept: net.ConnId) {
   if Exec.adopt_orphans() is :failed(cause) { fail cause }
 }
 
-// Reports the child's ending, waits for whatever it left behind, and ends as it did.
-fn finish(ending: Ending, link: net.ConnId, signals: sockets.SignalQueue) -> u8 {
+// Reports the child's ending, waits for whatever it left behind, and returns that ending.
+fn finish(ending: Ending, link: net.ConnId, signals: sockets.SignalQueue) -> Ending {
   is_staying = has_leftovers()
   if is_staying { close_streams() }
   _ = Net.write(link, Report { ending, is_staying }.encode())  // The wrapper may be gone.
   while is_staying and has_leftovers() { relay.step_for_leftovers(signals) }
-  ending.pass_on()
+  ending
 }
 
 fn wait_for_command(child: exec.Child, link: net.ConnId, signals: sockets.SignalQueue) -> Ending {

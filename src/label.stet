@@ -1,8 +1,9 @@
 // What a ticket's file says about its job. It has a line of JSON from when the job arrived, and
-// then one each from its backstop and its keeper. The order of the line never depends on any of
-// this.
+// then one each from its backstop and its keeper, and then their notes. The order of the line never
+// depends on any of this.
 import json { Json }
 import shlex
+import time
 import unix
 
 // Enough to tell jobs apart in the status view, where a command may have megabytes of arguments.
@@ -13,10 +14,27 @@ pub type Pid = Int where it > 0
 // The start time tells a process from a later one that's given the same pid.
 pub data ProcessId { pid: Pid, start_time: Int? }
 pub data Arrival { wrapper: ProcessId, time: Moment, command: Text }
-pub data Label { arrival: Arrival, backstop: ProcessId? = none, keeper: ProcessId? = none }
+
+// The time since the machine started. Every process agrees on it, and it's never set back.
+pub type Uptime = time.Milliseconds
+
+pub type Note =
+  | command(ProcessId)  // it has started
+  | kill_at(Uptime)     // the job is being ended, and its grace is over then
+
+pub data Label {
+  arrival: Arrival,
+  backstop: ProcessId? = none,
+  keeper: ProcessId? = none,
+  command: ProcessId? = none,
+  kill_at: Uptime? = none,
+}
 
 pub ProcessId is Json { is_saved = true }
 pub Arrival is Json { is_saved = true }
+pub Note is Json { is_saved = true }
+
+pub fn uptime() -> Uptime { Process.read_clock(:since_boot) / 1000 * 1us }
 
 // Returns none if there's no such process.
 fn ProcessId.find(pid: Int) -> ProcessId? {
@@ -55,15 +73,25 @@ fn summary(words: [Text]) -> Text {
 
 pub fn Arrival.line(self) -> Text { "{json.encode(self)}\n" }
 pub fn ProcessId.line(self) -> Text { "{json.encode(self)}\n" }
+pub fn Note.line(self) -> Text { "{json.encode(self)}\n" }
 
 // Returns none if the first line is damaged. The last may be only half written.
 pub fn Label.parse(contents: Str) -> Label? {
   lines = contents.lines()
-  Label {
+  var label = Label {
     arrival: try json.try_decode<Arrival>(try lines.first()),
     backstop: json.try_decode<ProcessId>(lines.get(1) else ""),
     keeper: json.try_decode<ProcessId>(lines.get(2) else ""),
   }
+
+  for note in lines.filter_map(line => json.try_decode<Note>(line)) {
+    match note {
+      :command(process) => label.command = process
+      :kill_at(at) => label.kill_at = at
+    }
+  }
+
+  label
 }
 
 test "a label reads back" (arrival: Arrival, backstop: ProcessId, keeper: ProcessId) {
@@ -71,6 +99,14 @@ test "a label reads back" (arrival: Arrival, backstop: ProcessId, keeper: Proces
   begun = arrival.line() + backstop.line()
   expect Label.parse(begun + keeper.line().first_bytes(5)) == Label { arrival, backstop }
   expect Label.parse(begun + keeper.line()) == Label { arrival, backstop, keeper }
+}
+
+test "notes read back in any order" (arrival: Arrival, process: ProcessId, at: Uptime) {
+  signed = arrival.line() + process.line() + process.line()
+  notes: List<Note> = [:command(process), :kill_at(at)]
+  contents = signed + each(notes, notes.reversed()).map(note => note.line()).join("")
+  expect Label.parse(contents)
+    == Label { arrival, backstop: process, keeper: process, command: process, kill_at: at }
 }
 
 test "a command is quoted as a shell would need it, and a long one is cut" {

@@ -8,8 +8,10 @@ import ./label { Arrival }
 import ./line { Role, Ticket }
 import ./notices
 import ./polling { GaveUp }
+import ./processes
 import ./queue { OutOfNumbers, Place, Queue }
 import ./status
+import ./terms { Limit, Terms }
 import ./waker
 import ./wrapper
 
@@ -20,7 +22,7 @@ claim before command.start_own_copy(_, _) {
 
 // The place that a job runs in is the one that it took and waited for, in the queue and the role
 // that its command line gave.
-claim before wrapper.run(place, _) {
+claim before wrapper.run(place, _, _) {
   any cli.read<Request>(_, _, _, _, _) returned request {
     match request {
       :read(run) => place.ticket.role is :reader and has_turn(place, run)
@@ -70,9 +72,11 @@ type Request =
   | status(queue: cli.File)  // show who is running, and who is waiting for whom
 
 data Run {
-  queue: cli.File,    // the folder that holds the tickets
-  command: cli.Rest,  // the program to run, and its arguments
-  wait: Duration?,    // give up, with exit code 124, if the turn hasn't come in this time
+  queue: cli.File,        // the folder that holds the tickets
+  command: cli.Rest,      // the program to run, and its arguments
+  wait: Duration?,        // give up, with exit code 124, if the turn hasn't come in this time
+  limit: Limit?,          // end the job, with exit code 123, this long after its command starts
+  grace: Duration = 10s,  // when the job is ended, the time between SIGTERM and SIGKILL
 }
 
 Request is cli.Cli
@@ -81,6 +85,8 @@ Run is cli.Cli {
   queue as "QUEUE"
   command as "COMMAND"
   wait as "-w --wait TIME"
+  limit as "--limit TIME"
+  grace as "--grace TIME"
 }
 
 // Returns the command to run, without a -- in front of it.
@@ -116,13 +122,19 @@ fn refuse_nesting(queue: Queue, held: [Ticket]) {
 
 fn run_in_turn(role: Role, run: Run) -> u8 {
   words = run.words()
+  if run.limit is not none and not processes.can_list_children() {
+    fail Failure { message: "can't set a limit, since /proc doesn't list a process's children" }
+  }
+
   queue = Queue.open(run.queue.path())
   deadline = Clock.monotonic() + (run.wait else forever)
-  place = queue.join(role, Arrival.now(words), deadline)
+  arrival = Arrival.now(words)
+  place = queue.join(role, arrival, deadline)
   held_ahead = queue.sweep(place)
   refuse_nesting(queue, held_ahead)
   queue.wait_for_turn(place, deadline)
-  wrapper.run(place, words).pass_on()
+  terms = Terms { wrapper: arrival.wrapper, limit: run.limit, grace: run.grace }
+  wrapper.run(place, words, terms).pass_on()
 }
 
 fn show_status(folder: Path) -> u8 {

@@ -1,7 +1,7 @@
 // The *link* is a socket with the wrapper at one end, and its backstop and keeper at the other.
 // Once the backstop says that it's ready, the wrapper sends the command down it, and then signals
 // (see relay.stet). Each of the others sends back one report, and before that the keeper may ask
-// the wrapper to catch up.
+// the wrapper to catch up. Whichever of them ends the job sends a cut.
 import bytes
 import exec
 import net
@@ -30,6 +30,27 @@ pub fn Report.encode(self) -> [u8; 3] {
 pub fn Report.decode(message: [u8]) -> Report? {
   if message.size != report_size { return none }
   Report { ending: try Ending.decode(message[..2]), is_staying: message[2] == 1 }
+}
+
+// The job is being ended. This is sent before any signal that could end the command, so a report
+// that comes ahead of it is of a command that ended by itself.
+pub table Cut | code: u8          | words: LogLine {
+  at_limit    | command.cut_short | "reached its limit"
+}
+
+fn Cut.encode(self) -> [u8; 3] {
+  claim Cut.decode(result) == self and Report.decode(result) is none
+
+  ['c', u8(Int(self)), 0]
+}
+
+pub fn Cut.decode(message: [u8]) -> Cut? {
+  ['c', position, 0] = message else return none
+  Cut.all.get(position)
+}
+
+pub fn send_cut(link: net.ConnId, cut: Cut) {
+  _ = Net.write(link, cut.encode())  // The wrapper may be gone.
 }
 
 // The backstop has left the wrapper's process group, and will adopt what the keeper leaves.

@@ -39,6 +39,11 @@ pub fn state_of(process: ProcessId) -> State? {
   if found.id == process { found.state } else { none }
 }
 
+// Linux can be built without these lists, and no job's processes could then be found.
+pub fn can_list_children() -> Bool {
+  io.exists("/proc/{Process.pid()}/task/{Process.pid()}/children")
+}
+
 // Each thread has its own children.
 fn listed_children(pid: Pid) -> List<Int> {
   var pids = Set<Int>()

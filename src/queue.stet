@@ -273,8 +273,9 @@ spec fn saw_abandoned(queue: Queue, ticket: Ticket) -> Bool {
 }
 
 // Returns none if the label is damaged, or the ticket has been swept up.
-pub fn Queue.label(self, ticket: Ticket) -> Label? {
-  file = try @open_ticket(ticket)
+pub fn Queue.label(self, ticket: Ticket) -> Label? { read_label(try @open_ticket(ticket)) }
+
+pub fn read_label(file: io.File) -> Label? {
   contents = try file.read_exact(0, min(file.size(), max_label_bytes))
   Label.parse(contents.utf8_lossy())
 }

@@ -14,7 +14,7 @@ pub fn render(jobs: [Job], now: Moment, is_running: fn(ProcessId) -> Bool) -> Te
   for job in jobs {
     var state = describe_state(job.ticket.blockers(held), job.label)
     var pid = "?", age = "?", command = "?"
-    if job.label is some(Label { arrival, keeper, backstop: _ }) {
+    if job.label is some(Label { arrival, keeper, .. }) {
       age = describe_age(now - arrival.time)
       command = arrival.command
 

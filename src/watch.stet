@@ -1,0 +1,109 @@
+// Each helper keeps a *watch* beside its other work, which ends the job when its time comes.
+//
+// The backstop's does that, since no signal to the wrapper's group can suspend or kill it. The
+// keeper's only takes over if the backstop has been killed. A watch never gives up the ticket: the
+// helpers do that as they always do, once the job's last process has ended.
+import io
+import net
+import tasks
+import unix
+import ./label { Label, Note, ProcessId, Uptime }
+import ./messages { Cut }
+import ./processes
+import ./queue
+import ./stopping { Tree }
+import ./terms { Terms }
+
+const pause_until_started = 10ms
+const pause_while_running = 1s
+const pause_while_ending = 50ms
+
+pub data Watch {
+  terms: Terms,
+  ticket: io.File,
+  link: net.ConnId,
+  kept: net.ConnId,
+  tree: Tree,
+  backstop: Int,
+}
+
+// Keeps watch for as long as `work` takes.
+pub fn Watch.during<R: Owned>(self, work: fn() -> R) -> R {
+  tasks.cancel_when(work, () => {
+    if @wait_for_cause() is some(cause) { @end_job(cause) }
+  })
+}
+
+// Returns false once the watch is over.
+fn pause(time: Duration) -> Bool { tasks.sleep(time) is :woke }
+
+fn Watch.wait_for_cause(self) -> Cut? {
+  var due: Uptime? = none
+  loop {
+    var wait = pause_while_running
+    if @terms.limit is some(limit) {
+      if due is none and @has_started() { due = label.uptime() + limit }
+      wait = if due is some(time) { min(wait, time - label.uptime()) } else { pause_until_started }
+      if wait <= 0s { return :at_limit }
+    }
+
+    if not pause(wait) { return none }
+  }
+}
+
+// The keeper may be suspended or killed before it can say so, even by the command itself.
+fn Watch.has_started(self) -> Bool {
+  @label()?.command is not none or not @tree.members().is_empty()
+}
+
+// A job has to end whatever has happened to its ticket.
+fn Watch.label(self) -> Label? {
+  queue.read_label(@ticket) catch _ { none }
+}
+
+pub fn Watch.note(self, note: Note) { _ = Net.write(@kept, note.line()) }
+
+fn Watch.is_in_charge(self) -> Bool { Process.identity().parent != @backstop }
+
+fn Watch.end_job(self, cause: Cut) {
+  while not @is_in_charge() {
+    if not pause(pause_while_ending) { return }
+  }
+
+  // The backstop may have been killed during the grace.
+  kill_at = (@label()?.kill_at else @begin_grace(cause)) else return
+  loop {
+    grace_left = kill_at - label.uptime()
+    if grace_left <= 0s { @tree.kill() }
+    @continue_holders()
+    wait = if grace_left > 0s { min(grace_left, pause_while_ending) } else { pause_while_ending }
+    if not pause(wait) { return }
+  }
+}
+
+// Returns when the grace is over, or none if the job has ended without needing it.
+fn Watch.begin_grace(self, cause: Cut) -> Uptime? {
+  var frozen = @tree.freeze()
+  while frozen.is_empty() {
+    @continue_holders()
+    if not pause(pause_until_started) { return none }
+    frozen = @tree.freeze()
+  }
+
+  if not @has_command_ended() { messages.send_cut(@link, cause) }
+  @note(:kill_at(label.uptime() + @terms.grace))
+  stopping.terminate(frozen.keys())
+  label.uptime() + @terms.grace
+}
+
+// The keeper's report says so too, but a suspended keeper hasn't sent it.
+fn Watch.has_command_ended(self) -> Bool {
+  @label()?.command is some(command) and processes.state_of(command) is none | some(:exited)
+}
+
+// Either would hold the ticket for as long as it was suspended.
+fn Watch.continue_holders(self) {
+  for holder in [@tree.keeper, @terms.wrapper] {
+    if processes.state_of(holder) == :suspended { _ = processes.signal(holder, :cont) }
+  }
+}
