@@ -134,7 +134,7 @@ fn finish(ending: Ending, link: net.ConnId, signals: sockets.SignalQueue) -> End
   is_staying = has_leftovers()
   if is_staying { close_streams() }
   _ = Net.write(link, Report { ending, is_staying }.encode())  // The wrapper may be gone.
-  while is_staying and has_leftovers() { relay.step_for_leftovers(signals) }
+  while is_staying and has_leftovers() { relay.step_for_leftovers(link, signals) }
   ending
 }
 

@@ -15,6 +15,10 @@ pub const report_size = 3
 pub const catch_up: [u8; 3] = ['?', 0, 0]
 pub const caught_up: u8 = 0
 
+// A wrapper that's waiting for what its command left behind sends this in place of SIGTERM's
+// number.
+pub const terminate_leftovers: u8 = 255
+
 claim Report.decode(catch_up) is none
 
 // How the sender's child ended, and whether the sender stays on for processes that it left behind.

@@ -76,6 +76,30 @@ pub fn descendants(root: ProcessId) -> List<Sighting> {
   found
 }
 
+// Whether the process has the lock that a job's wrapper and helpers keep on this ticket. Returns
+// none if we may not look.
+pub fn keeps(process: ProcessId, ticket: io.File) -> Bool? {
+  inode = ticket.stat().inode
+  descriptors = io.list_names("/proc/{process.pid}/fdinfo") catch e {
+    return if e.reason is :denied and state_of(process) is not none { none } else { false }
+  }
+
+  for descriptor in descriptors {
+    details = io.read_text("/proc/{process.pid}/fdinfo/{descriptor}") catch _ { continue }
+    if details.lines().any(line => is_kept_lock(line, inode)) {
+      return state_of(process) is not none
+    }
+  }
+
+  false
+}
+
+// The device isn't compared, since on btrfs it isn't the one that stat gives.
+fn is_kept_lock(line: Str, inode: Int) -> Bool {
+  line.words().list() is ["lock:", _, "OFDLCK", _, "WRITE", _, file, ..]
+    and file.ends_with(":{inode}")
+}
+
 pub type Delivery = sent | gone | refused
 
 pub fn signal(process: ProcessId, kind: SignalKind) -> Delivery {

@@ -58,3 +58,21 @@ test "nor are the children of a stranger that has been given the parent's pid" {
   _ = fork(10, 20)
   expect pids_below(root).is_empty()
 }
+
+test "a process only keeps a ticket if it has the wrapper's own kind of lock on that file" {
+  io.save("ticket", "")
+  ticket = io.open("ticket")
+  inode = ticket.stat().inode
+  (lock, expected) = each(
+    (Text("OFDLCK ADVISORY  WRITE -1 fe:00:{inode} 0 0"), true),
+    (Text("OFDLCK ADVISORY  WRITE -1 fe:00:1{inode} 0 0"), false),
+    (Text("OFDLCK ADVISORY  READ -1 fe:00:{inode} 0 0"), false),
+    (Text("FLOCK  ADVISORY  WRITE 9 fe:00:{inode} 0 EOF"), false),
+  )
+  process = put(10, 1)
+  io.make_folders("/proc/10/fdinfo")
+  io.save("/proc/10/fdinfo/5", "pos:\t0\nlock:\t1: {lock}\n")
+  expect keeps(process, ticket) == expected
+  _ = put(10, 1, start: 2)
+  expect keeps(process, ticket) == false
+}

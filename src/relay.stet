@@ -85,8 +85,12 @@ fn Relay.pass_on(edit self, signal: SignalKind, child: exec.Child) {
 }
 
 // Like `step`, for the processes that the command has left behind.
-pub fn step_for_leftovers(signals: sockets.SignalQueue) {
-  if signals.next(1s) is some(:term) and Exec.adopted() is :ok(pids) {
+pub fn step_for_leftovers(link: net.ConnId, signals: sockets.SignalQueue) {
+  var numbers = List<u8>()
+  (outcome, first) = tasks.race(() => Net.read(link, edit numbers, 64), () => signals.next(1s))
+  received = if outcome is :closed | :malformed { first else signals.next(1s) } else { first }
+  is_asked = received == :term or numbers.has(messages.terminate_leftovers)
+  if is_asked and Exec.adopted() is :ok(pids) {
     for pid in pids { _ = Exec.signal_adopted(pid, :term) }
   }
 }

@@ -29,9 +29,27 @@ pub data Watch {
 
 // Keeps watch for as long as `work` takes.
 pub fn Watch.during<R: Owned>(self, work: fn() -> R) -> R {
-  tasks.cancel_when(work, () => {
-    if @wait_for_cause() is some(cause) { @end_job(cause) }
-  })
+  tasks.cancel_when(
+    () => {
+      result = work()
+      @outlast_wrapper()
+      result
+    },
+    () => {
+      if @wait_for_cause() is some(cause) { @end_job(cause) }
+    },
+  )
+}
+
+// A suspended wrapper still holds the ticket, and the limit has to cover that too.
+fn Watch.outlast_wrapper(self) {
+  if @terms.limit is none or not @is_in_charge() { return }
+
+  while (processes.keeps(@terms.wrapper, @ticket) catch _ { none }) == true {
+    _ = pause(
+      if processes.state_of(@terms.wrapper) == :active { 200us } else { pause_while_ending }
+    )
+  }
 }
 
 // Returns false once the watch is over.

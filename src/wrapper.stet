@@ -17,8 +17,13 @@ import ./terms { Terms }
 // What the helpers have said. It only has a cut if that came before the command had ended.
 data Heard { reports: List<Report> = [], cut: Cut? = none }
 
+// The wrapper only waits for what its command has left behind if the command was cut short.
+fn Heard.lets_wrapper_leave(self) -> Bool {
+  @cut is none and @reports.any(report => report.is_staying)
+}
+
 // Until this is called, a signal has its usual effect, so it takes a waiter out of the line.
-pub fn run(place: Place, words: [Text], terms: Terms) -> Ending {
+pub fn run(take place: Place, words: [Text], terms: Terms) -> Ending {
   // Apart from asking about descriptors, it starts one process, with both of this place's locks.
   claim never uses Exec.spawn except [command.start_own_copy, descriptors.is_null]
   claim command.start_own_copy.calls.size <= 1
@@ -29,20 +34,23 @@ pub fn run(place: Place, words: [Text], terms: Terms) -> Ending {
   // The command can't start while a signal to our group could still kill the backstop.
   claim before messages.send_command(_, _) { messages.receive_ready returned true }
 
+  ticket = place.ticket
+  var held: List<Place> = [place]
   sockets.receive_signals(relay.relayed, signals => {
-    (backstop, link) = start_backstop(place, terms)
+    (backstop, link) = start_backstop(held[0], terms)
     var heard = Heard {}
     if messages.receive_ready(link, backstop) {
       messages.send_command(link, words)
-      heard = relay_signals(link, signals)
+      while relay_until_report(link, signals, edit heard) and not heard.lets_wrapper_leave() {
+        held.clear()  // The command has ended, and a backstop with a limit waits for us to let go.
+      }
     }
 
     // The first report is the keeper's, unless that was killed before the command ended.
-    Heard { reports, cut } = heard
-    if cut is none and reports.any(report => report.is_staying) { return reports[0].ending }
+    if heard.lets_wrapper_leave() { return heard.reports[0].ending }
     backstop_ending = command.wait_for_ending(backstop) else panic("nothing cancels this wait")
-    if cut is some(cause) { fail cut_off(place.ticket, cause) }
-    reports.first()?.ending else backstop_ending
+    if heard.cut is some(cut) { fail cut_off(ticket, cut) }
+    heard.reports.first()?.ending else backstop_ending
   })
 }
 
@@ -57,18 +65,17 @@ spec fn hands_over(options: exec.Start, file: io.File) -> Bool {
   }
 }
 
-// Sends our signals to the keeper, and returns what comes back. It stops when the keeper and the
-// backstop have both ended, or if there's no cut, when a report says that its sender is staying on.
-fn relay_signals(link: net.Conn, signals: sockets.SignalQueue) -> Heard {
-  var heard = Heard {}, message = List<u8>()
+// Sends our signals to the keeper until the next report comes. Returns false if none does, since
+// the keeper and the backstop have both ended.
+fn relay_until_report(link: net.Conn, signals: sockets.SignalQueue, edit heard: Heard) -> Bool {
+  var message = List<u8>()
   loop {
     missing = report_size - message.size
     (outcome, received) =
       tasks.race(() => Net.read(link, edit message, missing), () => signals.next())
     if Report.decode(message) is some(report) {
       heard.reports.push(report)
-      message.clear()
-      if report.is_staying and heard.cut is none { return heard }
+      return true
     }
 
     if Cut.decode(message) is some(cut) {
@@ -76,9 +83,13 @@ fn relay_signals(link: net.Conn, signals: sockets.SignalQueue) -> Heard {
       if heard == Heard {} { heard.cut = cut }
     }
 
-    if outcome is :closed | :malformed { return heard }
+    if outcome is :closed | :malformed { return false }
 
-    if received is some(signal) { send(link, u8(signal.number)) }
+    if received is some(signal) {
+      is_for_leftovers = signal is :term and not heard.reports.is_empty()
+      send(link, if is_for_leftovers { messages.terminate_leftovers } else { u8(signal.number) })
+    }
+
     if message == messages.catch_up {
       message.clear()
       while signals.next(0s) is some(signal) { send(link, u8(signal.number)) }

@@ -7,7 +7,7 @@ import time
 import unittest
 from pathlib import Path
 
-from harness import PATIENCE, Case
+from harness import PATIENCE, Case, gated
 
 AT_LIMIT = b"turns: ticket 1 reached its limit\n"
 
@@ -77,6 +77,29 @@ class Limit(Case):
         job = "chmod u+w queue/*; echo scribble > queue/ticket-1-writer; sleep 60"
         result = self.turns("write", "--limit", "500ms", "queue", "sh", "-c", job)
         self.assertEqual(result, (123, b"", AT_LIMIT))
+
+    def test_a_command_that_ends_while_its_wrapper_is_suspended_keeps_its_status(self):
+        for send in (os.kill, os.killpg):
+            name = send.__name__
+            command = "setsid", "sh", "-c", f"{gated(name)}; exit 7"
+            wrapper = self.join("write", *command, options=("--limit", "3s"), stderr=subprocess.PIPE)
+            self.expect_started(name)
+            time.sleep(0.2)
+            send(wrapper.pid, signal.SIGSTOP)
+            self.release(name)
+            self.expect_line_clears()
+            self.expect_status(wrapper, 7)
+            self.assertEqual(wrapper.communicate(timeout=PATIENCE)[1], b"")
+
+    def test_sigterm_to_a_wrapper_that_waits_for_leftovers_goes_to_them(self):
+        step = "trap 'trap - TERM; touch asked.started' TERM; while [ -d queue ]; do sleep .02; done"
+        options = "--limit", "1s", "--grace", "1h"
+        wrapper = self.join("write", "sh", "-c", f"({step}) & wait", options=options)
+        self.expect_started("asked")
+        time.sleep(0.4)
+        self.assertIsNone(wrapper.poll())
+        wrapper.terminate()
+        self.expect_status(wrapper, 123)
 
 
 unittest.main()
