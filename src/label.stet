@@ -19,6 +19,7 @@ pub data Arrival { wrapper: ProcessId, time: Moment, command: Text }
 pub type Uptime = time.Milliseconds
 
 pub type Note =
+  | due(Uptime)         // the command is about to start, and this is its limit
   | command(ProcessId)  // it has started
   | kill_at(Uptime)     // the job is being ended, and its grace is over then
 
@@ -26,6 +27,7 @@ pub data Label {
   arrival: Arrival,
   backstop: ProcessId? = none,
   keeper: ProcessId? = none,
+  due: Uptime? = none,
   command: ProcessId? = none,
   kill_at: Uptime? = none,
 }
@@ -86,6 +88,7 @@ pub fn Label.parse(contents: Str) -> Label? {
 
   for note in lines.filter_map(line => json.try_decode<Note>(line)) {
     match note {
+      :due(at) => label.due = at
       :command(process) => label.command = process
       :kill_at(at) => label.kill_at = at
     }
@@ -103,10 +106,16 @@ test "a label reads back" (arrival: Arrival, backstop: ProcessId, keeper: Proces
 
 test "notes read back in any order" (arrival: Arrival, process: ProcessId, at: Uptime) {
   signed = arrival.line() + process.line() + process.line()
-  notes: List<Note> = [:command(process), :kill_at(at)]
+  notes: List<Note> = [:due(at - 1s), :command(process), :kill_at(at)]
   contents = signed + each(notes, notes.reversed()).map(note => note.line()).join("")
-  expect Label.parse(contents)
-    == Label { arrival, backstop: process, keeper: process, command: process, kill_at: at }
+  expect Label.parse(contents) == Label {
+    arrival,
+    backstop: process,
+    keeper: process,
+    due: at - 1s,
+    command: process,
+    kill_at: at,
+  }
 }
 
 test "a command is quoted as a shell would need it, and a long one is cut" {

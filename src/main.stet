@@ -139,7 +139,7 @@ fn run_in_turn(role: Role, run: Run) -> u8 {
 
 fn show_status(folder: Path) -> u8 {
   queue = Queue.open_to_read(folder)
-  view = status.render(queue.jobs(), Clock.now(), process => process.is_running())
+  view = status.render(queue.jobs(), Clock.now(), label.uptime(), process => process.is_running())
   io.write_stdout(view + status.render_notices(queue.writers_without_tickets()))
   0
 }

@@ -44,6 +44,8 @@ pub type Place {
 // Someone who is waiting or running. The label is none if it can't be made out.
 pub data Job { ticket: Ticket, label: Label? }
 
+pub fn Job.is_stopping(self) -> Bool { @label?.kill_at is not none }
+
 fn file_name(ticket: Ticket) -> Text { "ticket-{ticket.number}-{ticket.role.name}" }
 
 fn parse_file_name(name: Str) -> Ticket? {

@@ -19,7 +19,7 @@ test "the view says who waits for whom, and which process to signal" {
     Job { ticket: Ticket { number: 11, role: :reader }, label: none },
     job(12, :writer, 0s - 1h, "update"),
   ]
-  expect render(jobs, noon, process => process.pid != 107) == """
+  expect render(jobs, noon, 0s, process => process.pid != 107) == """
     TICKET  ROLE    PID       AGE  STATE                     COMMAND
          7  reader  207  26:00:05  running, wrapper gone     render north
          9  reader  109   0:01:30  running                   render south
@@ -32,13 +32,13 @@ test "the view says who waits for whom, and which process to signal" {
 
 test "a job whose turn has come is only running if it has a keeper" {
   signed = job(1, :writer, 0s, "update").label else panic("it has a label")
-  expect describe_state([], signed) == "running"
-  expect describe_state([], Label { arrival: signed.arrival }) == "not started"
-  expect describe_state([], none) == "has its turn"
+  expect describe_state([], signed, 0s) == "running"
+  expect describe_state([], Label { arrival: signed.arrival }, 0s) == "not started"
+  expect describe_state([], none, 0s) == "has its turn"
 }
 
 test "a pid that may be someone else's by now isn't shown" {
-  expect render([job(1, :writer, 0s, "update")], noon, _ => false).contains("writer    ?")
+  expect render([job(1, :writer, 0s, "update")], noon, 0s, _ => false).contains("writer    ?")
 }
 
 test "a long list of blockers is cut after the earliest five" {
@@ -50,6 +50,19 @@ test "a long list of blockers is cut after the earliest five" {
 }
 
 test "a command can't forge a row or control the terminal" {
-  view = render([job(1, :reader, 0s, "a\n2 writer\u{1b}[2J")], noon, _ => true)
+  view = render([job(1, :reader, 0s, "a\n2 writer\u{1b}[2J")], noon, 0s, _ => true)
   expect view.lines().size == 2 and not view.contains("\u{1b}")
+}
+
+test "a running job's time left is rounded down, and isn't shown once it's stopping" {
+  (due, kill_at, state) = each<(Duration, Duration?, Str)>(
+    (25h, none, "running, 1:00:00 left"),
+    (25h - 1001ms, none, "running, 0:59:58 left"),
+    (24h - 2s, none, "running, 0:00:00 left"),
+    (25h, 24h, "stopping"),
+  )
+  Job { ticket, label: some(signed) } = job(1, :writer, 0s, "update") else panic("it has a label")
+  limited = Job { ticket, label: Label { ..signed, due, kill_at } }
+  expect render([limited], noon, 24h, _ => true).contains("  {state}  ")
+  expect render([limited], noon, 24h, _ => false).contains("  {state}, wrapper gone  ")
 }

@@ -6,7 +6,7 @@ import re
 import signal
 import unittest
 
-from harness import PROGRAM, Case, eventually, helpers_of
+from harness import PROGRAM, Case, eventually, gated, helpers_of
 
 
 class Status(Case):
@@ -71,6 +71,19 @@ class Status(Case):
     def test_other_users_can_test_a_ticket_and_none_can_write_it_whatever_the_umask(self):
         self.job("write", "private", umask=0o077)
         self.assertEqual(os.stat("queue/ticket-1-writer").st_mode & 0o777, 0o444)
+
+    def test_only_a_running_job_shows_its_time_left(self):
+        self.job("write", "update", options=("--limit", "1h"))
+        self.job("read", "last", options=("--limit", "1h"))
+        self.expect_started("update")
+        running, waiting = (row[3] for row in self.rows())
+        self.assertRegex(running, r"^running, 0:59:[345]\d left$")
+        self.assertEqual(waiting, "waiting for 1")
+
+    def test_a_job_in_its_grace_is_stopping(self):
+        job = f"trap '' TERM; ({gated('worker')}) &"
+        self.join("write", "sh", "-c", job, options=("--limit", "1s", "--grace", "1h")).wait()
+        eventually(lambda: self.rows()[0][3] == "stopping, wrapper gone", "the limit")
 
 
 unittest.main()
