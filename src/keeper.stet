@@ -79,6 +79,11 @@ pub fn run(arguments: [Text]) -> u8 {
   take_charge(kept)
   handover = Handover.for_command(layout)
   sockets.receive_signals(relay.relayed + [:chld], signals => {
+    if watch.is_asked_to_stop() {
+      messages.send_cut(link, :before_start)
+      return command.gave_up
+    }
+
     if terms.limit is some(limit) { watch.note(:due(label.uptime() + limit)) }
     child = command.start(words, handover.start_options())
     if processes.with_pid(Exec.pid(child)) is some(started) { watch.note(:command(started.id)) }

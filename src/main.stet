@@ -9,7 +9,7 @@ import ./line { Role, Ticket }
 import ./notices
 import ./polling { GaveUp }
 import ./processes
-import ./queue { OutOfNumbers, Place, Queue }
+import ./queue { OutOfNumbers, Place, Queue, Stopped }
 import ./status
 import ./terms { Limit, Terms }
 import ./waker
@@ -132,7 +132,10 @@ fn run_in_turn(role: Role, run: Run) -> u8 {
   place = queue.join(role, arrival, deadline)
   held_ahead = queue.sweep(place)
   refuse_nesting(queue, held_ahead)
-  queue.wait_for_turn(place, deadline)
+  queue.wait_for_turn(place, deadline) catch Stopped(_) {
+    fail wrapper.cut_off(place.ticket, :before_start)
+  }
+
   terms = Terms { wrapper: arrival.wrapper, limit: run.limit, grace: run.grace }
   wrapper.run(place, words, terms).pass_on()
 }

@@ -38,8 +38,10 @@ pub fn Report.decode(message: [u8]) -> Report? {
 
 // The job is being ended. This is sent before any signal that could end the command, so a report
 // that comes ahead of it is of a command that ended by itself.
-pub table Cut | code: u8          | words: LogLine {
-  at_limit    | command.cut_short | "reached its limit"
+pub table Cut  | code: u8          | words: LogLine {
+  at_limit     | command.cut_short | "reached its limit"
+  stopped      | command.cut_short | "was stopped"
+  before_start | command.gave_up   | "was stopped"
 }
 
 fn Cut.encode(self) -> [u8; 3] {

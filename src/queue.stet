@@ -23,6 +23,13 @@ const least_wait_to_join = 5s
 // Several times the longest label. A damaged ticket could be any size.
 const max_label_bytes = 8192
 
+// A job is asked to stop by giving its ticket this mode, which no everyday chmod does. Only the
+// ticket's owner or root can do that, it takes no disk space, and it can't pass to another job.
+const stop_mode = 0o1454
+
+// The job was asked to stop while it waited for its turn.
+pub data Stopped {}
+
 // The file with this name has the highest number that there is.
 pub data OutOfNumbers { name: Text }
 
@@ -42,9 +49,9 @@ pub type Place {
   claim every other in @ahead { other.number < @ticket.number }
 
 // Someone who is waiting or running. The label is none if it can't be made out.
-pub data Job { ticket: Ticket, label: Label? }
+pub data Job { ticket: Ticket, label: Label?, is_asked_to_stop: Bool = false }
 
-pub fn Job.is_stopping(self) -> Bool { @label?.kill_at is not none }
+pub fn Job.is_stopping(self) -> Bool { @is_asked_to_stop or @label?.kill_at is not none }
 
 fn file_name(ticket: Ticket) -> Text { "ticket-{ticket.number}-{ticket.role.name}" }
 
@@ -282,10 +289,17 @@ pub fn read_label(file: io.File) -> Label? {
   Label.parse(contents.utf8_lossy())
 }
 
+pub fn ask_to_stop(ticket: io.File) { file_details.set_metadata(ticket, mode: stop_mode) }
+
+pub fn is_asked_to_stop(ticket: io.File) -> Bool {
+  file_details.metadata_of(ticket).mode == stop_mode
+}
+
 // Returns the jobs that are waiting or running, from the earliest on. It holds nobody up.
 pub fn Queue.jobs(self) -> List<Job> {
   @issued().filter_map(ticket => {
-    job = Job { ticket, label: @label(ticket) }
+    file = try @open_ticket(ticket)
+    job = Job { ticket, label: read_label(file), is_asked_to_stop: is_asked_to_stop(file) }
     if @is_abandoned(ticket) { none } else { job }
   })
 }
@@ -329,6 +343,9 @@ pub fn Queue.wait_for_turn(self, place: Place, deadline: MonotonicTime) {
   // The nearest is usually the last to leave, so the others then take one test each.
   for blocker in reverse place.ticket.blockers(place.ahead) {
     var polling = Polling.until(deadline)
-    while not @is_abandoned(blocker) { polling.pause() }
+    while not @is_abandoned(blocker) {
+      if is_asked_to_stop(place.kept) { fail Stopped {} }
+      polling.pause()
+    }
   }
 }

@@ -229,3 +229,15 @@ test "a ticket whose lock can't be tested isn't taken for abandoned" {
   Disk.lock.answer_next(:failed(each(:denied, :unsupported, :other)))
   expect queue.wait_for_turn(waiting, in_time(0s)) fails io.Error { .. }
 }
+
+test "a waiter leaves when its own ticket is asked to stop, and for no other mode or ticket" {
+  queue = new_queue()
+  running = queue.arrive(:writer)
+  waiting = queue.arrive(:writer)
+  ask_to_stop(running.kept)
+  file_details.set_metadata(waiting.kept, mode: each(0o444, 0o644, 0o555, 0o777, 0o1444, 0o1777))
+  expect queue.jobs().map(job => job.is_stopping()) == [true, false]
+  expect queue.wait_for_turn(waiting, in_time(1s)) fails GaveUp {}
+  ask_to_stop(waiting.kept)
+  expect queue.wait_for_turn(waiting, in_time(each(0s, forever))) fails Stopped {}
+}

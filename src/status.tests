@@ -61,7 +61,8 @@ test "a running job's time left is rounded down, and isn't shown once it's stopp
     (24h - 2s, none, "running, 0:00:00 left"),
     (25h, 24h, "stopping"),
   )
-  Job { ticket, label: some(signed) } = job(1, :writer, 0s, "update") else panic("it has a label")
+  Job { ticket, label: some(signed), .. } =
+    job(1, :writer, 0s, "update") else panic("it has a label")
   limited = Job { ticket, label: Label { ..signed, due, kill_at } }
   expect render([limited], noon, 24h, _ => true).contains("  {state}  ")
   expect render([limited], noon, 24h, _ => false).contains("  {state}, wrapper gone  ")

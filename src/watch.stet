@@ -5,6 +5,7 @@
 // helpers do that as they always do, once the job's last process has ended.
 import io
 import net
+import sockets
 import tasks
 import unix
 import ./label { Label, Note, ProcessId, Uptime }
@@ -29,21 +30,26 @@ pub data Watch {
 
 // Keeps watch for as long as `work` takes.
 pub fn Watch.during<R: Owned>(self, work: fn() -> R) -> R {
-  tasks.cancel_when(
-    () => {
-      result = work()
-      @outlast_wrapper()
-      result
-    },
-    () => {
-      if @wait_for_cause() is some(cause) { @end_job(cause) }
-    },
-  )
+  sockets.receive_signals([:cont], wakeups => {
+    tasks.cancel_when(
+      () => {
+        result = work()
+        @outlast_wrapper()
+        result
+      },
+      () => @keep(wakeups),
+    )
+  })
 }
 
-// A suspended wrapper still holds the ticket, and the limit has to cover that too.
+fn Watch.keep(self, wakeups: sockets.SignalQueue) {
+  if @wait_for_cause(wakeups) is some(cause) { @end_job(cause) }
+}
+
+// A suspended wrapper still holds the ticket, and ending the job has to cover that too.
 fn Watch.outlast_wrapper(self) {
-  if @terms.limit is none or not @is_in_charge() { return }
+  may_be_ended = @terms.limit is not none or @is_asked_to_stop()
+  if not may_be_ended or not @is_in_charge() { return }
 
   while (processes.keeps(@terms.wrapper, @ticket) catch _ { none }) == true {
     _ = pause(
@@ -55,7 +61,8 @@ fn Watch.outlast_wrapper(self) {
 // Returns false once the watch is over.
 fn pause(time: Duration) -> Bool { tasks.sleep(time) is :woke }
 
-fn Watch.wait_for_cause(self) -> Cut? {
+// `turns stop` sends a SIGCONT, so that its request is seen at once.
+fn Watch.wait_for_cause(self, wakeups: sockets.SignalQueue) -> Cut? {
   var due: Uptime? = none
   loop {
     var wait = pause_while_running
@@ -65,7 +72,9 @@ fn Watch.wait_for_cause(self) -> Cut? {
       if wait <= 0s { return :at_limit }
     }
 
-    if not pause(wait) { return none }
+    if @is_asked_to_stop() { return :stopped }
+    _ = wakeups.next(wait)
+    if tasks.is_canceled() { return none }
   }
 }
 
@@ -80,6 +89,10 @@ fn Watch.label(self) -> Label? {
 }
 
 pub fn Watch.note(self, note: Note) { _ = Net.write(@kept, note.line()) }
+
+pub fn Watch.is_asked_to_stop(self) -> Bool {
+  queue.is_asked_to_stop(@ticket) catch _ { false }
+}
 
 fn Watch.is_in_charge(self) -> Bool { Process.identity().parent != @backstop }
 

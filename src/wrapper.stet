@@ -54,7 +54,7 @@ pub fn run(take place: Place, words: [Text], terms: Terms) -> Ending {
   })
 }
 
-fn cut_off(ticket: Ticket, cut: Cut) -> Failure {
+pub fn cut_off(ticket: Ticket, cut: Cut) -> Failure {
   Failure { code: cut.code, message: "ticket {ticket.number} {cut.words}" }
 }
 
