@@ -13,7 +13,13 @@ pub type Pid = Int where it > 0
 
 // The start time tells a process from a later one that's given the same pid.
 pub data ProcessId { pid: Pid, start_time: Int? }
-pub data Arrival { wrapper: ProcessId, time: Moment, command: Text }
+
+pub data Arrival {
+  wrapper: ProcessId,
+  time: Moment,
+  command: Text,
+  can_be_stopped: Bool = false,  // An older program's job wouldn't notice that it was asked to.
+}
 
 // The time since the machine started. Every process agrees on it, and it's never set back.
 pub type Uptime = time.Milliseconds
@@ -65,7 +71,12 @@ pub fn ancestors() -> List<ProcessId> {
 
 // Describes this process as the wrapper of a job that arrives now.
 pub fn Arrival.now(words: [Text]) -> Arrival {
-  Arrival { wrapper: ProcessId.own(), time: Clock.now(), command: summary(words) }
+  Arrival {
+    wrapper: ProcessId.own(),
+    time: Clock.now(),
+    command: summary(words),
+    can_be_stopped: true,
+  }
 }
 
 fn summary(words: [Text]) -> Text {

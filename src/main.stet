@@ -5,12 +5,13 @@ import system
 import ./command { Failure }
 import ./keeper
 import ./label { Arrival }
-import ./line { Role, Ticket }
+import ./line { Number, Role, Ticket }
 import ./notices
 import ./polling { GaveUp }
 import ./processes
 import ./queue { OutOfNumbers, Place, Queue, Stopped }
 import ./status
+import ./stop
 import ./terms { Limit, Terms }
 import ./waker
 import ./wrapper
@@ -27,7 +28,7 @@ claim before wrapper.run(place, _, _) {
     match request {
       :read(run) => place.ticket.role is :reader and has_turn(place, run)
       :write(run) => place.ticket.role is :writer and has_turn(place, run)
-      :status(_) => false
+      :status(_) | :stop(_, _) => false
     }
   }
 }
@@ -67,9 +68,10 @@ spec fn has_turn(place: Place, run: Run) -> Bool {
 // Runs commands in the order that they arrive. Neighboring readers run together, and a writer runs
 // alone. QUEUE is a folder that they all share.
 type Request =
-  | read(Run)                // run a command when no writer is ahead of it
-  | write(Run)               // run a command when nobody is ahead of it
-  | status(queue: cli.File)  // show who is running, and who is waiting for whom
+  | read(Run)                              // run a command when no writer is ahead of it
+  | write(Run)                             // run a command when nobody is ahead of it
+  | status(queue: cli.File)                // show who is running, and who is waiting for whom
+  | stop(queue: cli.File, ticket: Number)  // end a job now, and wait until it has left the line
 
 data Run {
   queue: cli.File,        // the folder that holds the tickets
@@ -147,6 +149,12 @@ fn show_status(folder: Path) -> u8 {
   0
 }
 
+fn stop_job(folder: Path, number: Number) -> u8 {
+  stop.run(Queue.open(folder), number)
+  io.write_stdout("Stopped ticket {number}.\n")
+  0
+}
+
 fn serve() -> u8 {
   arguments = Env.args().map(argument => Text("{argument}"))
   if arguments.first() == keeper.backstop_flag { return keeper.begin_backstop(arguments[1..]) }
@@ -163,6 +171,7 @@ fn serve() -> u8 {
     :read(run) => run_in_turn(:reader, run)
     :write(run) => run_in_turn(:writer, run)
     :status(folder) => show_status(folder.path())
+    :stop(folder, number) => stop_job(folder.path(), number)
   }
 }
 

@@ -80,15 +80,18 @@ pub fn descendants(root: ProcessId) -> List<Sighting> {
 // none if we may not look.
 pub fn keeps(process: ProcessId, ticket: io.File) -> Bool? {
   inode = ticket.stat().inode
-  descriptors = io.list_names("/proc/{process.pid}/fdinfo") catch e {
-    return if e.reason is :denied and state_of(process) is not none { none } else { false }
+  has_lock: Bool? = has_kept_lock(process.pid, inode) catch e {
+    if e.reason is :denied { none } else { false }
   }
 
-  for descriptor in descriptors {
-    details = io.read_text("/proc/{process.pid}/fdinfo/{descriptor}") catch _ { continue }
-    if details.lines().any(line => is_kept_lock(line, inode)) {
-      return state_of(process) is not none
-    }
+  if state_of(process) is none | some(:exited) { false } else { has_lock }
+}
+
+fn has_kept_lock(pid: Pid, inode: Int) -> Bool {
+  for descriptor in io.list_names("/proc/{pid}/fdinfo") {
+    path: Path = "/proc/{pid}/fdinfo/{descriptor}"
+    details = io.read_text(path) catch io.Error { reason: :missing, .. } { continue }
+    if details.lines().any(line => is_kept_lock(line, inode)) { return true }
   }
 
   false
@@ -111,4 +114,8 @@ pub fn signal(process: ProcessId, kind: SignalKind) -> Delivery {
     :failed(:missing) => :gone
     :failed(_) => :refused
   }
+}
+
+pub fn continue_if_suspended(process: ProcessId) {
+  if state_of(process) == :suspended { _ = signal(process, :cont) }
 }

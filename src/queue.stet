@@ -252,7 +252,7 @@ spec fn was_refused_a_lock(file: io.File) -> Bool {
 }
 
 // Fails if it can't tell.
-fn Queue.is_abandoned(self, ticket: Ticket) -> Bool {
+pub fn Queue.is_abandoned(self, ticket: Ticket) -> Bool {
   // Only the locks on this ticket's own file decide, and never its age or its pid.
   claim if succeeds {
     any Queue.open_ticket(queue, opened) returned found {
@@ -287,6 +287,16 @@ pub fn Queue.label(self, ticket: Ticket) -> Label? { read_label(try @open_ticket
 pub fn read_label(file: io.File) -> Label? {
   contents = try file.read_exact(0, min(file.size(), max_label_bytes))
   Label.parse(contents.utf8_lossy())
+}
+
+// Returns none if nobody holds a ticket with this number.
+pub fn Queue.open_held(self, number: line.Number) -> (Ticket, io.File)? {
+  for role in Role.all {
+    ticket = Ticket { number, role }
+    if not @is_abandoned(ticket) { return (ticket, try @open_ticket(ticket)) }
+  }
+
+  none
 }
 
 pub fn ask_to_stop(ticket: io.File) { file_details.set_metadata(ticket, mode: stop_mode) }

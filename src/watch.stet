@@ -134,7 +134,6 @@ fn Watch.has_command_ended(self) -> Bool {
 
 // Either would hold the ticket for as long as it was suspended.
 fn Watch.continue_holders(self) {
-  for holder in [@tree.keeper, @terms.wrapper] {
-    if processes.state_of(holder) == :suspended { _ = processes.signal(holder, :cont) }
-  }
+  processes.continue_if_suspended(@tree.keeper)
+  processes.continue_if_suspended(@terms.wrapper)
 }

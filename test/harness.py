@@ -41,8 +41,16 @@ def children_of(pid):
     return found
 
 
+def state_of(pid):
+    """Returns None if there's no such process."""
+    try:
+        return Path(f"/proc/{pid}/stat").read_bytes().rpartition(b")")[2].split()[0]
+    except (FileNotFoundError, ProcessLookupError):
+        return None
+
+
 def is_asleep(process):
-    return Path(f"/proc/{process.pid}/stat").read_bytes().rpartition(b")")[2].split()[0] == b"S"
+    return state_of(process.pid) == b"S"
 
 
 def helpers_of(wrapper):
@@ -98,6 +106,9 @@ class Case(unittest.TestCase):
 
     def job(self, role, name, **options):
         return self.join(role, "sh", "-c", gated(name), **options)
+
+    def stop(self, number):
+        self.assertEqual(self.turns("stop", "queue", str(number)), (0, b"Stopped ticket %d.\n" % number, b""))
 
     def release(self, *names):
         for name in names:
