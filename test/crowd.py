@@ -81,6 +81,26 @@ class Crowd(Case):
             self.assertEqual(self.turns("write", "queue", *checked("write", "sleep 0.01"))[0], 0)
         self.assertFalse(Path("overlap").exists())
 
+    def test_no_overlap_and_no_jam_while_limits_and_several_stops_end_jobs(self):
+        wrappers = []
+        for n in range(60):
+            # The worker ignores SIGTERM, is in a session of its own, and has no lock of the job's.
+            role = "read" if n % 3 else "write"
+            worker = "setsid", *checked(role, "trap '' TERM; sleep 60 & sleep 60")
+            options = "--limit", f"{1 + n * 2}ms", "--grace", f"{n % 4 * 20}ms"
+            command = "sh", "-c", '"$@" 3>&- 4>&- 5>&- & wait', "sh", *worker
+            wrappers.append(self.spawn(PROGRAM, role, *options, "queue", *command, stderr=subprocess.DEVNULL))
+
+        stops = []
+        for number in [n for n in range(1, 61) if n % 5 < 2] * 2:
+            quiet = dict(stdout=subprocess.DEVNULL, stderr=subprocess.DEVNULL)
+            stops += [self.spawn(PROGRAM, "stop", "queue", str(number), **quiet) for _ in range(2)]
+            time.sleep(0.02)
+        self.assertLessEqual({stop.wait(PATIENCE) for stop in stops}, {0, 1})
+        self.assertLessEqual({wrapper.wait(PATIENCE) for wrapper in wrappers}, {123, 124})
+        self.assertEqual(self.turns("write", "--wait", "0s", "queue", *checked("write", "true"))[0], 0)
+        self.assertFalse(Path("overlap").exists())
+
     def test_a_long_line_is_served_in_order(self):
         self.job("write", "gate")
         roles = ["write" if n % 10 == 0 else "read" for n in range(300)]
