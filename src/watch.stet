@@ -52,9 +52,12 @@ fn Watch.outlast_wrapper(self) {
   if not may_be_ended or not @is_in_charge() { return }
 
   while (processes.keeps(@terms.wrapper, @ticket) catch _ { none }) == true {
-    _ = pause(
-      if processes.state_of(@terms.wrapper) == :active { 200us } else { pause_while_ending }
-    )
+    is_active = processes.state_of(@terms.wrapper) == :active
+    wait = if is_active { 200us } else { pause_while_ending }
+
+    // It may still be sending a long command to a keeper that has been killed.
+    var unwanted = List<u8>()
+    _ = tasks.within(wait, () => Net.read(@link, edit unwanted, 1 << 16))
   }
 }
 

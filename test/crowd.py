@@ -139,5 +139,16 @@ class Crowd(Case):
         self.assertEqual(self.turns("write", "queue", *command)[0], 0)
         self.assertEqual(set(Path("counts").read_text().split()), {"10000"})
 
+    def test_no_jam_if_a_keeper_is_killed_while_a_long_command_with_a_limit_is_handed_over(self):
+        for _ in range(20):
+            wrapper = self.spawn(PROGRAM, "write", "--limit", "1h", "queue", "true", *["x" * 99] * 10000)
+            with contextlib.suppress(ProcessLookupError, FileNotFoundError):  # The job may have just ended.
+                while wrapper.poll() is None:
+                    if any(ticket.read_text().count("\n") == 2 for ticket in Path("queue").glob("*-writer")):
+                        for keeper in [child for pid in eldest_child(wrapper.pid) for child in eldest_child(pid)]:
+                            os.kill(keeper, signal.SIGKILL)
+                        break
+            self.assertEqual(self.turns("write", "queue", "true")[0], 0)
+
 
 unittest.main()
