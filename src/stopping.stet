@@ -10,6 +10,10 @@ import ./processes { Sighting }
 // A process that's waiting for a disk, or for a child of vfork, doesn't stop until that's over.
 const longest_freeze = 500ms
 
+// Listing a huge job once can take longer than that, and it takes more to find what it started
+// meanwhile.
+const fewest_listings = 4
+
 // A job's processes, as one of its helpers sees them. That adopts every orphan, and has no other
 // child but the keeper, so they're all of its descendants apart from that one.
 pub data Tree { helper: ProcessId, keeper: ProcessId }
@@ -21,9 +25,10 @@ pub fn Tree.members(self) -> List<Sighting> {
 // Suspends the job's processes and returns them, with parents before their children.
 pub fn Tree.freeze(self) -> Set<ProcessId> {
   deadline = Clock.monotonic() + longest_freeze
-  var frozen = Set<ProcessId>(), previous = List<Sighting>()
+  var frozen = Set<ProcessId>(), previous = List<Sighting>(), listings = 0
   loop {
     members = @members()
+    listings += 1
     var is_still = members == previous
     for member in members {
       if member.state is :exited { continue }
@@ -33,8 +38,8 @@ pub fn Tree.freeze(self) -> Set<ProcessId> {
       }
     }
 
-    if is_still or Clock.monotonic() >= deadline { return frozen }
-    if tasks.sleep(1ms) is not :woke { return frozen }
+    is_overdue = listings >= fewest_listings and Clock.monotonic() >= deadline
+    if is_still or is_overdue or tasks.sleep(1ms) is not :woke { return frozen }
     previous = members
   }
 }

@@ -1,3 +1,4 @@
+import sim
 import system { FakeDisk }
 import unix { SignalKind }
 import ./fake_proc
@@ -58,4 +59,13 @@ test "a stranger that's given a pid after the job was listed isn't signaled" {
   terminate(tree.freeze().keys())
   tree.kill()
   expect Process.sent_signals.all(signal => signal.pid != 32)
+}
+
+test "a process that we may not signal holds up nobody's SIGTERM" {
+  sim.set_max_delay(0ms)  // Only the freeze's own pauses are timed.
+  tree = job("S")
+  for _ in 0..2 { ProcessControl.signal_exact.answer_next(:failed(:denied)) }
+  began = Clock.monotonic()
+  terminate(tree.freeze().keys())
+  expect sent(:term).has(31) and Clock.monotonic() - began < 10ms
 }

@@ -148,5 +148,13 @@ class Ending(Case):
     def test_a_job_can_stop_itself(self):
         self.expect_cut_short(self.start(f"'{PROGRAM}' stop queue 1; echo next"))
 
+    def test_ten_thousand_processes_get_their_sigterm_while_more_are_started(self):
+        forks = "for n in $(seq %d); do read _ <&9 & done"
+        line = f"mkfifo idle; exec 9<> idle; {forks % 10000}; touch job.started; {forks % 3000}; wait"
+        wrapper = self.start(line, "--grace", "1h")
+        self.expect_started("job")
+        self.stop(1)
+        self.expect_cut_short(wrapper)
+
 
 unittest.main()

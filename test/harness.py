@@ -61,6 +61,8 @@ def helpers_of(wrapper):
 
 
 def stop_session(process):
+    if process.returncode is not None and state_of(process.pid):
+        return  # Its pid is someone else's by now, so its group must have been empty.
     try:
         os.killpg(process.pid, signal.SIGKILL)
     except ProcessLookupError:
