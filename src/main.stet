@@ -39,6 +39,20 @@ claim before keeper.begin_backstop(_) { cli.read never called }
 claim before keeper.run_backstop(_) { cli.read never called }
 claim before keeper.run(_) { cli.read never called }
 
+// A job's limit and grace are the ones that its command line gave.
+claim before wrapper.run(_, _, terms) {
+  any cli.read<Request>(_, _, _, _, _) returned request {
+    request is :read(run) | :write(run) and terms.limit == run.limit and terms.grace == run.grace
+  }
+}
+
+// Only `turns stop` asks a job to stop, and only the one that its command line names.
+claim never uses queue.ask_to_stop except [stop.run]
+
+claim before stop.run(_, number) {
+  any cli.read<Request>(_, _, _, _, _) returned :stop(_, named) { named == number }
+}
+
 // Nothing is removed but a ticket that's swept up, a draft or a notice.
 claim never uses io.Folder.remove except [Queue.sweep, Queue.clear_draft, notices.discard]
 

@@ -106,6 +106,11 @@ fn is_kept_lock(line: Str, inode: Int) -> Bool {
 pub type Delivery = sent | gone | refused
 
 pub fn signal(process: ProcessId, kind: SignalKind) -> Delivery {
+  claim never uses ProcessControl except [ProcessControl.signal_exact]
+  claim before ProcessControl.signal_exact(pid, start, sent) {
+    pid == process.pid and process.start_time == start and sent == kind
+  }
+
   start_time = process.start_time else return :refused
   if process.pid == 1 { return :refused }
 

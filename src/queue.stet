@@ -351,7 +351,14 @@ pub fn Queue.wait_for_turn(self, place: Place, deadline: MonotonicTime) {
   }
 
   // The nearest is usually the last to leave, so the others then take one test each.
-  for blocker in reverse place.ticket.blockers(place.ahead) {
+  blockers = place.ticket.blockers(place.ahead)
+  prove every other in place.ahead {
+    if place.ticket.waits_for(other) { blockers.has(other) }
+  }
+
+  for at, blocker in reverse blockers {
+    invariant every i in at..blockers.size { saw_abandoned(self, blockers[i]) }
+
     var polling = Polling.until(deadline)
     while not @is_abandoned(blocker) {
       if is_asked_to_stop(place.kept) { fail Stopped {} }

@@ -13,6 +13,22 @@ const time_to_settle = 1s
 
 // Returns once the ticket is no longer held.
 pub fn run(queue: Queue, number: Number) {
+  claim before ask_to_stop(asked) {
+    any Queue.open_ticket(within, ticket) returned some(opened) {
+      identical(within, queue) and ticket.number == number and identical(opened, asked)
+    }
+  }
+
+  // Whatever a ticket says, this process sends no signal that ends another by default.
+  claim never uses programs except [processes.signal]
+  claim before processes.signal(_, kind) { kind is :urg | :cont }
+
+  claim if succeeds {
+    any Queue.open_held(_, wanted) returned some((held, _)) {
+      wanted == number and any Queue.is_abandoned(_, tested) returned true { tested == held }
+    }
+  }
+
   (ticket, file) = queue.open_held(number) else fail not_in_line(number)
   label = read_label(file) else fail refusal(number, "its text is damaged")
   if not label.arrival.can_be_stopped { fail refusal(number, "an older turns started it") }

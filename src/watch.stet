@@ -43,6 +43,10 @@ pub fn Watch.during<R: Owned>(self, work: fn() -> R) -> R {
 }
 
 fn Watch.keep(self, wakeups: sockets.SignalQueue) {
+  // Nothing is signaled without a cause, or by a pid or a group alone.
+  claim never uses programs except [processes.signal]
+  claim before processes.signal(_, _) { Watch.wait_for_cause returned some(_) }
+
   if @wait_for_cause(wakeups) is some(cause) { @end_job(cause) }
 }
 
@@ -66,8 +70,25 @@ fn pause(time: Duration) -> Bool { tasks.sleep(time) is :woke }
 
 // `turns stop` sends a SIGCONT, so that its request is seen at once.
 fn Watch.wait_for_cause(self, wakeups: sockets.SignalQueue) -> Cut? {
+  claim match result {
+    some(:at_limit) =>
+      @terms.limit is some(limit) and Watch.has_started returned true and has_elapsed(limit)
+    some(:stopped) => any queue.is_asked_to_stop(asked) returned true { identical(asked, @ticket) }
+    some(:before_start) => false
+    none => true
+  }
+
+  // So no time from before the command's start is counted.
+  claim before label.uptime() { Watch.has_started returned true }
+
   var due: Uptime? = none
   loop {
+    invariant if due is some(time) {
+      @terms.limit is some(limit)
+        and Watch.has_started returned true
+        and any label.uptime returned start { time == start + limit }
+    }
+
     var wait = pause_while_running
     if @terms.limit is some(limit) {
       if due is none and @has_started() { due = label.uptime() + limit }
@@ -78,6 +99,12 @@ fn Watch.wait_for_cause(self, wakeups: sockets.SignalQueue) -> Cut? {
     if @is_asked_to_stop() { return :stopped }
     _ = wakeups.next(wait)
     if tasks.is_canceled() { return none }
+  }
+}
+
+spec fn has_elapsed(time: Duration) -> Bool {
+  any label.uptime returned start {
+    any label.uptime returned now { now >= start + time }
   }
 }
 
@@ -100,6 +127,16 @@ pub fn Watch.is_asked_to_stop(self) -> Bool {
 fn Watch.is_in_charge(self) -> Bool { Process.identity().parent != @backstop }
 
 fn Watch.end_job(self, cause: Cut) {
+  claim stopping.terminate.calls.size <= 1
+
+  // The grace is either the one that began here, or the one in the ticket.
+  claim before Tree.kill(_) {
+    any label.uptime returned now {
+      (any Watch.begin_grace returned some(end) { now >= end })
+        or any Watch.label returned some(noted) { noted.kill_at is some(end) and now >= end }
+    }
+  }
+
   while not @is_in_charge() {
     if not pause(pause_while_ending) { return }
   }
@@ -117,6 +154,19 @@ fn Watch.end_job(self, cause: Cut) {
 
 // Returns when the grace is over, or none if the job has ended without needing it.
 fn Watch.begin_grace(self, cause: Cut) -> Uptime? {
+  claim if result is some(end) {
+    stopping.terminate returned _ and after stopping.terminate(_) returned _ {
+      any label.uptime returned now { end == now + @terms.grace }
+    }
+  }
+
+  claim before processes.signal(_, kind) { kind is not :kill }
+
+  // The wrapper hears of the cut ahead of any report that the SIGTERM leads to.
+  claim before stopping.terminate(_) {
+    messages.send_cut(cut: cause) returned _ or Watch.has_command_ended returned true
+  }
+
   var frozen = @tree.freeze()
   while frozen.is_empty() {
     @continue_holders()
