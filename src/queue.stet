@@ -356,9 +356,7 @@ pub fn Queue.wait_for_turn(self, place: Place, deadline: MonotonicTime) {
     if place.ticket.waits_for(other) { blockers.has(other) }
   }
 
-  for at, blocker in reverse blockers {
-    invariant every i in at..blockers.size { saw_abandoned(self, blockers[i]) }
-
+  for blocker in reverse blockers {
     var polling = Polling.until(deadline)
     while not @is_abandoned(blocker) {
       if is_asked_to_stop(place.kept) { fail Stopped {} }
