@@ -45,15 +45,22 @@ None.
   view can't tell, and says `has its turn`.
 - The status view names a writer that's waiting for its ticket below the table, but not a reader.
 - Once a job's keeper has been killed, as by `kill -9 %1`, the status view shows no PID for what's
-  left of it. `fuser` on its ticket finds the backstop, which passes on a SIGTERM.
+  left of it. `fuser` on its ticket finds the backstop, which passes on a SIGTERM, and `turns stop`
+  works too.
 - Without setsid(1), a job ends with 125 when its turn comes, and runs nothing. Without stat(1),
   /dev/null counts as any other device.
 - A ticket holds the first 200 bytes of its command, which anyone who can enter the folder may read.
 - A job is refused, with 125, if another job of the same queue started it. It could wait forever.
-- Ending a job sends one SIGTERM to the command and all that it started, parents first, and
-  continues them. After the grace, 10 s or `--grace`, whatever remains gets SIGKILL.
-- `--limit` ends a job that long after its command starts, even if it's suspended or its wrapper's
-  group has been killed. `turns stop` ends one now, or takes it out of the line if it hasn't started.
-- The wrapper of a job that's ended exits with 123 if its command was running, with 124 if that never
-  started, and otherwise with the command's own status.
-- The status view shows the time that a running job has left, and `stopping` while it's being ended.
+- Ending a job suspends all of it for a moment, or for half a second if a process won't stop, so
+  each process also gets a SIGCONT. A parent has its SIGTERM before any child runs again, but their
+  handlers may run in any order. The grace counts from then.
+- A process that can't be suspended in that time, and starts another just then, may leave that one
+  with no SIGTERM. It's still killed after the grace.
+- The wrapper says nothing of an ending if its command had already ended by itself.
+- A SIGTERM to a wrapper that's waiting for its job's last process goes to the processes that have
+  lost their parents.
+- A job that's suspended again during its grace stays so until it's killed.
+- A waiter that has been asked to stop shows as `stopping` until it has left. If it's suspended, and
+  `stop` was killed in the instant between asking and continuing it, it takes another `stop`.
+- `stop` also prints `Stopped ticket 4.` for a job that was already being ended.
+- If /proc doesn't list a process's children, `--limit` and `stop` are refused with 125.

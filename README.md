@@ -3,7 +3,7 @@
 Wraps commands in a first-come queue built from file locks, so that a steady stream of readers can't
 shut out a writer. Neighboring readers run together, and a writer runs alone. There's no daemon. It's
 for Linux, and for a queue on a local disk. It uses /dev/null, /bin/sh and, from /usr/bin or /bin,
-setsid(1) and stat(1).
+setsid(1) and stat(1). Ending a job needs the lists of children in /proc (CONFIG_PROC_CHILDREN).
 
 Build it with `stet build`, and copy tmp/main to your PATH as `turns`, where its users can both read
 and run it. Then:
@@ -29,8 +29,9 @@ Don't delete anything in it while jobs are in line.
 - **The command keeps** your terminal and streams, and your variables apart from those that begin
   with `STET_`. It keeps your other descriptors too, including those on /dev/null, but see Limits
   for folders and other devices. A write to one that you never opened fails.
-- **The exit status** is the command's, even if it died of a signal. The wrapper's own codes are 124
-  (it gave up), 125 (it failed or was misused), 126 (the command can't be run) and 127 (not found).
+- **The exit status** is the command's, even if it died of a signal. The wrapper's own codes are 123
+  (the command was cut short), 124 (it gave up, or was stopped before its command started), 125 (it
+  failed or was misused), 126 (the command can't be run) and 127 (not found).
 - **A turn lasts** until the command and every process that it started have ended, even if the
   wrapper or its whole process group is killed, or the wrapper has returned. So don't start a daemon
   from a wrapped command. The status then says `wrapper gone`. A SIGTERM to the PID that it shows
@@ -38,7 +39,30 @@ Don't delete anything in it while jobs are in line.
   it if those leave children too. After a kill of the group it shows no PID, and `fuser` on the
   ticket finds the one to signal.
 - **Don't kill by the program's file,** as `pidof /path/to/turns` does, since that finds a job's
-  helpers too. Signal the PID that the status shows.
+  helpers too. Use `turns stop`, or signal the PID that the status shows.
+
+## Ending a job that hangs
+    $ turns read --limit 1h --grace 30s queue render north &
+    $ turns status queue
+    TICKET  ROLE     PID      AGE  STATE                  COMMAND
+         4  reader  4115  0:00:01  running, 0:59:58 left  render north
+    $ turns stop queue 4
+    Stopped ticket 4.
+
+The command and everything that it started get one SIGTERM, parents first, and are continued if they
+were suspended. After the *grace*, which is 10 s or the job's `--grace TIME`, whatever remains gets
+SIGKILL. A process that's started during the grace is left alone until then. Meanwhile the status
+says `stopping`, and the line moves on once the last process has ended.
+
+- **`--limit TIME`** does that so long after the command starts. Time spent suspended counts. It
+  covers what the command leaves behind, even after the wrapper or its group has been killed.
+- **`turns stop QUEUE TICKET`** does it now, or takes a job that hasn't started out of the line. It
+  waits until the ticket is no longer held, though the ending goes on without it. It exits with 1 if
+  nobody holds the ticket. It refuses with 125 if you may not signal the job, if the ticket is
+  damaged, if the job has lost both of its helpers, or if a `turns` without `stop` started it.
+- **The wrapper** exits with 123 if its command was running, so the tiles may be half written. It
+  waits for the job's last process first. It exits with 124 if the command never started, and a
+  command that had already ended keeps its own status.
 
 ## Limits
 - **A queue is for one machine.** On NFS or SMB, its locks may not reach the others.
@@ -49,7 +73,12 @@ Don't delete anything in it while jobs are in line.
   125, even one that would have freed space.
 - **SIGKILL aimed at both of a job's helpers,** by their pids or by the program's file, may allow an
   overlap. So may killing the backstop that way, and then the wrapper's group. The command dies, but
-  a process that it started may run on beside the next job.
+  a process that it started may run on beside the next job. Ending a job kills the helpers of any
+  job that it has started in another queue, a moment before the rest of that one.
+- **A job is ended with its wrapper's rights,** even if root asks. A process that the wrapper may not
+  signal, as under sudo, keeps the turn, and `stop` waits for it.
+- **A limit needs a helper that's running.** If the backstop is suspended by its pid, or is killed
+  and the job is suspended, the limit waits until they're continued. `turns stop` does that.
 - **Some signals aren't passed along.** SIGPIPE, SIGXFSZ, SIGURG and SIGCHLD are dropped, and so is
   SIGHUP under nohup. SIGTSTP, SIGSTOP, SIGCONT, SIGTTIN and SIGTTOU only act on the wrapper, so to
   suspend a job, signal its group, as Ctrl-Z does. SIGKILL, SIGABRT, the faults (SIGSEGV, SIGBUS,
@@ -65,7 +94,8 @@ Don't delete anything in it while jobs are in line.
   write to it fails, so give that a higher number. A pipe that's stepped over loses its non-blocking
   mode, for the caller too, and stepping over more than 61 ends with 125.
 - **Root can overwrite a ticket's text** by opening a descriptor again by name, as in `> /dev/fd/3`,
-  if that one was never opened or couldn't be passed. The locks still hold.
+  if that one was never opened or couldn't be passed. The locks and the limit still hold, but `stop`
+  refuses the job.
 
 ## How it works
 A ticket is a file such as `ticket-12-writer`, which its job holds locked. Tickets are numbered
@@ -86,6 +116,11 @@ and then moves to a session of its own, and only then does the wrapper hand over
 signal to the group reaches both helpers while a command runs. For the moment that the move takes,
 a *waker* sees to it that the backstop isn't left suspended outside the group.
 
+The backstop also ends the job, or the keeper does if that has been killed. A job's processes are
+that helper's descendants. It suspends them all for a moment, so that none can start another unseen,
+and continues them once each has its SIGTERM. `turns stop` only asks, by giving the ticket the mode
+1454 and sending SIGCONT to the wrapper and helpers that hold it.
+
 A wrapper adds about 7 ms to a command. Waiters poll, so a turn may begin up to 100 ms after it's
 free. A line of 200 took about a tenth of a core to wait, and one of 2,000 a core and a half.
 
@@ -97,7 +132,9 @@ free. A line of 200 took about a tenth of a core to wait, and one of 2,000 a cor
 | wrapper.stet, keeper.stet, waker.stet | Holding the turn while the command runs |
 | messages.stet, relay.stet | Passing the command, its signals and its ending between them |
 | command.stet, descriptors.stet | Starting a process, and ending as it did |
-| status.stet, main.stet | The status view, and the command line |
+| watch.stet, terms.stet | Ending a job when its limit is up, or it's asked to stop |
+| stopping.stet, processes.stet | Finding its processes, and signaling them |
+| status.stet, stop.stet, main.stet | The status view, `turns stop` and the command line |
 
 ## What's proved
 - **Who waits for whom.** By that rule, a writer never has its turn together with anyone, and no
@@ -119,10 +156,18 @@ free. A line of 200 took about a tenth of a core to wait, and one of 2,000 a cor
   before it says that it's ready. The wrapper only sends the command once its wait for that word has
   succeeded. From then on, unless it's killed or panics, neither helper ends until the system has
   told it of a child's end, and it has then found no adopted process running, and after that none
-  that has exited.
+  that has exited. That holds while a job is being ended, too.
+- **Ending a job.** A helper only begins that if it has seen a request to stop on its own ticket, or
+  if the whole limit has passed since it found that the command had started. It then signals a
+  process only by its pid and start time together. It makes at most one round of SIGTERM, and kills
+  nothing until the grace has passed since that round, or until the time that it finds noted in the
+  ticket. Which processes it signals is only tested.
+- **`turns stop`** only asks the ticket with the number that it was given, sends no signal but SIGURG
+  and SIGCONT, and only succeeds once that ticket has tested as abandoned.
 
 Each proof is about one process, and the calls that it makes. That several of them together never
-overlap also rests on Linux's locks, and on what follows. No proof says that a job ever starts.
+overlap also rests on Linux's locks, and on what follows. No proof says that a job ever starts,
+or that an ending ever does.
 
 ## What's only tested
 - **The queue as a whole:** that every ticket's name is recognized, that jobs which arrive together
@@ -134,6 +179,10 @@ overlap also rests on Linux's locks, and on what follows. No proof says that a j
   backstop.
 - **The command's descriptors:** that /dev/null and your own reach it, and that a write to any other
   fails.
+- **Ending a job:** that all of its processes are found and no others, the order of their signals,
+  that the limit and the grace reach the helpers, how they tell that the command has started, what
+  `stop` refuses, and the wrapper's status. A process that may not be signaled is only tested with a
+  fake.
 - **The rest:** reading the command line, passing on the command, signals, exit statuses, `--wait`,
   refusing a nested job and the status view.
 
