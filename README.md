@@ -158,7 +158,7 @@ free. A line of 200 took about a tenth of a core to wait, and one of 2,000 a cor
   told it of a child's end, and it has then found no adopted process running, and after that none
   that has exited. That holds while a job is being ended, too.
 - **Ending a job.** A helper only begins that if it has seen a request to stop on its own ticket, or
-  if the whole limit has passed since it found that the command had started. It then signals a
+  if the whole limit has passed since it found that the command had started. The ending signals a
   process only by its pid and start time together. It makes at most one round of SIGTERM, and kills
   nothing until the grace has passed since that round, or until the time that it finds noted in the
   ticket. Which processes it signals is only tested.

@@ -122,5 +122,7 @@ pub fn signal(process: ProcessId, kind: SignalKind) -> Delivery {
 }
 
 pub fn continue_if_suspended(process: ProcessId) {
+  claim before signal(_, kind) { kind is :cont }
+
   if state_of(process) == :suspended { _ = signal(process, :cont) }
 }

@@ -24,6 +24,8 @@ pub fn Tree.members(self) -> List<Sighting> {
 
 // Suspends the job's processes and returns them, with parents before their children.
 pub fn Tree.freeze(self) -> Set<ProcessId> {
+  claim before processes.signal(_, kind) { kind is :stop }
+
   deadline = Clock.monotonic() + longest_freeze
   var frozen = Set<ProcessId>(), previous = List<Sighting>(), listings = 0
   loop {
@@ -45,6 +47,8 @@ pub fn Tree.freeze(self) -> Set<ProcessId> {
 }
 
 pub fn terminate(frozen: [ProcessId]) {
+  claim before processes.signal(_, kind) { kind is :term | :cont }
+
   for process in frozen { _ = processes.signal(process, :term) }
 
   // Children are continued first. A shell would take a suspended child for one that's done, and
@@ -54,5 +58,7 @@ pub fn terminate(frozen: [ProcessId]) {
 
 // Some may be missed, so repeat it until the job has ended.
 pub fn Tree.kill(self) {
+  claim before processes.signal(_, kind) { kind is :kill }
+
   for member in @members() { _ = processes.signal(member.id, :kill) }
 }

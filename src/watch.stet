@@ -47,6 +47,15 @@ fn Watch.keep(self, wakeups: sockets.SignalQueue) {
   claim never uses programs except [processes.signal]
   claim before processes.signal(_, _) { Watch.wait_for_cause returned some(_) }
 
+  // So SIGTERM and SIGKILL each have just one source.
+  claim Watch.end_job.calls.size <= 1
+  claim never uses processes.signal except [
+    Tree.freeze,
+    stopping.terminate,
+    Tree.kill,
+    processes.continue_if_suspended,
+  ]
+
   if @wait_for_cause(wakeups) is some(cause) { @end_job(cause) }
 }
 
@@ -159,8 +168,6 @@ fn Watch.begin_grace(self, cause: Cut) -> Uptime? {
       any label.uptime returned now { end == now + @terms.grace }
     }
   }
-
-  claim before processes.signal(_, kind) { kind is not :kill }
 
   // The wrapper hears of the cut ahead of any report that the SIGTERM leads to.
   claim before stopping.terminate(_) {
