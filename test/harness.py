@@ -32,7 +32,8 @@ def gated(name):
 def children_of(pid):
     """Includes those that have exited and haven't been reaped."""
     found = []
-    for stat in Path("/proc").glob("[0-9]*/stat"):
+    for name in filter(str.isdigit, os.listdir("/proc")):
+        stat = Path("/proc", name, "stat")
         try:
             if int(stat.read_bytes().rpartition(b")")[2].split()[1]) == pid:
                 found.append(int(stat.parent.name))
