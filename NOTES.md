@@ -1,7 +1,9 @@
 # Notes
 
 ## Open questions
-None.
+- A `turns write` inside a reader's job is refused with 125, although the ticket on steps says that
+  a `write` runs at once too. Other readers may be running, or may start at any time, so it would
+  break rule 1, and waiting for them would break rule 12. Is it enough to mark such a job `write`?
 
 ## Rules that must always hold
 1. A writer never overlaps anyone, whatever signal is sent to a wrapper or to its process group, and
@@ -20,6 +22,8 @@ None.
    been given one of its old pids.
 10. A job is only ended by its own limit, never early, or by a `stop` that names its ticket.
 11. A writer never overlaps anything that's left of a job that's being ended.
+12. A step never waits in line, so a job can't get stuck behind itself.
+13. When a job is ended, the command of each of its steps gets just one SIGTERM.
 
 ## Other rules
 - A writer has arrived once it has posted its notice. That's one new file, which took up to 60 ms on
@@ -50,7 +54,11 @@ None.
 - Without setsid(1), a job ends with 125 when its turn comes, and runs nothing. Without stat(1),
   /dev/null counts as any other device.
 - A ticket holds the first 200 bytes of its command, which anyone who can enter the folder may read.
-- A job is refused, with 125, if another job of the same queue started it. It could wait forever.
+- Only the job's own role counts, so a writer's `read` step may have a `write` step inside it.
+- A step that's started during its job's grace runs, until the grace is over.
+- A step that's refused says nothing of its `--limit`.
+- When a job is ended, a job that it has started in another queue gets SIGTERM in each of its own
+  processes, but not in its wrapper or helpers, which would pass on a second. A waiter does get it.
 - Ending a job suspends all of it for a moment, or for half a second if a process won't stop, so
   each process also gets a SIGCONT. A parent has its SIGTERM before any child runs again, but their
   handlers may run in any order. The grace counts from then.
