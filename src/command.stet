@@ -1,6 +1,7 @@
 // Starting the user's command, and reporting how it ended.
 import exec
 import sockets
+import system
 import unix
 
 // The wrapper's own exit codes. Most are those of timeout(1), which few commands use themselves.
@@ -9,6 +10,9 @@ pub const gave_up: u8 = 124
 pub const wrapper_failed: u8 = 125
 const cannot_run: u8 = 126
 const not_found: u8 = 127
+
+// A script with no #! line is the shell's to run, as it would be without the wrapper.
+const by_shell: List<Text> = ["/bin/sh", "-c", `exec "$@"`, "turns"]
 
 // The wrapper has something to report in place of a command's exit status.
 pub data Failure { code: u8 = wrapper_failed, message: LogLine }
@@ -39,16 +43,34 @@ pub fn start(words: [Text], options: exec.Start) -> exec.Child {
   program = words[0]
   var outcome = exec.start(exec.any_program(program, words[1..]), options)
   if outcome is :not_runnable {
-    // A script with no #! line is the shell's to run, as it would be without the wrapper.
-    by_shell: List<Text> = ["-c", `exec "$@"`, "turns"]
-    outcome = exec.start(exec.any_program("/bin/sh", by_shell + words), options)
+    outcome = exec.start(exec.any_program(by_shell[0], by_shell[1..] + words), options)
   }
 
   match take outcome {
     :started(child) => child
     :not_runnable => fail Failure { code: cannot_run, message: "{program}: it isn't a program" }
-    :failed(:missing) => fail Failure { code: not_found, message: "{program}: command not found" }
-    :failed(cause) => fail Failure { code: cannot_run, message: "{program}: {cause}" }
+    :failed(cause) => fail cannot_start(program, cause)
+  }
+}
+
+// Turns this process into the command, with the streams and descriptors that we were started with.
+// It only returns if that fails.
+pub fn become(words: [Text]) -> Failure {
+  require words.size > 0
+
+  var cause = replace_with(words)
+  if cause is :invalid { cause = replace_with(by_shell + words) }
+  cannot_start(words[0], cause)
+}
+
+fn replace_with(words: [Text]) -> system.FsError {
+  exec.replace(exec.any_program(words[0], words[1..]), exec.Start { passes_inherited_fds: true })
+}
+
+fn cannot_start(program: Str, cause: system.FsError) -> Failure {
+  match cause {
+    :missing => Failure { code: not_found, message: "{program}: command not found" }
+    else => Failure { code: cannot_run, message: "{program}: {cause}" }
   }
 }
 

@@ -58,16 +58,8 @@ pub fn ProcessId.own() -> ProcessId {
 
 pub fn ProcessId.is_running(self) -> Bool { ProcessId.find(@pid) == self }
 
-// Returns this process's parent, its parent's parent and so on, as far as they can be seen.
-pub fn ancestors() -> List<ProcessId> {
-  var found = List<ProcessId>(), next = Process.identity().parent
-  while Pid.of(next) is some(pid) and Machine.process(pid) is :ok(process) {
-    found.push(ProcessId { pid, start_time: process.start_time })
-    next = process.parent
-  }
-
-  found
-}
+// Returns those that have signed it.
+pub fn Label.helpers(self) -> List<ProcessId> { [@backstop, @keeper].filter_map(helper => helper) }
 
 // Describes this process as the wrapper of a job that arrives now.
 pub fn Arrival.now(words: [Text]) -> Arrival {

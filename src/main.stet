@@ -11,6 +11,7 @@ import ./polling { GaveUp }
 import ./processes
 import ./queue { OutOfNumbers, Place, Queue, Stopped }
 import ./status
+import ./step
 import ./stop
 import ./terms { Limit, Terms }
 import ./waker
@@ -34,7 +35,7 @@ claim before wrapper.run(place, _, _) {
 }
 
 // A wrapper has no other way to start anything.
-claim never uses Exec.spawn except [wrapper.run, keeper.begin_backstop, keeper.run]
+claim never uses Exec.spawn except [wrapper.run, step.run, keeper.begin_backstop, keeper.run]
 claim before keeper.begin_backstop(_) { cli.read never called }
 claim before keeper.run_backstop(_) { cli.read never called }
 claim before keeper.run(_) { cli.read never called }
@@ -120,22 +121,6 @@ fn Run.words(self) -> List<Text> {
   words
 }
 
-// A job that's started inside another could have to wait for that one, or for a writer who does,
-// and the whole line would then be stuck for good. It's refused even when the way is clear, so that
-// the mistake shows on the first try and not on the first busy night.
-fn refuse_nesting(queue: Queue, held: [Ticket]) {
-  ancestors = label.ancestors()
-  for ticket in held {
-    if held.any(other => ticket.waits_for(other)) { continue }  // It has started nothing yet.
-    running = queue.label(ticket) else continue
-    if ancestors.any(process => running.keeper == process or running.backstop == process) {
-      fail Failure {
-        message: "can't join this queue from inside the job with ticket {ticket.number}",
-      }
-    }
-  }
-}
-
 fn run_in_turn(role: Role, run: Run) -> u8 {
   words = run.words()
   if run.limit is not none and not processes.can_list_children() {
@@ -143,11 +128,12 @@ fn run_in_turn(role: Role, run: Run) -> u8 {
   }
 
   queue = Queue.open(run.queue.path())
+  if step.find_job(queue) is some(job) { fail step.run(job, role, words, run.limit is not none) }
+
   deadline = Clock.monotonic() + (run.wait else forever)
   arrival = Arrival.now(words)
   place = queue.join(role, arrival, deadline)
-  held_ahead = queue.sweep(place)
-  refuse_nesting(queue, held_ahead)
+  _ = queue.sweep(place)
   queue.wait_for_turn(place, deadline) catch Stopped(_) {
     fail wrapper.cut_off(place.ticket, :before_start)
   }

@@ -39,6 +39,23 @@ pub fn state_of(process: ProcessId) -> State? {
   if found.id == process { found.state } else { none }
 }
 
+// Returns the process, its parent, its parent's parent and so on, as far as they can be seen.
+pub fn lineage(pid: Int) -> List<ProcessId> {
+  // An ancestor that exits meanwhile breaks the chain, but by the next try its child has been
+  // adopted. So the chain is whole once two tries agree, even on the parent that can't be seen.
+  var previous = List<(ProcessId, Int)>()
+  loop {
+    var links = List<(ProcessId, Int)>(), next = pid
+    while with_pid(next) is some(process) {
+      links.push((process.id, process.parent))
+      next = process.parent
+    }
+
+    if links == previous { return links.map(link => link.0) }
+    previous = links
+  }
+}
+
 // Linux can be built without these lists, and no job's processes could then be found.
 pub fn can_list_children() -> Bool {
   io.exists("/proc/{Process.pid()}/task/{Process.pid()}/children")

@@ -37,6 +37,14 @@ test "a process's descendants are found, parents first, and nobody else is" (for
   }
 }
 
+test "a lineage goes up as far as it can be seen" {
+  top = put(5, each(0, 4))
+  middle = fork(5, 30)
+  _ = fork(5, 31)
+  bottom = fork(30, 20)
+  expect lineage(20) == [bottom, middle, top]
+}
+
 test "any thread's children are found, and each of them once" {
   root = put(10, 1)
   _ = fork(10, 20)

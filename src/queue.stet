@@ -222,7 +222,7 @@ fn Queue.remove_if_possible(self, name: Str) -> Bool {
 
 // Returns none if the ticket has been swept up. A folder, a pipe or a link with its name is none
 // too, since no job can have been issued that.
-fn Queue.open_ticket(self, ticket: Ticket) -> io.File? {
+pub fn Queue.open_ticket(self, ticket: Ticket) -> io.File? {
   claim before io.Folder.open(folder, name) {
     identical(folder, @folder) and name == file_name(ticket)
   }
@@ -281,9 +281,7 @@ spec fn saw_abandoned(queue: Queue, ticket: Ticket) -> Bool {
   }
 }
 
-// Returns none if the label is damaged, or the ticket has been swept up.
-pub fn Queue.label(self, ticket: Ticket) -> Label? { read_label(try @open_ticket(ticket)) }
-
+// Returns none if the label is damaged.
 pub fn read_label(file: io.File) -> Label? {
   contents = try file.read_exact(0, min(file.size(), max_label_bytes))
   Label.parse(contents.utf8_lossy())
@@ -312,6 +310,18 @@ pub fn Queue.jobs(self) -> List<Job> {
     job = Job { ticket, label: read_label(file), is_asked_to_stop: is_asked_to_stop(file) }
     if @is_abandoned(ticket) { none } else { job }
   })
+}
+
+// Returns the held tickets whose turn has come. It holds nobody up, and waits for nobody.
+pub fn Queue.running(self) -> List<Ticket> {
+  var running = List<Ticket>()
+  for ticket in @issued() {
+    if @is_abandoned(ticket) { continue }
+    if running.first() is some(first) and ticket.waits_for(first) { break }
+    running.push(ticket)
+  }
+
+  running
 }
 
 pub fn Queue.writers_without_tickets(self) -> List<Pid> { notices.writers(@folder) }

@@ -212,13 +212,17 @@ test "the queue on disk agrees with a plain list of the living, in order of arri
     }
 
     expect queue.jobs().map(job => job.ticket) == living.map(job => job.1.ticket)
+    var running = List<Ticket>()
     for position, job in living {
       if position == 0 or living[..position + 1].all(other => other.0 == :reader) {
+        running.push(job.1.ticket)
         expect queue.wait_for_turn(job.1, in_time(0s)) succeeds
       } else {
         expect queue.wait_for_turn(job.1, in_time(0s)) fails GaveUp {}
       }
     }
+
+    expect queue.running() == running
   }
 }
 

@@ -169,7 +169,7 @@ class Killing(Case):
         self.expect_status(wrapper, -signal.SIGKILL)
         self.release("worker")
         self.expect_started("after")
-        self.assertEqual(Path("status").read_text(), "125\n")
+        self.assertEqual(Path("status").read_text(), "0\n")
 
     def test_a_job_that_is_killed_outright_frees_the_line(self):
         wrapper = self.job("write", "update")

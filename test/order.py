@@ -91,11 +91,11 @@ class Order(Case):
         for _ in range(100):
             self.assertEqual(self.turns("write", "--wait", "0s", "queue", "true")[0], 0)
 
-    def test_a_job_inside_another_is_refused_and_does_not_deadlock(self):
+    def test_a_writer_inside_a_reader_is_refused_and_does_not_deadlock(self):
         inner = ("env", "-i", PROGRAM, "write", "./queue/", "echo", "ran")
         self.assertEqual(
             self.turns("read", "queue", "sh", "-c", '"$@"; exit $?', "sh", *inner),
-            (125, b"", b"turns: can't join this queue from inside the job with ticket 1\n"),
+            (125, b"", b"turns: can't write inside ticket 1, which is a reader's\n"),
         )
 
     def test_a_job_may_join_another_queue(self):

@@ -89,6 +89,21 @@ class Passing(Case):
             words = prefix + name, "", "-c", "a b", "$HOME"
             wrapped = self.finish(*search, PROGRAM, "read", "queue", *words)
             self.assertEqual(wrapped[:2], self.finish(*search, *words)[:2], words[0])
+            as_step = self.finish(*search, PROGRAM, "read", "queue", PROGRAM, "read", "queue", *words)
+            self.assertEqual(as_step, wrapped, words[0])
+
+    def test_a_step_passes_what_a_job_does(self):
+        for line in (
+            """exec "$0" read queue sh -c 'kill -TERM $$'""",
+            """ "$0" read queue -- printf '[%s]' '' 'a b' --help "$(printf '\\377')" """,
+            """ "$0" read queue sh -c 'cat; echo a >&2; echo b >&3; echo c >&9' 3>&1 9>&2""",
+            """ "$0" read queue sh -c 'echo secret >&3'""",
+            """env -i 'odd-name=a b' STET_X=1 "$0" read queue /usr/bin/env""",
+            """ "$0" read queue '' """,
+            """ "$0" read --limit 0s queue echo never""",
+        ):
+            by_hand = self.finish("sh", "-c", line, PROGRAM, input=b"a\0b")
+            self.assertEqual(self.turns("read", "queue", "sh", "-c", line, PROGRAM, input=b"a\0b"), by_hand, line)
 
     def test_mistakes_run_nothing(self):
         for words in (
