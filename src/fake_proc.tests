@@ -22,3 +22,8 @@ pub fn fork(parent: Int, child: Pid) -> ProcessId {
   list_child(parent, parent, child)
   put(child, parent)
 }
+
+pub fn make_copy(pid: Int, arguments: Str) {
+  io.save("/proc/{pid}/comm", "exe\n")
+  io.save("/proc/{pid}/cmdline", "/proc/self/exe {arguments} ".replace(" ", "\0"))
+}

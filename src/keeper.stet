@@ -17,6 +17,7 @@ import sockets
 import unix
 import ./command { Ending, Failure }
 import ./descriptors { Handover, Layout }
+import ./helpers
 import ./label { ProcessId }
 import ./messages { Report }
 import ./processes
@@ -26,22 +27,16 @@ import ./terms { Terms }
 import ./waker
 import ./watch { Watch }
 
-// Each flag is followed by Terms and a Layout. Before those, `apart_flag` has the keeper's and the
-// waker's pids, and `flag` has the backstop's.
-pub const backstop_flag = "--backstop"
-pub const apart_flag = "--backstop-apart"
-pub const flag = "--keeper"
-
 data Inherited { terms: Terms, layout: Layout, link: net.ConnId, kept: net.ConnId, ticket: io.File }
 
 // Starts the keeper, and then goes on as `run_backstop` in a session of its own.
 pub fn begin_backstop(arguments: [Text]) -> u8 {
   inherited = inherit(arguments)
   layout = inherited.layout
-  keeper_flag: List<Text> = [flag, "{Process.pid()}"]
+  keeper_flag: List<Text> = [helpers.keeper_flag, "{Process.pid()}"]
   keeper = command.start_own_copy(keeper_flag + arguments, Handover.new().helper_options(layout))
   its_waker = waker.start()
-  next: List<Text> = [apart_flag, "{Exec.pid(keeper)}", "{Exec.pid(its_waker)}"]
+  next: List<Text> = [helpers.apart_flag, "{Exec.pid(keeper)}", "{Exec.pid(its_waker)}"]
   fail command.restart_in_own_session(its_waker, next + arguments, layout.ticket_variable())
 }
 

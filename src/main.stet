@@ -3,6 +3,7 @@ import cli
 import io
 import system
 import ./command { Failure }
+import ./helpers
 import ./keeper
 import ./label { Arrival }
 import ./line { Number, Role, Ticket }
@@ -157,9 +158,9 @@ fn stop_job(folder: Path, number: Number) -> u8 {
 
 fn serve() -> u8 {
   arguments = Env.args().map(argument => Text("{argument}"))
-  if arguments.first() == keeper.backstop_flag { return keeper.begin_backstop(arguments[1..]) }
-  if arguments.first() == keeper.apart_flag { return keeper.run_backstop(arguments[1..]) }
-  if arguments.first() == keeper.flag { return keeper.run(arguments[1..]) }
+  if arguments.first() == helpers.backstop_flag { return keeper.begin_backstop(arguments[1..]) }
+  if arguments.first() == helpers.apart_flag { return keeper.run_backstop(arguments[1..]) }
+  if arguments.first() == helpers.keeper_flag { return keeper.run(arguments[1..]) }
   if arguments.first() == waker.flag { return waker.run() }
 
   request = cli.read<Request>("turns") catch e {

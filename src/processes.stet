@@ -56,6 +56,16 @@ pub fn lineage(pid: Int) -> List<ProcessId> {
   }
 }
 
+// Returns the arguments of a process that was started from /proc/PID/exe, as a helper is. No
+// other's are read, since that could hang on one that's stuck waiting for a disk.
+pub fn arguments_of_copy(process: ProcessId) -> List<Text> {
+  name = io.read_text("/proc/{process.pid}/comm") catch _ { return [] }
+  if name != "exe\n" { return [] }
+
+  arguments = io.read_text("/proc/{process.pid}/cmdline") catch _ { return [] }
+  arguments.split('\0').map(argument => Text(argument))
+}
+
 // Linux can be built without these lists, and no job's processes could then be found.
 pub fn can_list_children() -> Bool {
   io.exists("/proc/{Process.pid()}/task/{Process.pid()}/children")

@@ -4,6 +4,7 @@
 // can't be told afterward from one that was started to clean up. So the whole job is *frozen* with
 // SIGSTOP first, and none of it runs again until each process has its SIGTERM.
 import tasks
+import ./helpers
 import ./label { ProcessId }
 import ./processes { Sighting }
 
@@ -49,7 +50,11 @@ pub fn Tree.freeze(self) -> Set<ProcessId> {
 pub fn terminate(frozen: [ProcessId]) {
   claim before processes.signal(_, kind) { kind is :term | :cont }
 
-  for process in frozen { _ = processes.signal(process, :term) }
+  // The job may have started one in another queue, whose command mustn't get a second SIGTERM.
+  spared = Set.of(frozen.flat_map(process => helpers.relaying(process)))
+  for process in frozen {
+    if not spared.has(process) { _ = processes.signal(process, :term) }
+  }
 
   // Children are continued first. A shell would take a suspended child for one that's done, and
   // Linux sends SIGHUP to a suspended group whose parent exits.

@@ -37,6 +37,17 @@ test "only the job is signaled, parents first, and it's continued children first
     == "term 31, term 30, cont 30, cont 31, kill 31, kill 30"
 }
 
+test "an inner job's wrapper only gets a SIGTERM to pass on if its command hasn't started" {
+  tree = job("T")
+  fake_proc.make_copy(30, "--keeper 7 31,1,,0 4 3 5")
+  has_started = each(false, true)
+  if has_started { start(30, 20) }
+  terminate(tree.freeze().keys())
+  expected: List<Int> = if has_started { [20] } else { [31, 30] }
+  expect sent(:term) == expected
+  expect sent(:cont).has(30) and sent(:cont).has(31)
+}
+
 test "a process that won't stop delays the SIGTERM only briefly, and its late child gets one" {
   tree = job("D")
   began = Clock.monotonic()

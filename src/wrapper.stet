@@ -7,7 +7,7 @@ import sockets
 import tasks
 import ./command { Ending, Failure }
 import ./descriptors { Handover }
-import ./keeper
+import ./helpers
 import ./line { Ticket }
 import ./messages { Cut, Report, report_size }
 import ./queue { Place }
@@ -107,7 +107,7 @@ fn start_backstop(place: Place, terms: Terms) -> (exec.ChildId, net.Conn) {
   lent = copy_for_child(place.lent)
   kept = copy_for_child(place.kept)
   (handover, layout) = Handover.for_helpers(theirs.id(), lent.id(), kept.id())
-  flag: List<Text> = [keeper.backstop_flag, terms.argument()]
+  flag: List<Text> = [helpers.backstop_flag, terms.argument()]
   (command.start_own_copy(flag + layout.arguments(), handover.helper_options(layout)), ours)
 }
 

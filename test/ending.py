@@ -65,6 +65,38 @@ class Ending(Case):
         self.expect_sigterms(1, *names)
         self.expect_cut_short(wrapper)
 
+    def test_a_steps_command_gets_one_sigterm_even_below_jobs_of_other_queues(self):
+        wrapper = self.start(f"""
+            turns='{PROGRAM}'; mkdir a b
+            "$turns" read queue ./stubborn step &
+            setsid "$turns" write queue "$turns" read queue ./stubborn nested &
+            "$turns" read a "$turns" read queue ./stubborn below &
+            "$turns" read a "$turns" read b "$turns" read queue ./stubborn lower &
+            "$turns" read a sh -c '"$0" read queue ./stubborn left &' "$turns"
+            "$turns" read a "$turns" read queue ./stubborn unwrapped &
+            until [ -e unwrapped.started ]; do sleep .02; done; kill -KILL $!
+            "$turns" read a sh -c '"$0" read queue ./stubborn unkept & kill -KILL $PPID' "$turns"
+            exec "$turns" write queue ./stubborn command
+        """, "--grace", "2s")
+        names = "step", "nested", "below", "lower", "left", "unwrapped", "unkept", "command"
+        self.expect_started(*names)
+        self.stop(1)
+        self.expect_sigterms(1, *names)
+        self.expect_cut_short(wrapper)
+
+    def test_steps_and_jobs_of_other_queues_get_their_sigterm_however_far_they_have_got(self):
+        for name in ("free", "busy"):
+            os.mkdir(name)
+        self.spawn(PROGRAM, "write", "busy", "sh", "-c", gated("busy"))
+        self.expect_started("busy")
+        line = f"""
+            for q in busy queue free free free; do '{PROGRAM}' read $q '{PROGRAM}' read queue sleep 60 & done
+            wait
+        """
+        for micros in range(200, 30000, 200):
+            wrapper = self.start(line, "--limit", f"{micros}us", "--grace", "1h")
+            self.expect_cut_short(wrapper, why=b"reached its limit")
+
     def test_no_script_goes_on_to_its_next_step(self):
         Path("nest.sh").write_text(
             'if [ $1 = 0 ]; then touch $2.started; sleep 60; else bash $3 nest.sh $(($1 - 1)) $2 $3; fi; echo next'
