@@ -9,6 +9,11 @@ pub const backstop_flag = "--backstop"
 pub const apart_flag = "--backstop-apart"
 pub const keeper_flag = "--keeper"
 
+pub fn is_helper(process: ProcessId) -> Bool {
+  [_, flag, ..] = processes.arguments_of_copy(process) else return false
+  flag == apart_flag or flag == keeper_flag
+}
+
 // If this is a helper, returns those of its job's wrapper and helpers that would only pass a
 // SIGTERM on to processes that are already running.
 pub fn relaying(process: ProcessId) -> List<ProcessId> {

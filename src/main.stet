@@ -36,7 +36,14 @@ claim before wrapper.run(place, _, _) {
 }
 
 // A wrapper has no other way to start anything.
-claim never uses Exec.spawn except [wrapper.run, step.run, keeper.begin_backstop, keeper.run]
+claim never uses Exec.spawn except [
+  wrapper.run,
+  step.run,
+  processes.has_lent_lock,
+  keeper.begin_backstop,
+  keeper.run,
+]
+
 claim before keeper.begin_backstop(_) { cli.read never called }
 claim before keeper.run_backstop(_) { cli.read never called }
 claim before keeper.run(_) { cli.read never called }

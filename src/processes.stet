@@ -2,6 +2,7 @@
 // its start time together, so one that's later given the same pid is never taken for it.
 import io
 import unix { SignalKind }
+import ./command
 import ./label { Pid, ProcessId }
 
 // One that has exited hasn't been reaped yet.
@@ -107,26 +108,38 @@ pub fn descendants(root: ProcessId) -> List<Sighting> {
 // none if we may not look.
 pub fn keeps(process: ProcessId, ticket: io.File) -> Bool? {
   inode = ticket.stat().inode
-  has_lock: Bool? = has_kept_lock(process.pid, inode) catch e {
+  has_lock: Bool? = (not with_lock(process.pid, "OFDLCK", inode).is_empty()) catch e {
     if e.reason is :denied { none } else { false }
   }
 
   if state_of(process) is none | some(:exited) { false } else { has_lock }
 }
 
-fn has_kept_lock(pid: Pid, inode: Int) -> Bool {
-  for descriptor in io.list_names("/proc/{pid}/fdinfo") {
-    path: Path = "/proc/{pid}/fdinfo/{descriptor}"
-    details = io.read_text(path) catch io.Error { reason: :missing, .. } { continue }
-    if details.lines().any(line => is_kept_lock(line, inode)) { return true }
-  }
+// Whether the process is seen to have the lock on this ticket that a command inherits.
+pub fn has_lent_lock(process: ProcessId, ticket: io.File) -> Bool {
+  stat = ticket.stat()
+  descriptors = with_lock(process.pid, "FLOCK", stat.inode) catch _ { return false }
 
-  false
+  // A file on another disk may have the same inode. The runtime won't follow these links.
+  descriptors.any(descriptor => {
+    found = command.ask_tool("stat", ["-L", "-c", "%d %i", "/proc/{process.pid}/fd/{descriptor}"])
+    found == "{stat.device} {stat.inode}\n"
+  })
 }
 
-// The device isn't compared, since on btrfs it isn't the one that stat gives.
-fn is_kept_lock(line: Str, inode: Int) -> Bool {
-  line.words().list() is ["lock:", _, "OFDLCK", _, "WRITE", _, file, ..]
+// Returns the descriptors that have an exclusive lock of this kind. The device isn't compared,
+// since on btrfs it isn't the one that stat gives.
+fn with_lock(pid: Pid, kind: Str, inode: Int) -> List<Text> {
+  io.list_names("/proc/{pid}/fdinfo").filter(descriptor => {
+    path: Path = "/proc/{pid}/fdinfo/{descriptor}"
+    details = io.read_text(path) catch io.Error { reason: :missing, .. } { return false }
+    details.lines().any(line => is_lock(line, kind, inode))
+  })
+}
+
+fn is_lock(line: Str, kind: Str, inode: Int) -> Bool {
+  line.words().list() is ["lock:", _, found, _, "WRITE", _, file, ..]
+    and found == kind
     and file.ends_with(":{inode}")
 }
 

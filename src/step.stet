@@ -3,44 +3,77 @@
 //
 // A step's process becomes its command. So the job's helpers hold the turn for it and end it like
 // any other, and no wrapper is left to pass on a SIGTERM that the command has already had.
+import io
 import unix
 import ./command { Failure }
+import ./helpers
+import ./label { ProcessId }
 import ./line { Role, Ticket }
 import ./processes
 import ./queue { Queue, read_label }
 
-// Returns the ticket of the job that started this process, or none if no job of this queue did.
-pub fn find_job(queue: Queue) -> Ticket? {
+// The job that started this process, and whether its turn will last until this process has ended.
+pub data OuterJob { ticket: Ticket, will_last: Bool }
+
+// Returns none if no job of this queue started this process.
+pub fn find_job(queue: Queue) -> OuterJob? {
   running = queue.running()
   if running.is_empty() { return none }
 
-  // A job's helpers adopt its orphans, so they're ancestors of everything that it has started.
   lineage = processes.lineage(Process.pid())
   for ticket in running {
     file = queue.open_ticket(ticket) else continue
-    named = read_label(file)?.helpers() else []
-
-    // A label that was written in another container may name one of our ancestors by chance.
-    for helper in named {
-      if lineage.has(helper) and processes.keeps(helper, file) != false { return ticket }
-    }
+    if as_outer_job(ticket, file, lineage) is some(job) { return job }
   }
 
   none
 }
 
+fn as_outer_job(ticket: Ticket, file: io.File, lineage: [ProcessId]) -> OuterJob? {
+  // A job's helpers adopt its orphans, so each is an ancestor of everything that it has started. A
+  // label from another container may name one of our ancestors by chance, so the lock has to agree.
+  named = read_label(file)?.helpers() else []
+  if named.any(helper => lineage.has(helper) and processes.keeps(helper, file) != false) {
+    return OuterJob { ticket, will_last: true }
+  }
+
+  if named.any(helper => not lineage.has(helper) and is_alive(helper)) { return none }
+
+  // The label may be damaged, or both helpers killed, so go by who has the command's lock. A
+  // wrapper doesn't count, since it may have children from when it was a shell.
+  holders = lineage.filter(
+    process => processes.has_lent_lock(process, file) and not is_wrapper(process, file)
+  )
+  if holders.is_empty() { return none }
+
+  will_last = holders.any(holder => holder.pid == Process.pid() or helpers.is_helper(holder))
+  OuterJob { ticket, will_last }
+}
+
+fn is_alive(process: ProcessId) -> Bool {
+  processes.state_of(process) is some(:active | :suspended)
+}
+
+fn is_wrapper(process: ProcessId, ticket: io.File) -> Bool {
+  processes.keeps(process, ticket) == true and not helpers.is_helper(process)
+}
+
 // It only returns if the step can't be run.
-pub fn run(job: Ticket, role: Role, words: [Text], has_limit: Bool) -> Failure {
+pub fn run(job: OuterJob, role: Role, words: [Text], has_limit: Bool) -> Failure {
   require words.size > 0
 
+  number = job.ticket.number
+
   // It's refused even when no other reader is running, since one may start at any time.
-  if role is :writer and job.role is :reader {
-    return Failure { message: "can't write inside ticket {job.number}, which is a reader's" }
+  if role is :writer and job.ticket.role is :reader {
+    return Failure { message: "can't write inside ticket {number}, which is a reader's" }
   }
 
-  if has_limit {
-    Log.line("turns: --limit is ignored inside ticket {job.number}")
+  if not job.will_last {
+    return Failure { message: "can't run inside ticket {number}, since it has lost both helpers" }
   }
+
+  if has_limit { Log.line("turns: --limit is ignored inside ticket {number}") }
 
   command.become(words)
 }

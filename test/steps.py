@@ -7,7 +7,7 @@ import subprocess
 import unittest
 from pathlib import Path
 
-from harness import PATIENCE, PROGRAM, Case, gated
+from harness import PATIENCE, PROGRAM, Case, eventually, gated, helpers_of, state_of
 
 os.environ["turns"] = PROGRAM
 ROWS = '"$turns" status queue | sed 1d | while read number role rest; do echo $number $role; done'
@@ -116,6 +116,35 @@ class Steps(Case):
         self.expect_started("job")
         self.stop(1)
         self.expect_result(job, 123, b"cleaned\n", b"turns: ticket 1 was stopped\n")
+
+    def test_a_damaged_ticket_still_has_its_steps_and_lets_no_outsider_in(self):
+        outsider = f'{gated("outsider")}; "$turns" read -w 0s queue true 2> /dev/null; echo outsider $?; touch job.go'
+        job = f'{CLOSE}; {gated("job")}; "$turns" write -w 0s queue echo step'
+        line = f'({outsider}) & exec "$turns" write queue sh -c "$0"'  # The wrapper is the outsider's parent.
+        wrapper = self.spawn("sh", "-c", line, job, stdout=subprocess.PIPE, stderr=subprocess.PIPE)
+        self.expect_started("job")
+        os.chmod("queue/ticket-1-writer", 0o644)
+        Path("queue/ticket-1-writer").write_text("scribble")
+        self.release("outsider")
+        self.expect_result(wrapper, 0, b"outsider 124\nstep\n")
+
+    def test_whichever_helpers_are_killed_a_call_from_inside_never_waits(self):
+        line = f"""(
+            {gated("$0")}
+            "$turns" write -w 0s queue echo with the lock
+            ({CLOSE}; exec "$turns" write -w 0s queue echo without it 2>&1)
+            echo $?
+        ) & wait"""
+        refusal = b"turns: can't run inside ticket 3, since it has lost both helpers\n125\n"
+        for name, victims, rest in ("a", [0], b"without it\n0\n"), ("b", [1], b"without it\n0\n"), ("c", [0, 1], refusal):
+            wrapper = self.join("write", "sh", "-c", line, name, stdout=subprocess.PIPE)
+            self.expect_started(name)
+            helpers = helpers_of(wrapper)
+            for victim in victims:
+                os.kill(helpers[victim], signal.SIGKILL)
+                eventually(lambda: state_of(helpers[victim]) in (None, b"Z"), "the helper to die")
+            self.release(name)
+            self.assertEqual(wrapper.communicate(timeout=PATIENCE)[0], b"with the lock\n" + rest)
 
     def test_a_crowd_of_steps_is_found_while_their_ancestors_exit(self):
         Path("chain.sh").write_text("""
