@@ -3,6 +3,7 @@ import exec
 import sockets
 import system
 import unix
+import ./masks
 
 // The wrapper's own exit codes. Most are those of timeout(1), which few commands use themselves.
 pub const cut_short: u8 = 123
@@ -58,9 +59,22 @@ pub fn start(words: [Text], options: exec.Start) -> exec.Child {
 pub fn become(words: [Text]) -> Failure {
   require words.size > 0
 
+  if masks.options_to_reset() is some(options) and can_run_by_env(options, words[0]) {
+    // env would take such a name for a variable or an option.
+    by_env: List<Text> = ["/usr/bin/env"]
+    is_misread = words[0].contains("=") or words[0] == "-"
+    _ = replace_with(by_env + options + if is_misread { by_shell + words } else { words })
+  }
+
   var cause = replace_with(words)
   if cause is :invalid { cause = replace_with(by_shell + words) }
   cannot_start(words[0], cause)
+}
+
+// An older env(1) lacks the options. If the program isn't there, we say so ourselves.
+fn can_run_by_env(options: List<Text>, program: Str) -> Bool {
+  exec.check_exists(exec.any_program(program)) catch _ { return false }
+  ask_tool("env", options) is not none
 }
 
 fn replace_with(words: [Text]) -> system.FsError {

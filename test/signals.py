@@ -71,6 +71,17 @@ class Signals(Case):
             send(wrapper.pid, number)
             self.expect_status(wrapper, -number)
 
+    def test_a_signal_to_a_step_is_not_lost_however_early_it_comes(self):
+        code = """if True:
+            import subprocess, sys, time
+            for n in range(500):
+                step = subprocess.Popen([sys.argv[1], "read", "queue", "sleep", "10"])
+                time.sleep(n / 100000)
+                step.terminate()
+                assert step.wait() == -15, step.returncode
+        """
+        self.assertEqual(self.turns("read", "queue", sys.executable, "-c", code, PROGRAM), (0, b"", b""))
+
     def test_keys_arrive_once_and_kill_still_works(self):
         keyboard, options = self.terminal()
         wrapper = self.listen(**options)
@@ -178,14 +189,14 @@ class Signals(Case):
     def test_which_signals_a_command_starts_with_ignored_or_blocked(self):
         catchable = signal.valid_signals() - {signal.SIGKILL, signal.SIGSTOP}
 
-        def found_by_command(disposition, blocked):
+        def found_by_command(disposition, blocked, before=()):
             """Returns the signals that it has blocked, and those that it ignores."""
             def prepare():
                 for number in catchable:
                     signal.signal(number, disposition)
                 signal.pthread_sigmask(signal.SIG_SETMASK, blocked)
 
-            words = PROGRAM, "read", "queue", "sed", "-n", "/^Sig[BI]/p", "/proc/self/status"
+            words = PROGRAM, "read", "queue", *before, "sed", "-n", "/^Sig[BI]/p", "/proc/self/status"
             wrapper = self.spawn(*words, preexec_fn=prepare, stdout=subprocess.PIPE)
             masks = wrapper.communicate(timeout=PATIENCE)[0].split()[1::2]
             return [{n for n in catchable if int(mask, 16) >> (n - 1) & 1} for mask in masks]
@@ -193,6 +204,15 @@ class Signals(Case):
         still_ignored = catchable - {signal.SIGPIPE, signal.SIGXFSZ, signal.SIGCHLD}
         self.assertEqual(found_by_command(signal.SIG_IGN, []), [set(), still_ignored])
         self.assertEqual(found_by_command(signal.SIG_DFL, catchable), [set(), set()])
+
+        for options, ignored in (
+            ("--ignore-signal", still_ignored),
+            ("--block-signal", set()),
+            ("--ignore-signal=PIPE", set()),
+            ("--block-signal=HUP,TERM --ignore-signal=HUP", {signal.SIGHUP}),
+        ):
+            as_step = "env", *options.split(), PROGRAM, "read", "queue"
+            self.assertEqual(found_by_command(signal.SIG_DFL, [], as_step), [set(), ignored], options)
 
     def test_sigterm_to_the_keeper_stops_a_job_that_has_lost_its_wrapper(self):
         wrapper = self.job("write", "orphan")
