@@ -35,7 +35,25 @@ claim before wrapper.run(place, _, _) {
   }
 }
 
-// A wrapper has no other way to start anything.
+// A call only goes without a ticket if it was found to be inside a job of the queue that it named.
+claim before step.run(job, role, _, _) {
+  any cli.read<Request>(_, _, _, _, _) returned request {
+    match request {
+      :read(run) => role is :reader and is_inside(job, run)
+      :write(run) => role is :writer and is_inside(job, run)
+      :status(_) | :stop(_, _) => false
+    }
+  }
+}
+
+// A step takes no ticket and never waits in line.
+claim before Queue.join(queue, _, _, _) {
+  any step.find_job(searched) returned none { identical(searched, queue) }
+}
+
+claim before step.run(_, _, _, _) { Queue.join never called and Queue.wait_for_turn never called }
+
+// A wrapper has no other way to start anything, apart from asking stat(1) about a lock.
 claim never uses Exec.spawn except [
   wrapper.run,
   step.run,
@@ -88,8 +106,17 @@ spec fn has_turn(place: Place, run: Run) -> Bool {
   }
 }
 
+spec fn is_inside(job: step.OuterJob, run: Run) -> Bool {
+  any Queue.open(path) returned queue {
+    identical(path, run.queue.path()) and any step.find_job(searched) returned some(found) {
+      identical(searched, queue) and found == job
+    }
+  }
+}
+
 // Runs commands in the order that they arrive. Neighboring readers run together, and a writer runs
-// alone. QUEUE is a folder that they all share.
+// alone. QUEUE is a folder that they all share. A call from inside a job of the same queue runs at
+// once, as a step of that job, though a reader's job can't have a step that writes.
 type Request =
   | read(Run)                              // run a command when no writer is ahead of it
   | write(Run)                             // run a command when nobody is ahead of it

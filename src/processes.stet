@@ -117,6 +117,9 @@ pub fn keeps(process: ProcessId, ticket: io.File) -> Bool? {
 
 // Whether the process is seen to have the lock on this ticket that a command inherits.
 pub fn has_lent_lock(process: ProcessId, ticket: io.File) -> Bool {
+  claim never uses Exec.spawn except [command.ask_tool]
+  claim before command.ask_tool(tool, _) { tool == "stat" }
+
   stat = ticket.stat()
   descriptors = with_lock(process.pid, "FLOCK", stat.inode) catch _ { return false }
 

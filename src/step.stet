@@ -17,6 +17,10 @@ pub data OuterJob { ticket: Ticket, will_last: Bool }
 
 // Returns none if no job of this queue started this process.
 pub fn find_job(queue: Queue) -> OuterJob? {
+  claim if succeeds and result is some(job) {
+    any Queue.running(asked) returned held { identical(asked, queue) and held.has(job.ticket) }
+  }
+
   running = queue.running()
   if running.is_empty() { return none }
 
@@ -30,6 +34,8 @@ pub fn find_job(queue: Queue) -> OuterJob? {
 }
 
 fn as_outer_job(ticket: Ticket, file: io.File, lineage: [ProcessId]) -> OuterJob? {
+  claim if succeeds and result is some(job) { job.ticket == ticket }
+
   // A job's helpers adopt its orphans, so each is an ancestor of everything that it has started. A
   // label from another container may name one of our ancestors by chance, so the lock has to agree.
   named = read_label(file)?.helpers() else []
@@ -61,6 +67,22 @@ fn is_wrapper(process: ProcessId, ticket: io.File) -> Bool {
 // It only returns if the step can't be run.
 pub fn run(job: OuterJob, role: Role, words: [Text], has_limit: Bool) -> Failure {
   require words.size > 0
+
+  // Whoever mustn't overlap this step is kept apart from its job by the line.
+  claim before command.become(_) {
+    job.will_last and every other: Ticket {
+      if other.number != job.ticket.number and (role is :writer or other.role is :writer) {
+        job.ticket.waits_for(other) or other.waits_for(job.ticket)
+      }
+    }
+  }
+
+  claim never uses Exec.spawn except [command.become]
+
+  // Nothing else is refused.
+  claim if job.will_last and (role is :reader or job.ticket.role is :writer) {
+    any command.become(started) returned _ { started == words }
+  }
 
   number = job.ticket.number
 
