@@ -56,6 +56,7 @@
 - A ticket holds the first 200 bytes of its command, which anyone who can enter the folder may read.
 - Only the job's own role counts, so a writer's `read` step may have a `write` step inside it.
 - A step that's started during its job's grace runs, until the grace is over.
+- If a step's script names an interpreter that's missing, the message is env(1)'s.
 - A step that's refused says nothing of its `--limit`.
 - When a job is ended, a job that it has started in another queue gets SIGTERM in each of its own
   processes, but not in its wrapper or helpers, which would pass on a second. A waiter does get it.

@@ -3,7 +3,8 @@
 Wraps commands in a first-come queue built from file locks, so that a steady stream of readers can't
 shut out a writer. Neighboring readers run together, and a writer runs alone. There's no daemon. It's
 for Linux, and for a queue on a local disk. It uses /dev/null, /bin/sh and, from /usr/bin or /bin,
-setsid(1) and stat(1). Ending a job needs the lists of children in /proc (CONFIG_PROC_CHILDREN).
+setsid(1), stat(1) and env(1). Ending a job needs the lists of children in /proc
+(CONFIG_PROC_CHILDREN).
 
 Build it with `stet build`, and copy tmp/main to your PATH as `turns`, where its users can both read
 and run it. Then:
@@ -64,6 +65,27 @@ says `stopping`, and the line moves on once the last process has ended.
   waits for the job's last process first. It exits with 124 if the command never started, and a
   command that had already ended keeps its own status.
 
+## Calling a wrapped script from a job
+    $ cat previews.sh
+    turns read queue echo drawn
+    $ turns write queue sh -c 'echo updated; sh previews.sh'
+    updated
+    drawn
+
+A `turns read` or `turns write` that a job of the same queue has started, at any depth, runs its
+command at once as a *step* of that job, even if others are waiting. Any path to the same folder is
+the same queue. A call that names another queue takes a ticket there, and waits.
+
+- **A step has no ticket** and no row in the status. The turn lasts until it has ended, and ending
+  the job ends it, with one SIGTERM. Steps don't wait for each other, so if a job starts two at once,
+  they run together even if they write.
+- **A reader's job can't have a step that writes,** since other readers may be running. That call is
+  refused with 125, so mark a job as `write` if any of its steps is.
+- **The step's process becomes its command,** which so has your streams, descriptors, signals and
+  variables, apart from those that begin with `STET_`. You get its exit status, or 126 or 127.
+- **`--wait`, `--limit` and `--grace`** are checked, but only the job's own count. A step with a
+  `--limit` says `turns: --limit is ignored inside ticket 4`, and runs.
+
 ## Limits
 - **A queue is for one machine.** On NFS or SMB, its locks may not reach the others.
 - **Everyone who may write to the queue's folder is trusted.** Deleting a held ticket lets the next
@@ -75,6 +97,12 @@ says `stopping`, and the line moves on once the last process has ended.
   overlap. So may killing the backstop that way, and then the wrapper's group. The command dies, but
   a process that it started may run on beside the next job. Ending a job kills the helpers of any
   job that it has started in another queue, a moment before the rest of that one.
+- **A step has to be able to see its job in /proc.** If both helpers have been killed, or are hidden
+  from it, as by a sandbox, it needs one of the ticket's descriptors that it inherited. It's refused
+  with 125 if only an ancestor still has one. If none has, it's taken for a new job, and may wait for
+  its own.
+- **A step needs an env(1) with `--default-signal`** (GNU coreutils 8.31) to start its command with
+  signals as a job's are. With any other, the command keeps those that its caller blocks or ignores.
 - **A job is ended with its wrapper's rights,** even if root asks. A process that the wrapper may not
   signal, as under sudo, keeps the turn, and `stop` waits for it.
 - **A limit needs a helper that's running.** If the backstop is suspended by its pid, or is killed
@@ -121,8 +149,12 @@ that helper's descendants. It suspends them all for a moment, so that none can s
 and continues them once each has its SIGTERM. `turns stop` only asks, by giving the ticket the mode
 1454 and sending SIGCONT to the wrapper and helpers that hold it.
 
-A wrapper adds about 7 ms to a command. Waiters poll, so a turn may begin up to 100 ms after it's
-free. A line of 200 took about a tenth of a core to wait, and one of 2,000 a core and a half.
+A call is a step if one of its ancestors is a helper that a running job's ticket names. If that
+ticket is damaged or its helpers are gone, the call goes by which of them have the ticket's locks.
+
+A wrapper adds about 8 ms to a command, or 16 ms beside 200 running readers, and a step adds about
+4 ms. Waiters poll, so a turn may begin up to 100 ms after it's free. A line of 200 took about a
+tenth of a core to wait, and one of 2,000 a core and a half.
 
 | In src/ | What it has |
 |-|-|
@@ -133,7 +165,8 @@ free. A line of 200 took about a tenth of a core to wait, and one of 2,000 a cor
 | messages.stet, relay.stet | Passing the command, its signals and its ending between them |
 | command.stet, descriptors.stet | Starting a process, and ending as it did |
 | watch.stet, terms.stet | Ending a job when its limit is up, or it's asked to stop |
-| stopping.stet, processes.stet | Finding its processes, and signaling them |
+| stopping.stet, processes.stet, helpers.stet | Finding its processes, and signaling them |
+| step.stet, masks.stet | Running a call from inside a job as a step |
 | status.stet, stop.stet, main.stet | The status view, `turns stop` and the command line |
 
 ## What's proved
@@ -147,10 +180,14 @@ free. A line of 200 took about a tenth of a core to wait, and one of 2,000 a cor
 - **Abandoned tickets.** A ticket only counts as abandoned if both locks could be had on the file
   with its name, or if there's no regular file by that name. It only counts as held if one of them
   was refused as busy. A sweep only removes earlier tickets that have tested as abandoned.
-- **Starting.** `read` runs under a reader's ticket and `write` under a writer's, in the queue that
-  was named. A wrapper starts nothing until everyone that this ticket waits for has tested as
-  abandoned. Apart from stat(1), it then starts at most one process, which is handed that same
+- **Starting.** Unless it's a step, `read` runs under a reader's ticket and `write` under a writer's,
+  in the queue that was named. Apart from stat(1), a wrapper starts nothing until everyone that this
+  ticket waits for has tested as abandoned, and then at most one process, which is handed that same
   ticket's two locks. The one that's meant for the command was opened only to read.
+- **Steps.** A call only takes a ticket after it has looked for a job around it and found none. It
+  only runs as a step if it has found one in the queue that it named, and has then neither joined the
+  line nor waited in it. Its command only starts if the rule of who waits for whom keeps that job
+  apart from every other ticket that the step mustn't overlap. Finding the job is only tested.
 - **Keeping the locks.** Once a ticket is issued, no code unlocks it or takes its locks again.
 - **Staying.** The keeper arranges to adopt orphans before it starts the command, and the backstop
   before it says that it's ready. The wrapper only sends the command once its wait for that word has
@@ -183,8 +220,10 @@ or that an ending ever does.
   that the limit and the grace reach the helpers, how they tell that the command has started, what
   `stop` refuses, and the wrapper's status. A process that may not be signaled is only tested with a
   fake.
-- **The rest:** reading the command line, passing on the command, signals, exit statuses, `--wait`,
-  refusing a nested job and the status view.
+- **Steps:** that a call from inside finds its job and one from outside doesn't, that the turn lasts
+  for a step, and that its command gets one SIGTERM, even below a job of another queue.
+- **The rest:** reading the command line, passing on the command, signals, exit statuses, `--wait`
+  and the status view.
 
 The scripts in test/ use real processes and terminals, and kill wrappers at random in a crowd. They
 need Python 3, bash and util-linux. slow/suspended.py takes two minutes, and is run by hand. Sharing
