@@ -4,6 +4,8 @@
 - A `turns write` inside a reader's job is refused with 125, although the ticket on steps says that
   a `write` runs at once too. Other readers may be running, or may start at any time, so it would
   break rule 1, and waiting for them would break rule 12. Is it enough to mark such a job `write`?
+- Rule 1 is read as being about jobs. Steps that one writer starts at the same time run together, as
+  its other processes do, even if they write. Should they be kept apart?
 
 ## Rules that must always hold
 1. A writer never overlaps anyone, whatever signal is sent to a wrapper or to its process group, and

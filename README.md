@@ -81,7 +81,7 @@ the same queue. A call that names another queue takes a ticket there, and waits.
   they run together even if they write.
 - **A reader's job can't have a step that writes,** since other readers may be running. That call is
   refused with 125, so mark a job as `write` if any of its steps is.
-- **The step's process becomes its command,** which so has your streams, descriptors, signals and
+- **The step's process becomes its command,** so that has your streams, descriptors, signals and
   variables, apart from those that begin with `STET_`. You get its exit status, or 126 or 127.
 - **`--wait`, `--limit` and `--grace`** are checked, but only the job's own count. A step with a
   `--limit` says `turns: --limit is ignored inside ticket 4`, and runs.
