@@ -170,41 +170,43 @@ tenth of a core to wait, and one of 2,000 a core and a half.
 | status.stet, stop.stet, main.stet | The status view, `turns stop` and the command line |
 
 ## What's proved
-- **Who waits for whom.** By that rule, a writer never has its turn together with anyone, and no
-  newcomer passes a writer. Readers with no writer ahead may all run, and so may whoever is first.
+Each proof is about one process, and the calls that it makes. That several of them together never
+overlap also rests on Linux's locks, and on what's only tested. No proof says that a job ever starts,
+or that an ending ever does.
+
+- **Who waits for whom.** By the line's rule, a writer never has its turn together with another job,
+  and no newcomer passes a writer who has a ticket. Readers with no writer ahead may all run, and so
+  may whoever is first.
 - **Taking a ticket.** The folder is locked exclusively from before it's listed until the new ticket
   has its name. By then the ticket has both of its locks, and its number is higher than that of
   every ticket that was recognized in the listing. A writer only asks for the folder's lock between
   posting and withdrawing a notice, and a reader only after it has looked for notices. That a notice
   holds readers back is only tested.
-- **Abandoned tickets.** A ticket only counts as abandoned if both locks could be had on the file
-  with its name, or if there's no regular file by that name. It only counts as held if one of them
-  was refused as busy. A sweep only removes earlier tickets that have tested as abandoned.
+- **Abandoned tickets.** A ticket only counts as abandoned if both of its locks are free, or if
+  there's no regular file with its name. It only counts as held if one of them is busy. A job only
+  sweeps up earlier tickets that it has found abandoned.
 - **Starting.** Unless it's a step, `read` runs under a reader's ticket and `write` under a writer's,
-  in the queue that was named. Apart from stat(1), a wrapper starts nothing until everyone that this
-  ticket waits for has tested as abandoned, and then at most one process, which is handed that same
-  ticket's two locks. The one that's meant for the command was opened only to read.
-- **Steps.** A call only takes a ticket after it has looked for a job around it and found none. It
-  only runs as a step if it has found one in the queue that it named, and has then neither joined the
-  line nor waited in it. Its command only starts if the rule of who waits for whom keeps that job
-  apart from every other ticket that the step mustn't overlap. Finding the job is only tested.
+  in the queue that you named. Apart from stat(1), a wrapper starts nothing until it has found every
+  ticket that it waits for abandoned. It then starts at most one process, and hands that both of its
+  ticket's locks. The one that's meant for the command was opened only to read.
+- **Steps.** A call only takes a ticket if it has found no job of that queue around it. It only runs
+  as a step if it has found one, and then it hasn't joined the line or waited in it. A step that
+  writes only runs in a writer's job, though nothing keeps it apart from that job's other steps.
+  Telling whether a call is inside a job is only tested. A mistake there would let an outsider skip
+  the line, or make a job wait for itself.
 - **Keeping the locks.** Once a ticket is issued, no code unlocks it or takes its locks again.
-- **Staying.** The keeper arranges to adopt orphans before it starts the command, and the backstop
-  before it says that it's ready. The wrapper only sends the command once its wait for that word has
-  succeeded. From then on, unless it's killed or panics, neither helper ends until the system has
-  told it of a child's end, and it has then found no adopted process running, and after that none
-  that has exited. That holds while a job is being ended, too.
-- **Ending a job.** A helper only begins that if it has seen a request to stop on its own ticket, or
-  if the whole limit has passed since it found that the command had started. The ending signals a
-  process only by its pid and start time together. It makes at most one round of SIGTERM, and kills
-  nothing until the grace has passed since that round, or until the time that it finds noted in the
-  ticket. Which processes it signals is only tested.
-- **`turns stop`** only asks the ticket with the number that it was given, sends no signal but SIGURG
-  and SIGCONT, and only succeeds once that ticket has tested as abandoned.
-
-Each proof is about one process, and the calls that it makes. That several of them together never
-overlap also rests on Linux's locks, and on what follows. No proof says that a job ever starts,
-or that an ending ever does.
+- **Staying.** The keeper arranges to adopt the job's orphans before it starts the command. The
+  backstop does so before it says that it's ready, and the wrapper holds the command back until it
+  hears that. From then on, unless it's killed or panics, a helper only leaves once it has seen a
+  child end, and has then found no adopted process left. That holds while a job is being ended, too.
+- **Ending a job.** A helper only decides to end its job if that job was asked to stop, or if the
+  whole limit has passed since it found that the command had started. The ending names each process
+  by its pid and start time together, and each helper makes at most one round of SIGTERM. The SIGKILL
+  that follows waits for the grace, or for the time that the ticket gives as its end. It's only tested
+  that no other code kills the job sooner, that the right processes are signaled, and that each gets
+  just one SIGTERM.
+- **`turns stop`** only asks the job with the number that you gave, sends no signal but SIGURG and
+  SIGCONT, and only succeeds once it has found that ticket abandoned.
 
 ## What's only tested
 - **The queue as a whole:** that every ticket's name is recognized, that jobs which arrive together
