@@ -101,6 +101,18 @@ class Passing(Case):
             Path(name).chmod(0o755)
             self.assertEqual(self.turns("read", "queue", *step, name, "north"), (0, b"ran north\n", b""), name)
 
+    def test_a_step_whose_program_cannot_be_run_says_so_and_a_plain_script_still_runs(self):
+        program = Path(shutil.which("ls")).read_bytes()
+        foreign = program[:18] + b"\x02\x00" + program[20:]  # for a SPARC
+        contents = dict(zeros=bytes(4096), cut=program[:100], foreign=foreign, plain=b"echo drawn $1\nexit 4\n")
+        for name, content in contents.items():
+            Path(name).write_bytes(content)
+            Path(name).chmod(0o755)
+            files = os.listdir()
+            status, output, errors = self.turns("write", "queue", PROGRAM, "read", "queue", f"./{name}", "north")
+            expected = (4, b"drawn north\n", False) if name == "plain" else (126, b"", True)
+            self.assertEqual((status, output, bool(errors), os.listdir()), (*expected, files), name)
+
     def test_a_step_passes_what_a_job_does(self):
         for line in (
             """exec "$0" read queue sh -c 'kill -TERM $$'""",
