@@ -113,6 +113,17 @@ class Passing(Case):
             expected = (4, b"drawn north\n", False) if name == "plain" else (126, b"", True)
             self.assertEqual((status, output, bool(errors), os.listdir()), (*expected, files), name)
 
+    def test_a_step_keeps_its_variables_although_its_path_has_an_equals_sign(self):
+        os.mkdir("zoom=12")
+        shutil.copy(shutil.which("printenv"), "zoom=12/show")
+        Path("zoom=12/draw").write_text("#!/bin/bash\nshade\n")
+        Path("zoom=12/draw").chmod(0o755)
+        job = "env", "-u", "PWD", "map.style=night", "IFS=:", "OPTIND=7"
+        step = PROGRAM, "read", "queue", "zoom=12/show", "map.style", "IFS", "OPTIND", "PWD"
+        self.assertEqual(self.turns("write", "queue", *job, *step), (1, b"night\n:\n7\n", b""))
+        line = 'shade() { echo shaded; }; export -f shade; "$0" read queue zoom=12/draw'
+        self.assertEqual(self.turns("write", "queue", "bash", "-c", line, PROGRAM), (0, b"shaded\n", b""))
+
     def test_a_step_passes_what_a_job_does(self):
         for line in (
             """exec "$0" read queue sh -c 'kill -TERM $$'""",
