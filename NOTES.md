@@ -26,6 +26,8 @@
 11. A writer never overlaps anything that's left of a job that's being ended.
 12. A step never waits in line, so a job can't get stuck behind itself.
 13. When a job is ended, the command of each of its steps gets just one SIGTERM.
+14. A command starts, or fails to start, in the same way as a step and as a job, with the same
+    variables and exit status. README.md's limits on descriptors and on env(1) are the exceptions.
 
 ## Other rules
 - A writer has arrived once it has posted its notice. That's one new file, which took up to 60 ms on
@@ -58,7 +60,6 @@
 - A ticket holds the first 200 bytes of its command, which anyone who can enter the folder may read.
 - Only the job's own role counts, so a writer's `read` step may have a `write` step inside it.
 - A step that's started during its job's grace runs, until the grace is over.
-- If a step's script names an interpreter that's missing, the message is env(1)'s.
 - A step that's refused says nothing of its `--limit`.
 - When a job is ended, a job that it has started in another queue gets SIGTERM in each of its own
   processes, but not in its wrapper or helpers, which would pass on a second. A waiter does get it.

@@ -102,7 +102,8 @@ the same queue. A call that names another queue takes a ticket there, and waits.
   with 125 if only an ancestor still has one. If none has, it's taken for a new job, and may wait for
   its own.
 - **A step needs an env(1) with `--default-signal`** (GNU coreutils 8.31) to start its command with
-  signals as a job's are. With any other, the command keeps those that its caller blocks or ignores.
+  signals as a job's are. It also needs this program's file to be where it was, and nice(1) if that
+  path has a `=`. Otherwise the command keeps the signals that its caller blocks or ignores.
 - **A job is ended with its wrapper's rights,** even if root asks. A process that the wrapper may not
   signal, as under sudo, keeps the turn, and `stop` waits for it.
 - **A limit needs a helper that's running.** If the backstop is suspended by its pid, or is killed
@@ -153,7 +154,7 @@ A call is a step if one of its ancestors is a helper that a running job's ticket
 ticket is damaged or its helpers are gone, the call goes by which of them have the ticket's locks.
 
 A wrapper adds about 8 ms to a command, or 16 ms beside 200 running readers, and a step adds about
-4 ms. Waiters poll, so a turn may begin up to 100 ms after it's free. A line of 200 took about a
+5 ms. Waiters poll, so a turn may begin up to 100 ms after it's free. A line of 200 took about a
 tenth of a core to wait, and one of 2,000 a core and a half.
 
 | In src/ | What it has |

@@ -15,6 +15,9 @@ const not_found: u8 = 127
 // A script with no #! line is the shell's to run, as it would be without the wrapper.
 const by_shell: List<Text> = ["/bin/sh", "-c", `exec "$@"`, "turns"]
 
+// It's followed by the command.
+pub const become_flag = "--become"
+
 // The wrapper has something to report in place of a command's exit status.
 pub data Failure { code: u8 = wrapper_failed, message: LogLine }
 
@@ -54,27 +57,45 @@ pub fn start(words: [Text], options: exec.Start) -> exec.Child {
   }
 }
 
-// Turns this process into the command, with the streams and descriptors that we were started with.
-// It only returns if that fails.
+// Turns this process into the command, with the streams and descriptors that we were started with,
+// and its signals as `start` leaves them. It only returns if that fails.
+//
+// env(1) resets the signals, but it has its own rules for starting a program. So it only starts
+// this one again, which goes on in `finish_becoming`.
 pub fn become(words: [Text]) -> Failure {
   require words.size > 0
 
-  if masks.options_to_reset() is some(options) and can_run_by_env(options, words[0]) {
-    // env would take such a name for a variable or an option.
-    by_env: List<Text> = ["/usr/bin/env"]
-    is_misread = words[0].contains("=") or words[0] == "-"
-    _ = replace_with(by_env + options + if is_misread { by_shell + words } else { words })
-  }
+  if own_program_by_env() is some(restart) { _ = replace_with(restart + [become_flag] + words) }
+  finish_becoming(words)
+}
+
+// Like `become`, but it leaves the signals as they are.
+pub fn finish_becoming(words: [Text]) -> Failure {
+  require words.size > 0
 
   var cause = replace_with(words)
   if cause is :invalid { cause = replace_with(by_shell + words) }
   cannot_start(words[0], cause)
 }
 
-// An older env(1) lacks the options. If the program isn't there, we say so ourselves.
-fn can_run_by_env(options: List<Text>, program: Str) -> Bool {
+// Returns none if env(1) is too old for the options, or this program's file has been removed.
+fn own_program_by_env() -> List<Text>? {
+  options = try masks.options_to_reset()
+  :ok(path) = Process.program_path() else return none
+
+  // env would take such a path for a variable. With these options, nice(1) only passes it on.
+  program: List<Text> = if path.contains("=") { ["/usr/bin/nice", "-n0", path] } else { [path] }
+  if not can_find(path) or not can_find(program[0]) or ask_tool("env", options) is none {
+    return none
+  }
+
+  env: List<Text> = ["/usr/bin/env"]
+  env + options + program
+}
+
+fn can_find(program: Str) -> Bool {
   exec.check_exists(exec.any_program(program)) catch _ { return false }
-  ask_tool("env", options) is not none
+  true
 }
 
 fn replace_with(words: [Text]) -> system.FsError {

@@ -60,11 +60,13 @@ claim never uses Exec.spawn except [
   processes.has_lent_lock,
   keeper.begin_backstop,
   keeper.run,
+  command.finish_becoming,
 ]
 
 claim before keeper.begin_backstop(_) { cli.read never called }
 claim before keeper.run_backstop(_) { cli.read never called }
 claim before keeper.run(_) { cli.read never called }
+claim before command.finish_becoming(_) { cli.read never called or step.find_job returned some(_) }
 
 // A job's limit and grace are the ones that its command line gave.
 claim before wrapper.run(_, _, terms) {
@@ -196,6 +198,9 @@ fn serve() -> u8 {
   if arguments.first() == helpers.apart_flag { return keeper.run_backstop(arguments[1..]) }
   if arguments.first() == helpers.keeper_flag { return keeper.run(arguments[1..]) }
   if arguments.first() == waker.flag { return waker.run() }
+  if arguments.first() == command.become_flag and arguments.size > 1 {
+    fail command.finish_becoming(arguments[1..])
+  }
 
   request = cli.read<Request>("turns") catch e {
     _ = cli.report(e)

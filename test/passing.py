@@ -90,9 +90,7 @@ class Passing(Case):
             wrapped = self.finish(*search, PROGRAM, "read", "queue", *words)
             self.assertEqual(wrapped[:2], self.finish(*search, *words)[:2], words[0])
             as_step = self.finish(*search, PROGRAM, "read", "queue", PROGRAM, "read", "queue", *words)
-            self.assertEqual(as_step[:2], wrapped[:2], words[0])
-            if kind != "orphan":  # It's env that finds a step's interpreter missing, and says so.
-                self.assertEqual(as_step[2], wrapped[2], words[0])
+            self.assertEqual(as_step, wrapped, words[0])
 
     def test_a_step_whose_signals_are_reset_may_have_any_name(self):
         step = "env", "--ignore-signal=PIPE", f"PATH={os.getcwd()}", PROGRAM, "read", "queue", "--"
