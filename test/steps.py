@@ -128,6 +128,11 @@ class Steps(Case):
         self.release("outsider")
         self.expect_result(wrapper, 0, b"outsider 124\nstep\n")
 
+    def test_a_call_whose_parent_became_a_wrapper_takes_its_own_ticket_even_as_that_ends(self):
+        pair = 'mkdir x{}; "$turns" read x{} touch x{}/ran & exec "$turns" read x{} true'
+        result = self.finish("sh", "-c", 'seq 1000 | xargs -P8 -I{} sh -c "$0"', pair)
+        self.assertEqual((result, len(list(Path().glob("x*/ran")))), ((0, b"", b""), 1000))
+
     def test_whichever_helpers_are_killed_a_call_from_inside_never_waits(self):
         line = f"""(
             {gated("$0")}
