@@ -28,6 +28,7 @@
 13. When a job is ended, the command of each of its steps gets just one SIGTERM.
 14. A command starts, or fails to start, in the same way as a step and as a job, with the same
     variables and exit status. README.md's limits on descriptors and on env(1) are the exceptions.
+15. A call that no job started never runs as a step, and is never refused as one.
 
 ## Other rules
 - A writer has arrived once it has posted its notice. That's one new file, which took up to 60 ms on

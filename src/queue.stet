@@ -40,6 +40,8 @@ pub type Queue { folder: io.Folder }
 //
 // Whoever has a copy of a descriptor can unlock it for everyone, as `flock -u 3` does, so the
 // command only inherits one of the two. The locks are of different kinds, which don't conflict.
+//
+// The files are closed in the order of their fields, and step.stet relies on `kept` being last.
 pub type Place {
   pub readonly ticket: Ticket,
   pub readonly ahead: List<Ticket>,

@@ -46,9 +46,10 @@ fn as_outer_job(ticket: Ticket, file: io.File, lineage: [ProcessId]) -> OuterJob
   if named.any(helper => not lineage.has(helper) and is_alive(helper)) { return none }
 
   // The label may be damaged, or both helpers killed, so go by who has the command's lock. A
-  // wrapper doesn't count, since it may have children from when it was a shell.
+  // wrapper doesn't count, since it may have children from when it was a shell. That's asked first:
+  // a wrapper is told by its kept lock, and one that has let go of that has neither.
   holders = lineage.filter(
-    process => processes.has_lent_lock(process, file) and not is_wrapper(process, file)
+    process => not is_wrapper(process, file) and processes.has_lent_lock(process, file)
   )
   if holders.is_empty() { return none }
 
