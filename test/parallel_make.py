@@ -1,5 +1,6 @@
 #!/usr/bin/env python3
 """A wrapped make works under `make -j` as it does with no wrapper."""
+import itertools
 import os
 import shutil
 import unittest
@@ -30,6 +31,28 @@ class ParallelMake(Case):
             '+"$(turns)" write queue make -f tiles.mk',
         ):
             self.assertEqual(self.make(recipe)[:2], (0, b"published\n"), recipe)
+
+    def test_whatever_else_is_open_and_however_it_is_wrapped(self):
+        os.mkdir("other")
+        job, other = '"$(turns)" write queue', '"$(turns)" read other'
+        for plus, outside, inside in itertools.product(
+            ("", "+"),
+            ("", "3> log", "4> log", "3> /dev/null", "3> log 4> log", "3> log 5< /dev/null", "3> log 4> log 5> log"),
+            ("", "3> log", "4> /dev/null", "5> /dev/null", "5> log"),
+        ):
+            if plus and inside:
+                continue  # That would take the place of the jobserver, even with no wrapper.
+            rest = f"'zoom=12 --jobserver-auth=4,5' {outside}"
+            bare = self.make(f"{plus}make -f tiles.mk {inside}", rest)
+            self.assertEqual(bare[:2], (0, b"published 12 --jobserver-auth=4,5\n"))
+            for wrappers in (job, f"{job} {job}", f"{job} {other}"):
+                with self.subTest(plus=plus, outside=outside, inside=inside, wrappers=wrappers):
+                    self.assertEqual(self.make(f"{plus}{wrappers} make -f tiles.mk {inside}", rest), bare)
+
+    def test_with_nothing_else_open_its_variables_are_left_alone(self):
+        for plus in ("", "+"):
+            show = "printenv MAKEFLAGS MFLAGS"
+            self.assertEqual(self.make(f'{plus}"$(turns)" read queue {show}'), self.make(plus + show))
 
 
 if shutil.which("make"):
