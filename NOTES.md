@@ -39,8 +39,9 @@
 - A command that can't be started is only found out when its turn comes.
 - A command can't end or share its turn by unlocking the ticket's descriptors. If it asks for an
   fcntl lock on one, that fails, or if it's a shared one, waits for its own job.
-- A descriptor from 3 to 5 that the caller never opened is usually open on the ticket, only to read.
-  So `>&3` is accepted, and it's the write that fails.
+- A job's command has the ticket open, only to read, usually as descriptor 5. If the caller has 3 or
+  4 open, it's in up to three of the lowest numbers that the caller never opened. So `>&5` is
+  accepted, and it's the write that fails.
 - A low descriptor on /dev/null may reach the command open for both reading and writing, whichever
   way the caller opened it.
 - The caller's descriptors above 2 stay open until the turn ends, even if the wrapper has returned.

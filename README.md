@@ -29,7 +29,8 @@ Don't delete anything in it while jobs are in line.
   none blocked. To have it ignore one of those, put `env --ignore-signal=PIPE` in front of it.
 - **The command keeps** your terminal and streams, and your variables apart from those that begin
   with `STET_`. It keeps your other descriptors too, including those on /dev/null, but see Limits
-  for folders and other devices. A write to one that you never opened fails.
+  for folders and other devices. A write to one that you never opened fails. A wrapped `make` works
+  under `make -j` as it does unwrapped.
 - **The exit status** is the command's, even if it died of a signal. The wrapper's own codes are 123
   (the command was cut short), 124 (it gave up, or was stopped before its command started), 125 (it
   failed or was misused), 126 (the command can't be run) and 127 (not found).
@@ -122,7 +123,9 @@ the same queue. A call that names another queue takes a ticket there, and waits.
   Anything else that's in its way, such as a folder or another device, is lost with a warning, and a
   write to it fails, so give that a higher number. A pipe that's stepped over loses its non-blocking
   mode, for the caller too, and stepping over more than 61 ends with 125.
-- **Root can overwrite a ticket's text** by opening a descriptor again by name, as in `> /dev/fd/3`,
+- **MAKEFLAGS may be changed,** if it names a jobserver that the outer make has closed, and the two
+  closed descriptors aren't 3 and 4. The ticket could be at those numbers, so they become `-2,-2`.
+- **Root can overwrite a ticket's text** by opening a descriptor again by name, as in `> /dev/fd/5`,
   if that one was never opened or couldn't be passed. The locks and the limit still hold, but `stop`
   refuses the job.
 
@@ -165,6 +168,7 @@ tenth of a core to wait, and one of 2,000 a core and a half.
 | wrapper.stet, keeper.stet, waker.stet | Holding the turn while the command runs |
 | messages.stet, relay.stet | Passing the command, its signals and its ending between them |
 | command.stet, descriptors.stet | Starting a process, and ending as it did |
+| jobserver.stet | Keeping make from taking the ticket for its jobserver |
 | watch.stet, terms.stet | Ending a job when its limit is up, or it's asked to stop |
 | stopping.stet, processes.stet, helpers.stet | Finding its processes, and signaling them |
 | step.stet, masks.stet | Running a call from inside a job as a step |

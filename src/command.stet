@@ -3,6 +3,7 @@ import exec
 import sockets
 import system
 import unix
+import ./jobserver
 import ./masks
 
 // The wrapper's own exit codes. Most are those of timeout(1), which few commands use themselves.
@@ -99,7 +100,8 @@ fn can_find(program: Str) -> Bool {
 }
 
 fn replace_with(words: [Text]) -> system.FsError {
-  exec.replace(exec.any_program(words[0], words[1..]), exec.Start { passes_inherited_fds: true })
+  options = exec.Start { settings: jobserver.settings(), passes_inherited_fds: true }
+  exec.replace(exec.any_program(words[0], words[1..]), options)
 }
 
 fn cannot_start(program: Str, cause: system.FsError) -> Failure {

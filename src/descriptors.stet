@@ -29,13 +29,12 @@ pub fn Layout.parse(arguments: [Text]) -> Layout? {
 
 test "a layout reads back" (layout: Layout) { expect Layout.parse(layout.arguments()) == layout }
 
-pub type Handover { passed: List<net.ConnId> = [] }
+pub type Handover { first: Int = first_number, passed: List<net.ConnId> = [] }
 
 pub fn Handover.new() -> Handover { Handover {} }
 
 pub spec fn Handover.has_at(self, number: Int, descriptor: net.ConnId) -> Bool {
-  first_number <= number < first_number + @passed.size
-    and identical(@passed[number - first_number], descriptor)
+  @first <= number < @first + @passed.size and identical(@passed[number - @first], descriptor)
 }
 
 // It stays open until this task ends.
@@ -104,22 +103,25 @@ pub fn Handover.for_helpers(
 }
 
 // The command mustn't inherit the link or the kept lock. It gets /dev/null wherever the user had
-// that, and the lent lock in the other gaps. That one is read-only, so a write to it fails.
+// that. Gaps stay closed as far as the user's first descriptor or the last gap, and the rest can't,
+// so they have the lent lock. That one is read-only, so a write to it fails.
 pub fn Handover.for_command(layout: Layout) -> Handover {
-  var passed = List<net.ConnId>()
+  gaps = [layout.lent, layout.link, layout.kept].filter(number => not layout.nulls.has(number))
+  var first = first_number, passed = List<net.ConnId>()
+  while gaps.has(first) and gaps.any(gap => gap > first) { first += 1 }
+
   highest = max(layout.lent, max(layout.link, layout.kept))
-  for number in first_number..=highest {
-    is_ours = number == layout.link or number == layout.kept
+  for number in first..=highest {
     passed.push(
       if layout.nulls.has(number) {
         make_null(number)
       } else {
-        inherited(if is_ours { layout.lent } else { number })
+        inherited(if gaps.has(number) { layout.lent } else { number })
       }
     )
   }
 
-  Handover { passed }
+  Handover { first, passed }
 }
 
 // The runtime only looks into /proc/self/fd for a program that may read anything, so stat(1) does.
@@ -148,6 +150,7 @@ pub fn Handover.start_options(self) -> exec.Start {
     output: :inherit,
     error: :inherit,
     extra_fds: @passed,
+    first_extra_fd: @first,
     passes_inherited_fds: true,
   }
 }

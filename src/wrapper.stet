@@ -8,6 +8,7 @@ import tasks
 import ./command { Ending, Failure }
 import ./descriptors { Handover }
 import ./helpers
+import ./jobserver
 import ./line { Ticket }
 import ./messages { Cut, Report, report_size }
 import ./queue { Place }
@@ -108,7 +109,9 @@ fn start_backstop(place: Place, terms: Terms) -> (exec.ChildId, net.Conn) {
   kept = copy_for_child(place.kept)
   (handover, layout) = Handover.for_helpers(theirs.id(), lent.id(), kept.id())
   flag: List<Text> = [helpers.backstop_flag, terms.argument()]
-  (command.start_own_copy(flag + layout.arguments(), handover.helper_options(layout)), ours)
+  var options = handover.helper_options(layout)
+  options.settings.append(jobserver.settings())
+  (command.start_own_copy(flag + layout.arguments(), options), ours)
 }
 
 // The copy shares the file's lock, and writes at its end.

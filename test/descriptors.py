@@ -55,6 +55,7 @@ class Descriptors(Case):
         job = """
             for n in 3 4 5 6 7 8 9; do (eval "echo secret $n >&$n") 2> /dev/null && echo $n; done
             for n; do eval "cat <&$n" || exit; done
+            grep -qs FLOCK /proc/$$/fdinfo/*
         """
         for low in itertools.product(OPENINGS, repeat=4):
             kinds = dict(enumerate([*low, "closed", "closed", "null"], 3))

@@ -9,6 +9,7 @@ from pathlib import Path
 from harness import PROGRAM, Case
 
 VARIABLES = "map.style=night", "IFS=:", "OPTIND=7", "PS1=", "BASH_FUNC_f%%=() { :; }", b"\xff=\xfe", "STET_X=1"
+JOBSERVER = b"MAKEFLAGS=s -j2 --jobserver-auth=7,8 -- zoom=\xff"
 SIGNALS = "--block-signal=HUP,USR1", "--ignore-signal=PIPE,USR2"
 NAMES = "draw", "zoom=12", "-", "-i", "--become", "a $b;"
 
@@ -32,7 +33,7 @@ def files():
 class Starting(Case):
     def expect_same(self, *words, program=PROGRAM):
         path = f"PATH=missing:{os.path.abspath('bin')}:/usr/bin:/bin"
-        call = "env", "-i", *SIGNALS, path, *VARIABLES, "nice", "-n0", program, "read", "queue", "--", *words
+        call = "env", "-i", *SIGNALS, path, *VARIABLES, JOBSERVER, "nice", "-n0", program, "read", "queue", "--", *words
         as_job = self.finish(*call), os.listdir()
         as_step = self.turns("write", "queue", *call), os.listdir()
         self.assertEqual(as_step, as_job, words)
