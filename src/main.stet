@@ -82,6 +82,14 @@ claim before stop.run(_, number) {
   any cli.read<Request>(_, _, _, _, _) returned :stop(_, named) { named == number }
 }
 
+// A print can block for good, or suspend its whole group, so whoever holds a ticket prints nothing.
+// A wrapper has dropped its place by the time that a failure reaches `main`. A lock only logs if its
+// wait is `forever`, and ours count down to a deadline.
+claim never uses Log except [io.report, cli.report, step.run, io.File.lock, io.Folder.lock]
+claim never uses Stderr except [cli.read, cli.report]
+claim never uses Stdout except [cli.read, cli.report, show_status, stop_job]
+claim before io.report(_, _) { keeper.inherit never called }
+
 // Nothing is removed but a ticket that's swept up, a draft or a notice.
 claim never uses io.Folder.remove except [Queue.sweep, Queue.clear_draft, notices.discard]
 

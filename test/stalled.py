@@ -1,10 +1,31 @@
 #!/usr/bin/env python3
 """Output that nobody reads never keeps a limit or a `stop` from freeing the line."""
 import contextlib
+import fcntl
 import os
+import socket
+import termios
+import time
 import unittest
+from pathlib import Path
 
-from harness import PROGRAM, Case
+from harness import PROGRAM, Case, default_signals, eventually
+
+# Each has something to say at some point in its turn. $0 is the program, and $@ starts a job.
+SPEAKERS = [
+    '"$@" no-such',
+    '"$@" /',
+    '"$@" sleep 60',
+    '"$@" sleep 60 3< .',
+    '"$@" no-such 3< . 4< /dev/zero',
+    '"$@" sh -c "trap \'\' TERM; echo drawn >&2"',
+    '"$@" "$0" read queue no-such',
+    '"$@" "$0" read --limit 1h queue sleep 60',
+    '"$@" "$0" read other no-such',
+    # The backstop or the keeper can't sign the ticket, or can't get its descriptors.
+    *(f'prlimit --fsize={size} "$@" sleep 60' for size in range(140, 240, 20)),
+    *(f'prlimit --nofile={count} "$@" sleep 60' for count in (24, 27)),
+]
 
 
 def fill(descriptor):
@@ -13,6 +34,11 @@ def fill(descriptor):
         while True:
             os.write(descriptor, bytes(4096))
     os.set_blocking(descriptor, True)
+
+
+def take_terminal():
+    default_signals()
+    fcntl.ioctl(0, termios.TIOCSCTTY, 0)
 
 
 class Stalled(Case):
@@ -26,6 +52,42 @@ class Stalled(Case):
         fill(writing)
         return reading, writing
 
+    def into_full_pipe(self):
+        return "sh", dict(stderr=self.full_pipe()[1])
+
+    def into_full_socket(self):
+        _, writing = self.keep([end.detach() for end in socket.socketpair()])
+        fill(writing)
+        return "sh", dict(stderr=writing)
+
+    def after_ctrl_s(self):
+        _, device = self.keep(os.openpty())
+        termios.tcflow(device, termios.TCOOFF)
+        return "sh", dict(stderr=device)
+
+    def in_the_background_with_tostop(self):
+        _, device = self.keep(os.openpty())
+        modes = termios.tcgetattr(device)
+        modes[3] |= termios.TOSTOP
+        termios.tcsetattr(device, termios.TCSANOW, modes)
+        return "bash", dict(stdin=device, stderr=device, preexec_fn=take_terminal)
+
+    def start_speakers(self, *options):
+        """Starts each of them under each kind of stall, and returns their queues."""
+        queues = {}
+        for stall in self.into_full_pipe, self.into_full_socket, self.after_ctrl_s, self.in_the_background_with_tostop:
+            for line in SPEAKERS:
+                folder = Path(str(len(queues)))
+                for name in ("queue", "other"):
+                    (folder / name).mkdir(parents=True)
+                shell, streams = stall()
+                script = f"set -m; {line} & read _" if shell == "bash" else line
+                self.spawn(shell, "-c", script, PROGRAM, PROGRAM, "write", *options, "queue", cwd=folder, **streams)
+                eventually(lambda: os.listdir(folder / "queue"), line)
+                queues[folder / "queue"] = stall.__name__, line
+        time.sleep(1)  # By now they're stuck.
+        return queues
+
     def expect_line_clears(self, queue="queue"):
         self.assertEqual(self.turns("read", "--wait", "10s", queue, "echo", "next"), (0, b"next\n", b""))
 
@@ -36,6 +98,17 @@ class Stalled(Case):
         self.join("write", "no-such", options=("--grace", "1s"), stderr=log)
         self.assertIn(self.turns("stop", "queue", "3")[0], (0, 1))  # It may have left by itself.
         self.expect_line_clears()
+
+    def test_a_limit_frees_the_line_whatever_is_stuck(self):
+        for queue, case in self.start_speakers("--limit", "500ms", "--grace", "500ms").items():
+            with self.subTest(case):
+                self.expect_line_clears(queue)
+
+    def test_a_stop_frees_the_line_whatever_is_stuck(self):
+        for queue, case in self.start_speakers("--grace", "100ms").items():
+            with self.subTest(case):
+                self.assertIn(self.turns("stop", queue, "1")[0], (0, 1))
+                self.expect_line_clears(queue)
 
 
 unittest.main()
