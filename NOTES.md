@@ -29,6 +29,7 @@
 14. A command starts, or fails to start, in the same way as a step and as a job, with the same
     variables and exit status. README.md's limits on descriptors and on env(1) are the exceptions.
 15. A call that no job started never runs as a step, and is never refused as one.
+16. Output that nobody reads never keeps a limit or a `stop` from freeing the line.
 
 ## Other rules
 - A writer has arrived once it has posted its notice. That's one new file, which took up to 60 ms on
@@ -36,7 +37,10 @@
 - The queue's folder has to exist already, so that a mistyped name can't start a second line.
 - A pipe, a link or a folder with a ticket's name counts as an abandoned ticket, and is swept up. A
   folder that has something in it is left where it is.
-- A command that can't be started is only found out when its turn comes.
+- A command that can't be started is only found out when its turn comes. The job has left the line
+  by the time that the wrapper says so, and nothing is said if the wrapper has been killed.
+- The warning about a descriptor counts as the command's first output. The command waits until it's
+  written, and that time counts toward the limit.
 - A command can't end or share its turn by unlocking the ticket's descriptors. If it asks for an
   fcntl lock on one, that fails, or if it's a shared one, waits for its own job.
 - A job's command has the ticket open, only to read, usually as descriptor 5. If the caller has 3 or

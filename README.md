@@ -118,6 +118,8 @@ the same queue. A call that names another queue takes a ticket there, and waits.
   the group, as by Ctrl-C, but can be lost if they're sent to the wrapper and its helpers one by one.
   Any other is never lost that way, but may arrive twice from the group. Repeats of a signal may
   merge, even of a real-time one.
+- **Messages that aren't our own can still be stuck** while a ticket is held: a crash's, the Stet
+  runtime's when descriptors run out, and setsid(1)'s if it can't start this program.
 - **The wrapper needs three descriptors,** and takes the lowest that it can, usually 3 to 5. It steps
   over your files, pipes, stream sockets and terminals, and opens /dev/null again for the command.
   Anything else that's in its way, such as a folder or another device, is lost with a warning, and a
@@ -152,6 +154,10 @@ The backstop also ends the job, or the keeper does if that has been killed. A jo
 that helper's descendants. It suspends them all for a moment, so that none can start another unseen,
 and continues them once each has its SIGTERM. `turns stop` only asks, by giving the ticket the mode
 1454 and sending SIGCONT to the wrapper and helpers that hold it.
+
+The wrapper and its helpers print nothing while they hold the ticket, since they'd be stuck if
+nobody was reading. A helper sends its failure to the wrapper, which prints it once the ticket is
+free. A warning is printed by the command's own process, before it becomes the command.
 
 A call is a step if one of its ancestors is a helper that a running job's ticket names. If that
 ticket is damaged or its helpers are gone, the call goes by which of them have the ticket's locks.

@@ -12,6 +12,9 @@ import ./command { Failure }
 
 const first_number = 3
 
+// It's followed by the numbers to warn of, and the command.
+pub const warn_flag = "--warn"
+
 // The numbers at which the helpers find our descriptors, and those where the user had /dev/null.
 // The link and the kept lock may be at one of those, but the lent lock isn't.
 pub data Layout { link: Int, lent: Int, kept: Int, nulls: List<Int> }
@@ -27,9 +30,17 @@ pub fn Layout.parse(arguments: [Text]) -> Layout? {
   Layout { link, lent, kept, nulls: numbers[3..] }
 }
 
+pub fn Layout.open_link(self) -> net.ConnId? {
+  inherited(@link) catch _ { none }
+}
+
 test "a layout reads back" (layout: Layout) { expect Layout.parse(layout.arguments()) == layout }
 
-pub type Handover { first: Int = first_number, passed: List<net.ConnId> = [] }
+pub type Handover {
+  first: Int = first_number,
+  passed: List<net.ConnId> = [],
+  lost: List<Int> = [],  // the user's descriptors that couldn't be passed
+}
 
 pub fn Handover.new() -> Handover { Handover {} }
 
@@ -61,7 +72,7 @@ pub fn Handover.for_helpers(
   // So the keeper never puts /dev/null in place of the command's lock.
   claim if succeeds { not result.1.nulls.has(result.1.lent) }
 
-  var passed = List<net.ConnId>(), free = List<Int>(), nulls = List<Int>()
+  var passed = List<net.ConnId>(), free = List<Int>(), nulls = List<Int>(), lost = List<Int>()
   while free.is_empty() or free.size + nulls.size < 3 {
     invariant every n in nulls { first_number <= n < first_number + passed.size }
     invariant every n in free {
@@ -83,7 +94,7 @@ pub fn Handover.for_helpers(
         :invalid if is_null(number) => nulls.push(number)
         :invalid => {
           // It's a folder or a device, which the runtime can't hand over again.
-          Log.line("turns: descriptor {number} can't be passed to the command")
+          lost.push(number)
           free.push(number)
         }
         else => fail cause
@@ -99,7 +110,22 @@ pub fn Handover.for_helpers(
   layout = Layout { lent: gaps[0], link: gaps[1], kept: gaps[2], nulls }
   passed[layout.link - first_number] = link
   passed[layout.kept - first_number] = kept
-  (Handover { passed }, layout)
+  (Handover { passed, lost }, layout)
+}
+
+// Returns what the keeper is to start. If there's a warning to give, that's a copy of this program,
+// which gives it and then becomes the command. So if it's stuck, it can be ended like the command.
+pub fn Handover.with_warnings(self, words: [Text]) -> List<Text> {
+  if @lost.is_empty() { return words }
+
+  own_copy: List<Text> = ["/proc/self/exe", warn_flag, @lost.map(number => "{number}").join(",")]
+  own_copy + words
+}
+
+pub fn warn_of_lost(numbers: Str) {
+  for number in numbers.split(',') {
+    Log.line("turns: descriptor {number} can't be passed to the command")
+  }
 }
 
 // The command mustn't inherit the link or the kept lock. It gets /dev/null wherever the user had

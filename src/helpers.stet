@@ -1,4 +1,5 @@
 // Telling a job's backstop and keeper from other processes, by their arguments.
+import ./descriptors { Layout }
 import ./label { ProcessId }
 import ./processes
 import ./terms { Terms }
@@ -8,6 +9,16 @@ import ./terms { Terms }
 pub const backstop_flag = "--backstop"
 pub const apart_flag = "--backstop-apart"
 pub const keeper_flag = "--keeper"
+
+// Returns none unless these are a helper's arguments.
+pub fn layout_in(arguments: [Text]) -> Layout? {
+  match arguments {
+    [flag, _, ..] if flag == backstop_flag => Layout.parse(arguments[2..])
+    [flag, _, _, ..] if flag == keeper_flag => Layout.parse(arguments[3..])
+    [flag, _, _, _, ..] if flag == apart_flag => Layout.parse(arguments[4..])
+    else => none
+  }
+}
 
 pub fn is_helper(process: ProcessId) -> Bool {
   [_, flag, ..] = processes.arguments_of_copy(process) else return false

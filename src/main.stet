@@ -3,10 +3,12 @@ import cli
 import io
 import system
 import ./command { Failure }
+import ./descriptors
 import ./helpers
 import ./keeper
 import ./label { Arrival }
 import ./line { Number, Role, Ticket }
+import ./messages
 import ./notices
 import ./polling { GaveUp }
 import ./processes
@@ -83,12 +85,21 @@ claim before stop.run(_, number) {
 }
 
 // A print can block for good, or suspend its whole group, so whoever holds a ticket prints nothing.
-// A wrapper has dropped its place by the time that a failure reaches `main`. A lock only logs if its
-// wait is `forever`, and ours count down to a deadline.
-claim never uses Log except [io.report, cli.report, step.run, io.File.lock, io.Folder.lock]
+// A wrapper has dropped its place by the time that a failure reaches `main`. A lock only logs if
+// its wait is `forever`, and ours count down to a deadline.
+claim never uses Log except [
+  io.report,
+  cli.report,
+  step.run,
+  descriptors.warn_of_lost,
+  io.File.lock,
+  io.Folder.lock,
+]
+
 claim never uses Stderr except [cli.read, cli.report]
 claim never uses Stdout except [cli.read, cli.report, show_status, stop_job]
 claim before io.report(_, _) { keeper.inherit never called }
+claim before descriptors.warn_of_lost(_) { keeper.inherit never called and Queue.join never called }
 
 // Nothing is removed but a ticket that's swept up, a draft or a notice.
 claim never uses io.Folder.remove except [Queue.sweep, Queue.clear_draft, notices.discard]
@@ -200,14 +211,15 @@ fn stop_job(folder: Path, number: Number) -> u8 {
   0
 }
 
-fn serve() -> u8 {
-  arguments = Env.args().map(argument => Text("{argument}"))
-  if arguments.first() == helpers.backstop_flag { return keeper.begin_backstop(arguments[1..]) }
-  if arguments.first() == helpers.apart_flag { return keeper.run_backstop(arguments[1..]) }
-  if arguments.first() == helpers.keeper_flag { return keeper.run(arguments[1..]) }
+fn serve(arguments: [Text]) -> u8 {
   if arguments.first() == waker.flag { return waker.run() }
   if arguments.first() == command.become_flag and arguments.size > 1 {
     fail command.finish_becoming(arguments[1..])
+  }
+
+  if arguments.first() == descriptors.warn_flag and arguments.size > 2 {
+    descriptors.warn_of_lost(arguments[1])
+    fail command.finish_becoming(arguments[2..])
   }
 
   request = cli.read<Request>("turns") catch e {
@@ -223,17 +235,31 @@ fn serve() -> u8 {
   }
 }
 
+fn serve_as_helper(arguments: [Text]) -> u8 {
+  if arguments[0] == helpers.backstop_flag { return keeper.begin_backstop(arguments[1..]) }
+  if arguments[0] == helpers.apart_flag { return keeper.run_backstop(arguments[1..]) }
+  keeper.run(arguments[1..])
+}
+
 fn main() -> u8 {
-  serve() catch e {
-    match e {
-      Failure(failure) => io.report(failure.code, "turns: {failure.message}")
-      GaveUp(_) => io.report(command.gave_up, "turns: gave up waiting for a turn")
-      OutOfNumbers(last) => io.report(
-        command.wrapper_failed,
-        "turns: no number can follow {last.name}, so remove that file once nobody is in line",
-      )
-      io.Error(cause) => io.report(command.wrapper_failed, "turns: {cause}")
-      system.FsError(cause) => io.report(command.wrapper_failed, "turns: can't start: {cause}")
+  arguments = Env.args().map(argument => Text("{argument}"))
+  layout = helpers.layout_in(arguments)
+
+  // It's opened now, since the keeper may put /dev/null at its number.
+  link = layout?.open_link()
+  (if layout is none { serve(arguments) } else { serve_as_helper(arguments) }) catch e {
+    failure = match e {
+      Failure(failure) => failure
+      GaveUp(_) => Failure { code: command.gave_up, message: "gave up waiting for a turn" }
+      OutOfNumbers(last) => Failure {
+        message: "no number can follow {last.name}, so remove that file once nobody is in line",
+      }
+      io.Error(cause) => Failure { message: "{cause}" }
+      system.FsError(cause) => Failure { message: "can't start: {cause}" }
     }
+
+    if layout is none { return io.report(failure.code, "turns: {failure.message}") }
+    if link is some(to_wrapper) { messages.send_failure(to_wrapper, failure) }
+    failure.code
   }
 }

@@ -1,12 +1,14 @@
 // The *link* is a socket with the wrapper at one end, and its backstop and keeper at the other.
 // Once the backstop says that it's ready, the wrapper sends the command down it, and then signals
 // (see relay.stet). Each of the others sends back one report, and before that the keeper may ask
-// the wrapper to catch up. Whichever of them ends the job sends a cut.
+// the wrapper to catch up. Whichever of them ends the job sends a cut, and one that can't start it
+// sends its failure.
 import bytes
 import exec
 import net
+import system
 import tasks
-import ./command { Ending }
+import ./command { Ending, Failure }
 
 pub const report_size = 3
 
@@ -19,7 +21,12 @@ pub const caught_up: u8 = 0
 // number.
 pub const terminate_leftovers: u8 = 255
 
-claim Report.decode(catch_up) is none
+const ready: [u8; 3] = ['r', 0, 0]
+
+// This is followed by a failure's code, its message and a NUL.
+pub const failed: [u8; 3] = ['f', 0, 0]
+
+claim Report.decode(catch_up) is none and Report.decode(failed) is none
 
 // How the sender's child ended, and whether the sender stays on for processes that it left behind.
 pub data Report { ending: Ending, is_staying: Bool }
@@ -60,13 +67,36 @@ pub fn send_cut(link: net.ConnId, cut: Cut) {
 }
 
 // The backstop has left the wrapper's process group, and will adopt what the keeper leaves.
-pub fn send_ready(link: net.ConnId) { _ = Net.write(link, ['r']) }  // The wrapper may be gone.
+pub fn send_ready(link: net.ConnId) { _ = Net.write(link, ready) }  // The wrapper may be gone.
 
-// Returns false if the backstop ends first. The link doesn't close then, since the keeper has it.
-pub fn receive_ready(link: net.Conn, backstop: exec.ChildId) -> Bool {
+pub type Readiness = ready | failed | gone
+
+// It's :gone if the backstop ends in silence. The link doesn't close then, since the keeper has it.
+pub fn receive_ready(link: net.Conn, backstop: exec.ChildId) -> Readiness {
   var received = List<u8>()
-  _ = tasks.race(() => Net.read(link, edit received, 1), () => Exec.wait_without_reaping(backstop))
-  not received.is_empty()
+  _ = tasks.race(
+    () => Net.read(link, edit received, report_size),
+    () => Exec.wait_without_reaping(backstop),
+  )
+
+  if received.is_empty() { _ = Net.read_some(link, edit received, report_size) }
+  if received == ready { :ready } else if received == failed { :failed } else { :gone }
+}
+
+pub fn send_failure(link: net.ConnId, failure: Failure) {
+  message = concat([failed, [failure.code], "{failure.message}", [0]])
+  _ = Net.write(link, message)  // The wrapper may be gone.
+}
+
+// Reads what follows `failed`, and waits until both helpers have left.
+pub fn receive_failure(link: net.Conn) -> Failure? {
+  Net.shutdown(link)  // The keeper mustn't wait for the command.
+  var received = List<u8>()
+  while Net.read(link, edit received, 4096) is :ok(_) {}
+
+  code = try received.first()
+  (message, _) = received[1..].cut(0)
+  Failure { code, message: system.unquoted_line(message.utf8_lossy()) }
 }
 
 // The command isn't among the arguments of the backstop and the keeper, or `pkill -f update.py`

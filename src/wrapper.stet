@@ -16,7 +16,7 @@ import ./relay
 import ./terms { Terms }
 
 // What the helpers have said. It only has a cut if that came before the command had ended.
-data Heard { reports: List<Report> = [], cut: Cut? = none }
+data Heard { reports: List<Report> = [], cut: Cut? = none, has_failed: Bool = false }
 
 // The wrapper only waits for what its command has left behind if the command was cut short.
 fn Heard.lets_wrapper_leave(self) -> Bool {
@@ -33,15 +33,16 @@ pub fn run(take place: Place, words: [Text], terms: Terms) -> Ending {
   }
 
   // The command can't start while a signal to our group could still kill the backstop.
-  claim before messages.send_command(_, _) { messages.receive_ready returned true }
+  claim before messages.send_command(_, _) { messages.receive_ready returned :ready }
 
   ticket = place.ticket
   var held: List<Place> = [place]
   sockets.receive_signals(relay.relayed, signals => {
-    (backstop, link) = start_backstop(held[0], terms)
-    var heard = Heard {}
-    if messages.receive_ready(link, backstop) {
-      messages.send_command(link, words)
+    (backstop, link, handover) = start_backstop(held[0], terms)
+    readiness = messages.receive_ready(link, backstop)
+    var heard = Heard { has_failed: readiness is :failed }
+    if readiness is :ready {
+      messages.send_command(link, handover.with_warnings(words))
       while relay_until_report(link, signals, edit heard) and not heard.lets_wrapper_leave() {
         held.clear()  // The command has ended, and a backstop with a limit waits for us to let go.
       }
@@ -49,8 +50,18 @@ pub fn run(take place: Place, words: [Text], terms: Terms) -> Ending {
 
     // The first report is the keeper's, unless that was killed before the command ended.
     if heard.lets_wrapper_leave() { return heard.reports[0].ending }
+
+    if heard.has_failed { held.clear() }
+    failure = if heard.has_failed { messages.receive_failure(link) } else { none }
     backstop_ending = command.wait_for_ending(backstop) else panic("nothing cancels this wait")
     if heard.cut is some(cut) { fail cut_off(ticket, cut) }
+    if failure is some(told) { fail told }
+
+    // With very few descriptors allowed, a helper may not even get the link.
+    if heard.reports.size < 2 and backstop_ending == :exited(command.wrapper_failed) {
+      fail Failure { message: "can't start: a helper didn't get its descriptors" }
+    }
+
     heard.reports.first()?.ending else backstop_ending
   })
 }
@@ -67,7 +78,7 @@ spec fn hands_over(options: exec.Start, file: io.File) -> Bool {
 }
 
 // Sends our signals to the keeper until the next report comes. Returns false if none does, since
-// the keeper and the backstop have both ended.
+// a helper has failed, or the keeper and the backstop have both ended.
 fn relay_until_report(link: net.Conn, signals: sockets.SignalQueue, edit heard: Heard) -> Bool {
   var message = List<u8>()
   loop {
@@ -84,7 +95,8 @@ fn relay_until_report(link: net.Conn, signals: sockets.SignalQueue, edit heard: 
       if heard == Heard {} { heard.cut = cut }
     }
 
-    if outcome is :closed | :malformed { return false }
+    heard.has_failed = message == messages.failed
+    if heard.has_failed or outcome is :closed | :malformed { return false }
 
     if received is some(signal) {
       is_for_leftovers = signal is :term and not heard.reports.is_empty()
@@ -102,8 +114,8 @@ fn relay_until_report(link: net.Conn, signals: sockets.SignalQueue, edit heard: 
 // If this fails, the keeper and the backstop have ended, and the next read says so.
 fn send(link: net.Conn, byte: u8) { _ = Net.write(link, [byte]) }
 
-// Returns the backstop, which starts the keeper, and our end of the link.
-fn start_backstop(place: Place, terms: Terms) -> (exec.ChildId, net.Conn) {
+// Returns the backstop, which starts the keeper, our end of the link, and what was handed over.
+fn start_backstop(place: Place, terms: Terms) -> (exec.ChildId, net.Conn, Handover) {
   :ok(ours, theirs) = take Sockets.pair() else fail Failure { message: "can't open a socket" }
   lent = copy_for_child(place.lent)
   kept = copy_for_child(place.kept)
@@ -111,7 +123,7 @@ fn start_backstop(place: Place, terms: Terms) -> (exec.ChildId, net.Conn) {
   flag: List<Text> = [helpers.backstop_flag, terms.argument()]
   var options = handover.helper_options(layout)
   options.settings.append(jobserver.settings())
-  (command.start_own_copy(flag + layout.arguments(), options), ours)
+  (command.start_own_copy(flag + layout.arguments(), options), ours, handover)
 }
 
 // The copy shares the file's lock, and writes at its end.

@@ -3,13 +3,14 @@
 import contextlib
 import fcntl
 import os
+import select
 import socket
 import termios
 import time
 import unittest
 from pathlib import Path
 
-from harness import PROGRAM, Case, default_signals, eventually
+from harness import PATIENCE, PROGRAM, Case, default_signals, eventually
 
 # Each has something to say at some point in its turn. $0 is the program, and $@ starts a job.
 SPEAKERS = [
@@ -109,6 +110,33 @@ class Stalled(Case):
             with self.subTest(case):
                 self.assertIn(self.turns("stop", queue, "1")[0], (0, 1))
                 self.expect_line_clears(queue)
+
+    def test_a_message_waits_for_a_slow_reader_and_a_failure_does_so_out_of_line(self):
+        for rest, status, said in (
+            ("no-such", 127, b'turns: "no-such": command not found\n'),
+            ("true 3< .", 0, b"turns: descriptor 3 can't be passed to the command\n"),
+        ):
+            reading, writing = self.full_pipe()
+            wrapper = self.spawn("sh", "-c", f'exec "$0" write queue {rest}', PROGRAM, stderr=writing)
+            time.sleep(1)
+            if status != 0:
+                self.expect_line_clears()
+            heard = b""
+            while not heard.endswith(b"\n"):
+                self.assertTrue(select.select([reading], [], [], PATIENCE)[0], rest)
+                heard += os.read(reading, 1 << 16)
+            self.assertEqual(heard.lstrip(b"\0"), said)
+            self.expect_status(wrapper, status)
+
+    def test_the_wrapper_says_why_a_helper_failed(self):
+        self.turns("write", "queue", "echo")
+        arrival, backstop, *_ = Path("queue/ticket-1-writer").read_bytes().splitlines(keepends=True)
+        for room in (15, len(backstop) + 15):  # for part of the backstop's line, or of the keeper's
+            limit = f"--fsize={len(arrival) + room}"
+            result = self.finish("prlimit", limit, PROGRAM, "write", "queue", "echo")
+            self.assertEqual(result, (125, b"", b"turns: can't write to the ticket\n"), room)
+        status, output, errors = self.finish("prlimit", "--nofile=24", PROGRAM, "write", "queue", "echo")
+        self.assertEqual((status, output, errors[:19]), (125, b"", b"turns: can't start:"))
 
 
 unittest.main()

@@ -54,5 +54,14 @@ class Starting(Case):
             self.expect_same("cat", *ARGUMENTS, program=program)
             self.expect_same("grep", "^Sig[BI]", "/proc/self/status", program=program)
 
+    def test_a_warning_changes_nothing_else(self):
+        Path("plain").write_text("echo ran; exit 3")
+        Path("plain").chmod(0o755)
+        warning = b"turns: descriptor 3 can't be passed to the command\n"
+        for words in ["cat", *ARGUMENTS], ["grep", "^Sig[BI]", "/proc/self/status"], ["./plain"], ["no-such"]:
+            call = "env", "-i", *SIGNALS, *VARIABLES, PROGRAM, "read", "queue", *words
+            status, output, errors = self.finish(*call)
+            self.assertEqual(self.finish("sh", "-c", '"$@" 3< .', "sh", *call), (status, output, warning + errors))
+
 
 unittest.main()
