@@ -117,7 +117,8 @@ the same queue. A call that names another queue takes a ticket there, and waits.
 - **A signal may be doubled or lost.** SIGINT, SIGQUIT and SIGWINCH arrive once if they're sent to
   the group, as by Ctrl-C, but can be lost if they're sent to the wrapper and its helpers one by one.
   Any other is never lost that way, but may arrive twice from the group. Repeats of a signal may
-  merge, even of a real-time one.
+  merge, even of a real-time one. A SIGQUIT can be lost in the instant when a step becomes its
+  command, or a job that warns of a descriptor does. Just before that, it may print a stack trace.
 - **Messages that aren't our own can still be stuck** while a ticket is held: a crash's, the Stet
   runtime's when descriptors run out, and setsid(1)'s if it can't start this program.
 - **The wrapper needs three descriptors,** and takes the lowest that it can, usually 3 to 5. It steps

@@ -2,6 +2,7 @@
 import exec
 import sockets
 import system
+import tasks
 import unix
 import ./jobserver
 import ./masks
@@ -101,6 +102,12 @@ fn can_find(program: Str) -> Bool {
 
 fn replace_with(words: [Text]) -> system.FsError {
   options = exec.Start { settings: jobserver.settings(), passes_inherited_fds: true }
+
+  // The runtime keeps a SIGQUIT until our next wait, so the exec would lose it.
+  if sockets.until_signal([:quit], 1s, () => {}).1 is some(signal) {
+    tasks.quit(Ending.killed(u8(signal.number)).pass_on())
+  }
+
   exec.replace(exec.any_program(words[0], words[1..]), options)
 }
 

@@ -82,6 +82,14 @@ class Signals(Case):
         """
         self.assertEqual(self.turns("read", "queue", sys.executable, "-c", code, PROGRAM), (0, b"", b""))
 
+    def test_a_sigquit_is_not_lost_while_this_program_restarts_to_become_a_command(self):
+        def arrive_early():
+            default_signals()
+            signal.pthread_sigmask(signal.SIG_BLOCK, [signal.SIGQUIT])  # The runtime takes it all the same.
+            os.kill(os.getpid(), signal.SIGQUIT)
+
+        self.expect_status(self.spawn(PROGRAM, "--become", "true", preexec_fn=arrive_early), -signal.SIGQUIT)
+
     def test_keys_arrive_once_and_kill_still_works(self):
         keyboard, options = self.terminal()
         wrapper = self.listen(**options)
