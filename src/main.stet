@@ -85,21 +85,8 @@ claim before stop.run(_, number) {
 }
 
 // A print can block for good, or suspend its whole group, so whoever holds a ticket prints nothing.
-// A wrapper has dropped its place by the time that a failure reaches `main`. A lock only logs if
-// its wait is `forever`, and ours count down to a deadline.
-claim never uses Log except [
-  io.report,
-  cli.report,
-  step.run,
-  descriptors.warn_of_lost,
-  io.File.lock,
-  io.Folder.lock,
-]
-
-claim never uses Stderr except [cli.read, cli.report]
-claim never uses Stdout except [cli.read, cli.report, show_status, stop_job]
+// `run_in_turn` and `serve_as_helper` claim that of themselves, and this covers a helper's failure.
 claim before io.report(_, _) { keeper.inherit never called }
-claim before descriptors.warn_of_lost(_) { keeper.inherit never called and Queue.join never called }
 
 // Nothing is removed but a ticket that's swept up, a draft or a notice.
 claim never uses io.Folder.remove except [Queue.sweep, Queue.clear_draft, notices.discard]
@@ -178,6 +165,11 @@ fn Run.words(self) -> List<Text> {
 }
 
 fn run_in_turn(role: Role, run: Run) -> u8 {
+  // A step has no ticket. A lock only logs if its wait is `forever`, and ours count down.
+  claim never uses Log except [step.run, io.File.lock, io.Folder.lock]
+  claim never uses Stderr
+  claim never uses Stdout
+
   words = run.words()
   if run.limit is not none and not processes.can_list_children() {
     fail Failure { message: "can't set a limit, since /proc doesn't list a process's children" }
@@ -236,6 +228,10 @@ fn serve(arguments: [Text]) -> u8 {
 }
 
 fn serve_as_helper(arguments: [Text]) -> u8 {
+  claim never uses Log
+  claim never uses Stderr
+  claim never uses Stdout
+
   if arguments[0] == helpers.backstop_flag { return keeper.begin_backstop(arguments[1..]) }
   if arguments[0] == helpers.apart_flag { return keeper.run_backstop(arguments[1..]) }
   keeper.run(arguments[1..])
