@@ -1,16 +1,13 @@
 # Notes
 
 ## Open questions
-- A `turns write` inside a reader's job is refused with 125, although the ticket on steps says that
-  a `write` runs at once too. Other readers may be running, or may start at any time, so it would
-  break rule 1, and waiting for them would break rule 12. Is it enough to mark such a job `write`?
-- Rule 1 is read as being about jobs. Steps that one writer starts at the same time run together, as
-  its other processes do, even if they write. Should they be kept apart?
+None.
 
 ## Rules that must always hold
 1. A writer never overlaps anyone, whatever signal is sent to a wrapper or to its process group, and
    even if its command keeps running. SIGKILL aimed at both of a job's helpers themselves, by their
-   pids or by the program's file, may allow an overlap.
+   pids or by the program's file, may allow an overlap. Steps that one job starts together may run
+   together.
 2. A reader who arrives after a waiting writer never gets in first.
 3. Neighboring readers run together.
 4. A slow job keeps its place, however long it takes.
@@ -43,9 +40,9 @@
   written, and that time counts toward the limit.
 - A command can't end or share its turn by unlocking the ticket's descriptors. If it asks for an
   fcntl lock on one, that fails, or if it's a shared one, waits for its own job.
-- A job's command has the ticket open, only to read, usually as descriptor 5. If the caller has 3 or
-  4 open, it's in up to three of the lowest numbers that the caller never opened. So `>&5` is
-  accepted, and it's the write that fails.
+- A job's command has the ticket open, only to read, usually as descriptor 5. If the caller has low
+  descriptors open, it's at up to three of the numbers that are left. So `>&5` is accepted, and it's
+  the write that fails.
 - A low descriptor on /dev/null may reach the command open for both reading and writing, whichever
   way the caller opened it.
 - The caller's descriptors above 2 stay open until the turn ends, even if the wrapper has returned.

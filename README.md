@@ -217,6 +217,9 @@ or that an ending ever does.
   that follows waits for the grace, or for the time that the ticket gives as its end. It's only tested
   that no other code kills the job sooner, that the right processes are signaled, and that each gets
   just one SIGTERM.
+- **Printing.** This program's own code prints nothing in a helper, nor in a wrapper from when it
+  asks for a ticket until it has given that up. The exception is the library's locks, which log if
+  they're told to wait forever. That they never are has only been tried by hand.
 - **`turns stop`** only asks the job with the number that you gave, sends no signal but SIGURG and
   SIGCONT, and only succeeds once it has found that ticket abandoned.
 
@@ -228,17 +231,22 @@ or that an ending ever does.
   the command inherits only one, that the backstop has left the wrapper's group when it's ready, and
   that the turn outlasts any signal to that group, and any kill that spares the keeper or the
   backstop.
-- **The command's descriptors:** that /dev/null and your own reach it, and that a write to any other
-  fails.
+- **The command's descriptors:** that /dev/null and your own reach it, that a write to any other
+  fails, and that a wrapped make does what a bare one does.
+- **Output that nobody reads:** that a limit or a `stop` still frees the line, with a full pipe or
+  socket, after Ctrl-S and under `stty tostop`.
 - **Ending a job:** that all of its processes are found and no others, the order of their signals,
   that the limit and the grace reach the helpers, how they tell that the command has started, what
   `stop` refuses, and the wrapper's status. A process that may not be signaled is only tested with a
   fake.
 - **Steps:** that a call from inside finds its job and one from outside doesn't, that the turn lasts
-  for a step, and that its command gets one SIGTERM, even below a job of another queue.
+  for a step, that its command starts or fails as a job's does, and that it gets one SIGTERM, even
+  below a job of another queue. src/outsiders.tests has a wrapper leave at each point in an
+  outsider's search.
 - **The rest:** reading the command line, passing on the command, signals, exit statuses, `--wait`
   and the status view.
 
 The scripts in test/ use real processes and terminals, and kill wrappers at random in a crowd. They
-need Python 3, bash and util-linux. slow/suspended.py takes two minutes, and is run by hand. Sharing
-a queue between users has only been tried by hand, as one user among files that belonged to others.
+need Python 3, bash and util-linux, and one needs GNU make. slow/suspended.py takes two minutes, and
+is run by hand. Sharing a queue between users has only been tried by hand, as one user among files
+that belonged to others.
