@@ -1,80 +1,81 @@
 # Notes
 
-## Open questions
-None.
-
 ## Rules that must always hold
-1. A writer never overlaps anyone, whatever signal is sent to a wrapper or to its process group, and
-   even if its command keeps running. SIGKILL aimed at both of a job's helpers themselves, by their
-   pids or by the program's file, may allow an overlap. Steps that one job starts together may run
-   together.
+1. A writer never overlaps anyone, nor anything that's left of a job that's being ended. That holds
+   whatever signal is sent to a wrapper or to its process group, and even if its command keeps
+   running. The exceptions are SIGKILL aimed at both of a job's helpers, by their pids or by the
+   program's file, and steps that one job starts together.
 2. A reader who arrives after a waiting writer never gets in first.
 3. Neighboring readers run together.
-4. A slow job keeps its place, however long it takes.
-5. A dead job can't jam the line.
-6. My command gets the signals that I send to its wrapper, apart from those that README.md lists,
-   and I get its exit status.
-7. Nothing that a command writes to a descriptor it was started with ends up in a ticket. Root
-   opening one again by name is a limit in README.md.
-8. Only locks decide whether a ticket is abandoned.
-9. Ending a job never signals a process outside it, even one that shares its process group or has
-   been given one of its old pids.
-10. A job is only ended by its own limit, never early, or by a `stop` that names its ticket.
-11. A writer never overlaps anything that's left of a job that's being ended.
-12. A step never waits in line, so a job can't get stuck behind itself.
-13. When a job is ended, the command of each of its steps gets just one SIGTERM.
-14. A command starts, or fails to start, in the same way as a step and as a job, with the same
+4. Only locks decide whether a ticket is abandoned. So a slow job keeps its place, however long it
+   takes, and a dead job can't jam the line.
+5. A command gets the signals that are sent to its wrapper, apart from those that README.md lists,
+   and the caller gets its exit status.
+6. Nothing that a command writes to a descriptor it was started with ends up in a ticket, unless
+   root opens that descriptor again by name.
+7. A job is only ended by its own limit, never early, or by a `stop` that names its ticket.
+8. Ending a job gives the command of each of its steps just one SIGTERM. It never signals a process
+   outside the job, even one that shares its process group or has been given one of its old pids.
+9. Output that nobody reads never keeps a limit or a `stop` from freeing the line.
+10. A step never waits in line, so a job can't get stuck behind itself. A call that no job started
+    never runs as a step, and is never refused as one.
+11. A command starts, or fails to start, in the same way as a step and as a job, with the same
     variables and exit status. README.md's limits on descriptors and on env(1) are the exceptions.
-15. A call that no job started never runs as a step, and is never refused as one.
-16. Output that nobody reads never keeps a limit or a `stop` from freeing the line.
 
 ## Other rules
+### Joining the line
 - A writer has arrived once it has posted its notice. That's one new file, which took up to 60 ms on
   an overloaded machine. Otherwise, jobs that are waiting for their tickets get them in any order.
-- The queue's folder has to exist already, so that a mistyped name can't start a second line.
+- `--wait` gives a job at least 5 s to get its ticket, even if its own time is shorter.
 - A pipe, a link or a folder with a ticket's name counts as an abandoned ticket, and is swept up. A
   folder that has something in it is left where it is.
+- A ticket holds the first 200 bytes of its command, which anyone who can enter the folder may read.
+
+### Running the command
 - A command that can't be started is only found out when its turn comes. The job has left the line
   by the time that the wrapper says so, and nothing is said if the wrapper has been killed.
-- The warning about a descriptor counts as the command's first output. The command waits until it's
-  written, and that time counts toward the limit.
-- A command can't end or share its turn by unlocking the ticket's descriptors. If it asks for an
-  fcntl lock on one, that fails, or if it's a shared one, waits for its own job.
+- A script with no `#!` line is run by /bin/sh.
+- If a command dies of signal 16, 32 or 33, the wrapper exits with 128 plus that number.
+- Without setsid(1), a job ends with 125 when its turn comes, and runs nothing. Without stat(1),
+  /dev/null counts as any other device.
+
+### Descriptors
 - A job's command has the ticket open, only to read, usually as descriptor 5. If the caller has low
   descriptors open, it's at up to three of the numbers that are left. So `>&5` is accepted, and it's
   the write that fails.
+- A command can't end or share its turn by unlocking the ticket's descriptors. If it asks for an
+  fcntl lock on one, that fails, or if it's a shared one, waits for its own job.
+- The warning about a descriptor counts as the command's first output. The command waits until it's
+  written, and that time counts toward the limit.
 - A low descriptor on /dev/null may reach the command open for both reading and writing, whichever
   way the caller opened it.
 - The caller's descriptors above 2 stay open until the turn ends, even if the wrapper has returned.
-- A script with no `#!` line is run by /bin/sh.
-- If a command dies of signal 16, 32 or 33, the wrapper exits with 128 plus that number.
-- A command starts with SIGPIPE, SIGXFSZ and SIGCHLD at their defaults, even after `trap '' PIPE`.
-- `--wait` gives a job at least 5 s to get its ticket. That only matters while another is suspended
-  on its way to getting one, or while someone else has locked the folder.
-- The status view shows a job as `not started` from when its turn comes until it starts its command.
-  One that stays so is suspended, and is holding up the line. If its ticket's text is damaged, the
-  view can't tell, and says `has its turn`.
-- The status view names a writer that's waiting for its ticket below the table, but not a reader.
-- Once a job's keeper has been killed, as by `kill -9 %1`, the status view shows no PID for what's
-  left of it. `fuser` on its ticket finds the backstop, which passes on a SIGTERM, and `turns stop`
-  works too.
-- Without setsid(1), a job ends with 125 when its turn comes, and runs nothing. Without stat(1),
-  /dev/null counts as any other device.
-- A ticket holds the first 200 bytes of its command, which anyone who can enter the folder may read.
+
+### The status view
+- A job shows as `not started` from when its turn comes until it starts its command. One that stays
+  so is suspended, and is holding up the line. If its ticket's text is damaged, the view can't tell,
+  and says `has its turn`.
+- A writer that's waiting for its ticket is named below the table, but a reader isn't.
+- Once a job's keeper has been killed, as by `kill -9 %1`, no PID is shown for what's left of it.
+  `fuser` on its ticket finds the backstop, which passes on a SIGTERM, and `turns stop` works too.
+
+### Steps
 - Only the job's own role counts, so a writer's `read` step may have a `write` step inside it.
 - A step that's started during its job's grace runs, until the grace is over.
 - A step that's refused says nothing of its `--limit`.
-- When a job is ended, a job that it has started in another queue gets SIGTERM in each of its own
-  processes, but not in its wrapper or helpers, which would pass on a second. A waiter does get it.
+
+### Ending a job
 - Ending a job suspends all of it for a moment, or for half a second if a process won't stop, so
   each process also gets a SIGCONT. A parent has its SIGTERM before any child runs again, but their
   handlers may run in any order. The grace counts from then.
 - A process that can't be suspended in that time, and starts another just then, may leave that one
   with no SIGTERM. It's still killed after the grace.
+- A job that's suspended again during its grace stays so until it's killed.
+- When a job is ended, a job that it has started in another queue gets SIGTERM in each of its own
+  processes, but not in its wrapper or helpers, which would pass on a second. A waiter does get it.
 - The wrapper says nothing of an ending if its command had already ended by itself.
 - A SIGTERM to a wrapper that's waiting for its job's last process goes to the processes that have
   lost their parents.
-- A job that's suspended again during its grace stays so until it's killed.
 - A waiter that has been asked to stop shows as `stopping` until it has left. If it's suspended, and
   `stop` was killed in the instant between asking and continuing it, it takes another `stop`.
 - `stop` also prints `Stopped ticket 4.` for a job that was already being ended.

@@ -19,6 +19,7 @@ and run it. Then:
          2  writer  4107  0:00:02  waiting for 1  echo updated
          3  reader  4109  0:00:01  waiting for 2  echo rendered
 
+The queue's folder has to exist already, so that a mistyped name can't start a second line.
 Everyone who takes turns needs to read and write the queue's folder, as with `chmod 1777 queue`.
 Don't delete anything in it while jobs are in line.
 
