@@ -10,7 +10,7 @@ import time
 import unittest
 from pathlib import Path
 
-from harness import PATIENCE, PROGRAM, Case, children_of
+from harness import PATIENCE, PROGRAM, WITHOUT_TICKET, Case, children_of
 
 
 def checked(role, work):
@@ -55,7 +55,7 @@ class Crowd(Case):
 
     def test_no_overlap_whenever_a_wrapper_and_one_of_its_helpers_are_killed(self):
         # The worker has no lock of the job's, and its shell is the one that dies with the keeper.
-        command = "sh", "-c", '"$@" 3>&- 4>&- 5>&- & wait', "sh", *checked("write", "sleep 0.04")
+        command = "sh", "-c", f'"$@" {WITHOUT_TICKET} & wait', "sh", *checked("write", "sleep 0.04")
         for step in range(60):
             wrapper = self.spawn(PROGRAM, "write", "queue", *command)
             time.sleep(step / 5000)
@@ -72,7 +72,7 @@ class Crowd(Case):
     def test_no_overlap_and_no_jam_whenever_a_wrappers_group_is_killed(self):
         # The worker is in a session of its own, and has no lock of the job's.
         worker = "setsid", *checked("write", "sleep 0.04")
-        command = "sh", "-c", '"$@" 3>&- 4>&- 5>&- & wait', "sh", *worker
+        command = "sh", "-c", f'"$@" {WITHOUT_TICKET} & wait', "sh", *worker
         for step in range(150):
             wrapper = self.spawn(PROGRAM, "write", "queue", *command)
             time.sleep(step / 10000)
@@ -88,7 +88,7 @@ class Crowd(Case):
             role = "read" if n % 3 else "write"
             worker = "setsid", *checked(role, "trap '' TERM; sleep 60 & sleep 60")
             options = "--limit", f"{1 + n * 2}ms", "--grace", f"{n % 4 * 20}ms"
-            command = "sh", "-c", '"$@" 3>&- 4>&- 5>&- & wait', "sh", *worker
+            command = "sh", "-c", f'"$@" {WITHOUT_TICKET} & wait', "sh", *worker
             wrappers.append(self.spawn(PROGRAM, role, *options, "queue", *command, stderr=subprocess.DEVNULL))
 
         stops = []

@@ -1,6 +1,7 @@
 #!/usr/bin/env python3
 """Who gets which signal when a job is ended, and when."""
 import os
+import re
 import signal
 import subprocess
 import sys
@@ -8,7 +9,11 @@ import time
 import unittest
 from pathlib import Path
 
-from harness import PATIENCE, PROGRAM, Case, eventually, gated, helpers_of, state_of
+from harness import PROGRAM, WITHOUT_TICKET, Case, eventually, gated, helpers_of, state_of
+
+# The wrapper's last words. A shell may have said "Terminated" before them.
+STOPPED = re.compile(rb"turns: ticket \d+ was stopped\n$")
+AT_LIMIT = re.compile(rb"turns: ticket \d+ reached its limit\n$")
 
 # Logs each SIGTERM in NAME.heard, and only ends with the test. The pipe gets a byte for each.
 STUBBORN = """
@@ -30,15 +35,6 @@ class Ending(Case):
         Path("stubborn").write_text(f"#!{sys.executable}{STUBBORN}")
         Path("stubborn").chmod(0o755)
 
-    def start(self, line, *options, shell="sh"):
-        streams = dict(stdout=subprocess.PIPE, stderr=subprocess.PIPE)
-        return self.join("write", shell, "-c", line, options=options, **streams)
-
-    def expect_cut_short(self, wrapper, output=b"", why=b"was stopped"):
-        printed, errors = wrapper.communicate(timeout=PATIENCE)
-        self.assertEqual((wrapper.returncode, printed), (123, output))
-        self.assertRegex(errors, rb"turns: ticket \d+ %s\n$" % why)
-
     def await_sigterm(self, name):
         self.expect_started(name)
         eventually(Path(f"{name}.heard").read_text, f"a SIGTERM for {name}")
@@ -49,10 +45,10 @@ class Ending(Case):
 
     def test_each_process_gets_one_sigterm_wherever_it_is_and_then_ten_seconds(self):
         threaded = "import os, threading; threading.Thread(target=os.system, args=['./stubborn threaded']).start()"
-        wrapper = self.start(f"""
+        wrapper = self.start("write", f"""
             ./stubborn child &
             setsid ./stubborn apart &
-            (setsid ./stubborn orphan 3>&- 4>&- 5>&- &)
+            (setsid ./stubborn orphan {WITHOUT_TICKET} &)
             ( (./stubborn deep; :); :) &
             '{sys.executable}' -c "{threaded}" &
             exec ./stubborn command
@@ -63,10 +59,10 @@ class Ending(Case):
         self.stop(1)
         self.assertTrue(10 < time.monotonic() - began < 15)
         self.expect_sigterms(1, *names)
-        self.expect_cut_short(wrapper)
+        self.expect_result(wrapper, 123, errors=STOPPED)
 
     def test_a_steps_command_gets_one_sigterm_even_below_jobs_of_other_queues(self):
-        wrapper = self.start(f"""
+        wrapper = self.start("write", f"""
             turns='{PROGRAM}'; mkdir a b
             "$turns" read queue ./stubborn step &
             setsid "$turns" write queue "$turns" read queue ./stubborn nested &
@@ -82,7 +78,7 @@ class Ending(Case):
         self.expect_started(*names)
         self.stop(1)
         self.expect_sigterms(1, *names)
-        self.expect_cut_short(wrapper)
+        self.expect_result(wrapper, 123, errors=STOPPED)
 
     def test_steps_and_jobs_of_other_queues_get_their_sigterm_however_far_they_have_got(self):
         for name in ("free", "busy"):
@@ -94,8 +90,8 @@ class Ending(Case):
             wait
         """
         for micros in range(200, 30000, 200):
-            wrapper = self.start(line, "--limit", f"{micros}us", "--grace", "1h")
-            self.expect_cut_short(wrapper, why=b"reached its limit")
+            wrapper = self.start("write", line, "--limit", f"{micros}us", "--grace", "1h")
+            self.expect_result(wrapper, 123, errors=AT_LIMIT)
 
     def test_no_script_goes_on_to_its_next_step(self):
         Path("nest.sh").write_text(
@@ -103,34 +99,34 @@ class Ending(Case):
         )
         for number in range(1, 21):
             job_control = ["+m", "-m"][number % 2]
-            wrapper = self.start(f"bash nest.sh 10 {number} {job_control}; echo next", "--grace", "1h")
+            wrapper = self.start("write", f"bash nest.sh 10 {number} {job_control}; echo next", "--grace", "1h")
             self.expect_started(number)
             self.stop(number)
-            self.expect_cut_short(wrapper)
+            self.expect_result(wrapper, 123, errors=STOPPED)
 
     def test_a_suspended_step_in_its_own_group_gets_to_clean_up(self):
         step = 'trap "sleep .2; echo cleaned; exit" TERM; echo $$ > pid; touch step.started; kill -STOP $$'
-        wrapper = self.start(f"set -m; sh -c '{step}' & set +m; sleep 60", "--grace", "1h", shell="bash")
+        wrapper = self.start("write", f"set -m; sh -c '{step}' & set +m; sleep 60", "--grace", "1h", shell="bash")
         self.expect_started("step")
         eventually(lambda: state_of(int(Path("pid").read_text())) == b"T", "the step to be suspended")
         self.stop(1)
-        self.expect_cut_short(wrapper, b"cleaned\n")
+        self.expect_result(wrapper, 123, b"cleaned\n", STOPPED)
 
     def test_no_process_is_missed_by_being_started_just_before_the_sigterm(self):
         for number in range(1, 11):
             forks = "for n in $(seq 300); do sleep 60 & done; wait"
-            wrapper = self.start(f"touch {number}.started; ({forks}) & {forks}", "--grace", "1h")
+            wrapper = self.start("write", f"touch {number}.started; ({forks}) & {forks}", "--grace", "1h")
             self.expect_started(number)
             self.stop(number)
-            self.expect_cut_short(wrapper)
+            self.expect_result(wrapper, 123, errors=STOPPED)
 
     def test_a_job_that_keeps_changing_its_pid_is_still_killed(self):
         hop = "while os.path.isdir('queue') and os.fork() == 0 and time.time() < end: pass\nos._exit(0)"
         Path("hop.py").write_text(f"import os, time; end = time.time() + 60; open('job.started', 'w')\n{hop}")
-        wrapper = self.start(f"trap '' TERM; '{sys.executable}' hop.py; sleep 60", "--grace", "0")
+        wrapper = self.start("write", f"trap '' TERM; '{sys.executable}' hop.py; sleep 60", "--grace", "0")
         self.expect_started("job")
         self.stop(1)
-        self.expect_cut_short(wrapper)
+        self.expect_result(wrapper, 123, errors=STOPPED)
 
     def test_a_neighbor_in_the_same_group_is_left_alone_even_if_the_wrapper_is_its_parent(self):
         line = './stubborn neighbor & echo $! > pid; exec "$0" write --grace 200ms queue ./stubborn job'
@@ -146,17 +142,17 @@ class Ending(Case):
         self.expect_sigterms(0, "neighbor")
 
     def test_no_signal_to_a_helper_counts_as_a_stop(self):
-        wrapper = self.start(gated("job"), "--limit", "1h")
+        wrapper = self.start("write", gated("job"), "--limit", "1h")
         self.expect_started("job")
         for pid in helpers_of(wrapper):
             for name in "CONT URG CHLD ALRM USR1 USR2 HUP RTMIN RTMAX".split():
                 os.kill(pid, signal.Signals["SIG" + name])
         time.sleep(0.4)
         self.release("job")
-        self.assertEqual((wrapper.communicate(timeout=PATIENCE), wrapper.returncode), ((b"", b""), 0))
+        self.expect_result(wrapper, 0)
 
     def test_an_ending_outlasts_its_stop_and_neither_more_stops_nor_the_limit_change_it(self):
-        wrapper = self.start("exec ./stubborn job", "--limit", "4s", "--grace", "6s")
+        wrapper = self.start("write", "exec ./stubborn job", "--limit", "4s", "--grace", "6s")
         self.expect_started("job")
         began = time.monotonic()
         first = self.spawn(PROGRAM, "stop", "queue", "1")
@@ -167,26 +163,27 @@ class Ending(Case):
             self.expect_status(stop, 0)
         self.assertTrue(6 < time.monotonic() - began < 9)
         self.expect_sigterms(1, "job")
-        self.expect_cut_short(wrapper)
+        self.expect_result(wrapper, 123, errors=STOPPED)
 
     def test_an_ending_outlasts_the_backstop_and_the_wrapper_names_what_came_first(self):
-        wrapper = self.start("exec ./stubborn job", "--limit", "2s", "--grace", "3s")
+        wrapper = self.start("write", "exec ./stubborn job", "--limit", "2s", "--grace", "3s")
         self.await_sigterm("job")
         os.kill(helpers_of(wrapper)[0], signal.SIGKILL)
         self.stop(1)
         self.expect_sigterms(1, "job")
-        self.expect_cut_short(wrapper, why=b"reached its limit")
+        self.expect_result(wrapper, 123, errors=AT_LIMIT)
 
     def test_a_job_can_stop_itself(self):
-        self.expect_cut_short(self.start(f"'{PROGRAM}' stop queue 1; echo next"))
+        wrapper = self.start("write", f"'{PROGRAM}' stop queue 1; echo next")
+        self.expect_result(wrapper, 123, errors=STOPPED)
 
     def test_ten_thousand_processes_get_their_sigterm_while_more_are_started(self):
         forks = "for n in $(seq %d); do read _ <&9 & done"
         line = f"mkfifo idle; exec 9<> idle; {forks % 10000}; touch job.started; {forks % 3000}; wait"
-        wrapper = self.start(line, "--grace", "1h")
+        wrapper = self.start("write", line, "--grace", "1h")
         self.expect_started("job")
         self.stop(1)
-        self.expect_cut_short(wrapper)
+        self.expect_result(wrapper, 123, errors=STOPPED)
 
 
 unittest.main()

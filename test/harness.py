@@ -1,14 +1,22 @@
 """What the scripts share. Each test gets a new folder, with an empty queue in it."""
+import contextlib
+import fcntl
 import os
+import re
 import signal
 import subprocess
 import tempfile
+import termios
 import time
 import unittest
 from pathlib import Path
 
 PROGRAM = os.path.abspath(os.environ["PROGRAM"])
 PATIENCE = 30  # seconds for something that should happen at once, on a machine that may be busy
+PIPES = dict(stdout=subprocess.PIPE, stderr=subprocess.PIPE)
+
+# A shell's redirections that close every descriptor at which a command may have its job's ticket.
+WITHOUT_TICKET = "3>&- 4>&- 5>&-"
 
 
 def eventually(condition, what):
@@ -22,6 +30,12 @@ def default_signals():
     """Undoes what a test runner that's in the background has inherited."""
     for number in (signal.SIGHUP, signal.SIGINT, signal.SIGQUIT):
         signal.signal(number, signal.SIG_DFL)
+
+
+def take_terminal():
+    """Makes standard input the controlling terminal of a process that's being started."""
+    default_signals()
+    fcntl.ioctl(0, termios.TIOCSCTTY, 0)
 
 
 def gated(name):
@@ -89,8 +103,7 @@ class Case(unittest.TestCase):
 
     def finish(self, *words, input=b""):
         """Runs a process to its end, and returns its status, its output and its errors."""
-        pipe = subprocess.PIPE
-        process = self.spawn(*words, stdin=pipe, stdout=pipe, stderr=pipe)
+        process = self.spawn(*words, stdin=subprocess.PIPE, **PIPES)
         output, errors = process.communicate(input, timeout=PATIENCE)
         return process.returncode, output, errors
 
@@ -109,6 +122,19 @@ class Case(unittest.TestCase):
 
     def job(self, role, name, **options):
         return self.join(role, "sh", "-c", gated(name), **options)
+
+    def start(self, role, line, *options, shell="sh"):
+        """Joins with a shell line, and keeps what it prints for `expect_result`."""
+        return self.join(role, shell, "-c", line, options=options, **PIPES)
+
+    def lock_folder(self):
+        """Does what a job does while it takes its ticket. Close the result to let go early."""
+        lock = contextlib.ExitStack()
+        self.addCleanup(lock.close)
+        folder = os.open("queue", os.O_RDONLY)
+        lock.callback(os.close, folder)
+        fcntl.flock(folder, fcntl.LOCK_EX)
+        return lock
 
     def stop(self, number):
         self.assertEqual(self.turns("stop", "queue", str(number)), (0, b"Stopped ticket %d.\n" % number, b""))
@@ -129,3 +155,14 @@ class Case(unittest.TestCase):
     def expect_status(self, process, status):
         """A negative status is the signal that ended the process."""
         self.assertEqual(process.wait(PATIENCE), status)
+
+    def expect_result(self, wrapper, status, output=b"", errors=b""):
+        """Its errors have to be these bytes, or to have a match for this compiled pattern."""
+        printed, said = wrapper.communicate(timeout=PATIENCE)
+        if isinstance(errors, re.Pattern):
+            self.assertRegex(said, errors)
+            errors = said
+        self.assertEqual((wrapper.returncode, printed, said), (status, output, errors))
+
+    def expect_line_clears(self, queue="queue"):
+        self.assertEqual(self.turns("write", "--wait", "10s", queue, "echo", "next"), (0, b"next\n", b""))

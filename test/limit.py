@@ -13,9 +13,6 @@ AT_LIMIT = b"turns: ticket 1 reached its limit\n"
 
 
 class Limit(Case):
-    def expect_line_clears(self):
-        self.assertEqual(self.turns("write", "queue", "echo", "next"), (0, b"next\n", b""))
-
     def test_a_script_cleans_up_and_skips_its_next_step(self):
         job = "trap 'echo cleaning; sleep .5 && echo cleaned; exit 0' TERM; sleep 60 & wait; echo next step"
         result = self.turns("write", "--limit", "1s", "queue", "sh", "-c", job)

@@ -1,6 +1,5 @@
 #!/usr/bin/env python3
 """Who runs when, with real processes and real locks."""
-import fcntl
 import itertools
 import os
 import signal
@@ -42,15 +41,13 @@ class Order(Case):
         self.expect_started("slow")
 
     def test_no_reader_passes_a_writer_that_is_still_waiting_for_its_ticket(self):
-        folder = os.open("queue", os.O_RDONLY)
-        self.addCleanup(os.close, folder)
-        fcntl.flock(folder, fcntl.LOCK_EX)  # as a job does while it takes its ticket
+        lock = self.lock_folder()
         writer = self.spawn(PROGRAM, "write", "queue", "sh", "-c", gated("update"))
         eventually(lambda: is_asleep(writer), "the writer to wait")
         self.expect_waiting("update")
         writer.send_signal(signal.SIGSTOP)  # so that the reader is sure to try the lock first
         self.spawn(PROGRAM, "read", "queue", "sh", "-c", gated("late"))
-        fcntl.flock(folder, fcntl.LOCK_UN)
+        lock.close()
         self.expect_waiting("late")
         writer.send_signal(signal.SIGCONT)
         self.expect_started("update")

@@ -1,17 +1,15 @@
 #!/usr/bin/env python3
 """Signals reach the command once, whether they come from kill or from a terminal."""
-import fcntl
 import itertools
 import os
 import signal
 import subprocess
 import sys
-import termios
 import time
 import unittest
 from pathlib import Path
 
-from harness import PATIENCE, PROGRAM, Case, default_signals, eventually, gated, helpers_of
+from harness import PATIENCE, PROGRAM, Case, default_signals, eventually, gated, helpers_of, take_terminal
 
 # Logs each signal, and exits with 3 at SIGTERM. The wakeup pipe gets a byte for every delivery.
 LISTENER = """
@@ -27,11 +25,6 @@ with open("heard", "w", buffering=1) as log:
         print(signal.Signals(number).name[3:], file=log)
 exit(3)
 """
-
-
-def take_terminal():
-    default_signals()
-    fcntl.ioctl(0, termios.TIOCSCTTY, 0)
 
 
 class Signals(Case):

@@ -1,7 +1,6 @@
 #!/usr/bin/env python3
 """Output that nobody reads never keeps a limit or a `stop` from freeing the line."""
 import contextlib
-import fcntl
 import os
 import select
 import socket
@@ -10,7 +9,7 @@ import time
 import unittest
 from pathlib import Path
 
-from harness import PATIENCE, PROGRAM, Case, default_signals, eventually
+from harness import PATIENCE, PROGRAM, Case, eventually, take_terminal
 
 # Each has something to say at some point in its turn. $0 is the program, and $@ starts a job.
 SPEAKERS = [
@@ -35,11 +34,6 @@ def fill(descriptor):
         while True:
             os.write(descriptor, bytes(4096))
     os.set_blocking(descriptor, True)
-
-
-def take_terminal():
-    default_signals()
-    fcntl.ioctl(0, termios.TIOCSCTTY, 0)
 
 
 class Stalled(Case):
@@ -88,9 +82,6 @@ class Stalled(Case):
                 queues[folder / "queue"] = stall.__name__, line
         time.sleep(1)  # By now they're stuck.
         return queues
-
-    def expect_line_clears(self, queue="queue"):
-        self.assertEqual(self.turns("read", "--wait", "10s", queue, "echo", "next"), (0, b"next\n", b""))
 
     def test_a_job_that_cannot_say_that_its_command_is_missing(self):
         _, log = self.full_pipe()

@@ -1,6 +1,5 @@
 #!/usr/bin/env python3
 """The status view of a real line."""
-import fcntl
 import os
 import re
 import signal
@@ -53,9 +52,7 @@ class Status(Case):
         self.assertEqual(self.rows(), [(2, "writer", slow.pid, "running"), behind])
 
     def test_a_writer_that_is_waiting_for_its_ticket_is_shown_until_it_dies(self):
-        folder = os.open("queue", os.O_RDONLY)
-        self.addCleanup(os.close, folder)
-        fcntl.flock(folder, fcntl.LOCK_EX)
+        self.lock_folder()
         writer = self.spawn(PROGRAM, "write", "queue", "true")
         shown = b"Nobody is in line.\nThe writer with PID %d is waiting for its ticket.\n" % writer.pid
         eventually(lambda: self.turns("status", "queue") == (0, shown, b""), "the notice")

@@ -1,28 +1,18 @@
 #!/usr/bin/env python3
 """A call from inside a job of the same queue runs at once, as a step of that job."""
-import fcntl
 import os
 import signal
 import subprocess
 import unittest
 from pathlib import Path
 
-from harness import PATIENCE, PROGRAM, Case, eventually, gated, helpers_of, state_of
+from harness import PATIENCE, PIPES, PROGRAM, WITHOUT_TICKET, Case, eventually, gated, helpers_of, state_of
 
 os.environ["turns"] = PROGRAM
 ROWS = '"$turns" status queue | sed 1d | while read number role rest; do echo $number $role; done'
-CLOSE = "exec 3>&- 4>&- 5>&-"
 
 
 class Steps(Case):
-    def start(self, role, line, *options):
-        streams = dict(stdout=subprocess.PIPE, stderr=subprocess.PIPE)
-        return self.join(role, "sh", "-c", line, options=options, **streams)
-
-    def expect_result(self, wrapper, status, output, errors=b""):
-        streams = wrapper.communicate(timeout=PATIENCE)
-        self.assertEqual((wrapper.returncode, *streams), (status, output, errors))
-
     def test_a_step_has_its_streams_its_variables_and_its_status(self):
         job = self.start("write", """
             echo north | zoom=12 "$turns" read queue sh -c 'cat; echo zoom $zoom; exit 7'
@@ -44,9 +34,7 @@ class Steps(Case):
 
     def test_a_step_waits_for_neither_the_folders_lock_nor_a_notice(self):
         job = self.start("read", f'{gated("job")}; "$turns" read queue echo ran')
-        folder = os.open("queue", os.O_RDONLY)
-        self.addCleanup(os.close, folder)
-        fcntl.flock(folder, fcntl.LOCK_EX)
+        self.lock_folder()
         self.spawn(PROGRAM, "write", "queue", "touch", "writer.started")
         self.expect_waiting("writer")
         self.release("job")
@@ -54,11 +42,18 @@ class Steps(Case):
 
     def test_a_step_is_found_at_any_depth_and_by_any_path_with_nothing_inherited(self):
         os.symlink("queue", "alias")
-        Path("job.sh").write_text(f"""{CLOSE}; env -i "$turns" read alias /bin/sh -c 'echo deep; exit 5'""")
+        Path("job.sh").write_text(f"""
+            exec {WITHOUT_TICKET}
+            env -i "$turns" read alias /bin/sh -c 'echo deep; exit 5'
+        """)
         self.expect_result(self.start("write", '"$turns" write "$PWD/queue/" sh job.sh'), 5, b"deep\n")
 
     def test_a_step_in_another_session_keeps_the_turn_after_the_wrapper_has_gone(self):
-        Path("late.sh").write_text(f"""{CLOSE}; {gated("late")}; exec "$turns" read queue sh -c '{gated("step")}'""")
+        Path("late.sh").write_text(f"""
+            exec {WITHOUT_TICKET}
+            {gated("late")}
+            exec "$turns" read queue sh -c '{gated("step")}'
+        """)
         self.expect_status(self.join("read", "sh", "-c", "setsid sh late.sh &"), 0)
         self.job("write", "next")
         self.release("late")
@@ -119,9 +114,9 @@ class Steps(Case):
 
     def test_a_damaged_ticket_still_has_its_steps_and_lets_no_outsider_in(self):
         outsider = f'{gated("outsider")}; "$turns" read -w 0s queue true 2> /dev/null; echo outsider $?; touch job.go'
-        job = f'{CLOSE}; {gated("job")}; "$turns" write -w 0s queue echo step'
+        job = f'exec {WITHOUT_TICKET}; {gated("job")}; "$turns" write -w 0s queue echo step'
         line = f'({outsider}) & exec "$turns" write queue sh -c "$0"'  # The wrapper is the outsider's parent.
-        wrapper = self.spawn("sh", "-c", line, job, stdout=subprocess.PIPE, stderr=subprocess.PIPE)
+        wrapper = self.spawn("sh", "-c", line, job, **PIPES)
         self.expect_started("job")
         os.chmod("queue/ticket-1-writer", 0o644)
         Path("queue/ticket-1-writer").write_text("scribble")
@@ -137,7 +132,7 @@ class Steps(Case):
         line = f"""(
             {gated("$0")}
             "$turns" write -w 0s queue echo with the lock
-            ({CLOSE}; exec "$turns" write -w 0s queue echo without it 2>&1)
+            (exec {WITHOUT_TICKET}; exec "$turns" write -w 0s queue echo without it 2>&1)
             echo $?
         ) & wait"""
         refusal = b"turns: can't run inside ticket 3, since it has lost both helpers\n125\n"
@@ -156,7 +151,7 @@ class Steps(Case):
             chain() { if [ $1 = 0 ]; then exec "$turns" write -w 0s queue echo ran; fi; chain $(($1 - 1)) & sleep .00$1; }
             for n in $(seq 300); do chain 6 & [ $((n % 10)) != 0 ] || wait; done
         """)
-        self.expect_result(self.start("write", f"{CLOSE}; sh chain.sh"), 0, b"ran\n" * 300)
+        self.expect_result(self.start("write", f"exec {WITHOUT_TICKET}; sh chain.sh"), 0, b"ran\n" * 300)
         self.assertEqual(os.listdir("queue"), ["ticket-1-writer"])
 
     def test_steps_three_hundred_deep(self):

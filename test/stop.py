@@ -9,7 +9,7 @@ import time
 import unittest
 from pathlib import Path
 
-from harness import PATIENCE, PROGRAM, Case, eventually, gated, helpers_of, state_of
+from harness import PATIENCE, PIPES, PROGRAM, WITHOUT_TICKET, Case, eventually, gated, helpers_of, state_of
 
 
 def overwrite(ticket, text):
@@ -17,11 +17,11 @@ def overwrite(ticket, text):
     ticket.write_text(text)
 
 
-class Stop(Case):
-    def expect_stopped(self, wrapper, number, status):
-        said = wrapper.communicate(timeout=PATIENCE)[1]
-        self.assertEqual((wrapper.returncode, said), (status, b"turns: ticket %d was stopped\n" % number))
+def was_stopped(number):
+    return b"turns: ticket %d was stopped\n" % number
 
+
+class Stop(Case):
     def expect_refused(self, reason):
         status, output, errors = self.turns("stop", "queue", "1")
         self.assertEqual((status, output), (125, b""))
@@ -29,11 +29,11 @@ class Stop(Case):
         self.assertNotIn(b"stopping", self.turns("status", "queue")[1])
 
     def test_only_the_job_with_that_ticket_is_ended(self):
-        first = self.job("read", "first", stderr=subprocess.PIPE)
+        first = self.start("read", gated("first"))
         second = self.job("read", "second")
         self.expect_started("first", "second")
         self.stop(1)
-        self.expect_stopped(first, 1, 123)
+        self.expect_result(first, 123, errors=was_stopped(1))
         for number in (1, 3):
             missing = b"turns: ticket %d isn't in line\n" % number
             self.assertEqual(self.turns("stop", "queue", str(number)), (1, b"", missing))
@@ -47,28 +47,28 @@ class Stop(Case):
     def test_a_waiter_leaves_the_line_even_if_it_is_suspended(self):
         self.job("read", "first")
         for number, sent in ((2, signal.SIGSTOP), (3, signal.SIGCONT)):
-            writer = self.job("write", "never", stderr=subprocess.PIPE)
+            writer = self.start("write", gated("never"))
             time.sleep(0.3)
             writer.send_signal(sent)
             self.stop(number)
-            self.expect_stopped(writer, number, 124)
+            self.expect_result(writer, 124, errors=was_stopped(number))
         self.assertEqual(self.turns("read", "--wait", "0s", "queue", "echo", "third"), (0, b"third\n", b""))
         self.expect_waiting("never")
 
     def test_a_suspended_job_whose_turn_has_come_runs_nothing(self):
         first = self.job("read", "first")
-        writer = self.job("write", "never", stderr=subprocess.PIPE)
+        writer = self.start("write", gated("never"))
         writer.send_signal(signal.SIGSTOP)
         self.release("first")
         self.expect_status(first, 0)
         self.stop(2)
-        self.expect_stopped(writer, 2, 124)
+        self.expect_result(writer, 124, errors=was_stopped(2))
         self.expect_waiting("never")
 
     def test_a_job_is_stopped_wherever_in_its_start_it_was_suspended(self):
         for number in range(1, 151):
             job = "sh", "-c", f": > {number}.ran; exec sleep 60"
-            wrapper = self.spawn(PROGRAM, "write", "--grace", "1h", "queue", *job, stderr=subprocess.PIPE)
+            wrapper = self.spawn(PROGRAM, "write", "--grace", "1h", "queue", *job, **PIPES)
             while not os.path.exists(f"queue/ticket-{number}-writer"):
                 self.assertIsNone(wrapper.poll())
             time.sleep(number / 10000)
@@ -79,10 +79,10 @@ class Stop(Case):
             self.stop(number)
             wrapper.wait(PATIENCE)
             if was_held_back or wrapper.returncode == 124:
-                self.expect_stopped(wrapper, number, 124)
+                self.expect_result(wrapper, 124, errors=was_stopped(number))
                 self.assertFalse(os.path.exists(f"{number}.ran"))
             else:
-                self.expect_stopped(wrapper, number, 123)
+                self.expect_result(wrapper, 123, errors=was_stopped(number))
 
     def test_a_suspended_job_is_continued_and_has_its_grace(self):
         job = "trap 'echo TERM >> asked' TERM; touch job.started; while [ -d queue ]; do sleep 1; done"
@@ -100,7 +100,7 @@ class Stop(Case):
         kills = ["group"], ["wrapper"], ["keeper"], ["backstop"], ["wrapper", "backstop"]
         for number, names in enumerate(kills, 1):
             step = f"echo $$ > pid; {gated(number)}"
-            wrapper = self.join("write", "sh", "-c", 'setsid sh -c "$0" 3>&- 4>&- 5>&- & wait', step)
+            wrapper = self.join("write", "sh", "-c", f'setsid sh -c "$0" {WITHOUT_TICKET} & wait', step)
             self.expect_started(number)
             backstop, keeper = helpers_of(wrapper)
             pids = dict(group=-wrapper.pid, wrapper=wrapper.pid, backstop=backstop, keeper=keeper)
@@ -110,15 +110,14 @@ class Stop(Case):
             self.assertIsNone(state_of(int(Path("pid").read_text())), names)
 
     def test_a_command_that_has_ended_by_itself_keeps_its_status(self):
-        wrapper = self.join("write", "sh", "-c", f"{gated('job')}; exit 7", stderr=subprocess.PIPE)
+        wrapper = self.start("write", f"{gated('job')}; exit 7")
         self.expect_started("job")
         backstop, _ = helpers_of(wrapper)
         wrapper.send_signal(signal.SIGSTOP)
         self.release("job")
         eventually(lambda: state_of(backstop) == b"Z", "the helpers to end")
         self.stop(1)
-        self.expect_status(wrapper, 7)
-        self.assertEqual(wrapper.communicate(timeout=PATIENCE)[1], b"")
+        self.expect_result(wrapper, 7)
 
     def test_a_job_that_has_lost_both_helpers_is_refused(self):
         wrapper = self.join("write", "sh", "-c", f"({gated('worker')}) & wait")
