@@ -27,3 +27,19 @@ pub fn make_copy(pid: Int, arguments: Str) {
   io.save("/proc/{pid}/comm", "exe\n")
   io.save("/proc/{pid}/cmdline", "/proc/self/exe {arguments} ".replace(" ", "\0"))
 }
+
+// The two locks on a ticket, with the names that /proc gives their kinds.
+pub table Lock | kind: Str {
+  lent         | "FLOCK"
+  kept         | "OFDLCK"
+}
+
+// Shows this as the lock on one of the process's descriptors.
+pub fn put_lock_line(pid: Int, descriptor: Int, line: Str) {
+  io.make_folders("/proc/{pid}/fdinfo")
+  io.save("/proc/{pid}/fdinfo/{descriptor}", "pos:\t0\nlock:\t1: {line}\n")
+}
+
+pub fn give_lock(pid: Int, descriptor: Int, lock: Lock, ticket: io.File) {
+  put_lock_line(pid, descriptor, "{lock.kind} ADVISORY WRITE -1 fe:00:{ticket.stat().inode} 0 0")
+}

@@ -1,12 +1,11 @@
 // A call that no job started, on a simulated machine. Its parent is a shell that has become a
 // wrapper, and whose turn ends while the call is looking for a job around it.
 import exec { Script }
-import io
 import sim
 import tasks
 import unix
 import server/scenarios { run_command, start_command, write_file }
-import ./fake_proc { put, stat_line }
+import ./fake_proc { give_lock, put, stat_line }
 import ./label { Arrival, ProcessId }
 import ./queue { Queue }
 import ./step
@@ -32,9 +31,8 @@ fn hold_ticket(is_damaged: Bool) {
   if is_damaged { place.kept.write_at(0, "scribble") }
   stat = place.kept.stat()
   _ = put(wrapper.pid, 1)
-  io.make_folders("/proc/5010/fdinfo")
-  io.save("/proc/5010/fdinfo/3", "lock: 1: FLOCK ADVISORY WRITE -1 fe:00:{stat.inode} 0 0")
-  io.save("/proc/5010/fdinfo/4", "lock: 1: OFDLCK ADVISORY WRITE -1 fe:00:{stat.inode} 0 0")
+  give_lock(wrapper.pid, 3, :lent, place.kept)
+  give_lock(wrapper.pid, 4, :kept, place.kept)
   Console.print("{stat.device} {stat.inode}")
   _ = tasks.sleep(1h)
 }

@@ -1,5 +1,5 @@
 import system { FakeDisk }
-import ./fake_proc { fork, list_child, put, stat_line }
+import ./fake_proc { fork, list_child, put, put_lock_line, stat_line }
 
 with Fs, Disk, FileInfo, FileControl = FakeDisk.new()
 
@@ -78,8 +78,7 @@ test "a process only keeps a ticket if it has the wrapper's own kind of lock on 
     (Text("FLOCK  ADVISORY  WRITE 9 fe:00:{inode} 0 EOF"), false),
   )
   process = put(10, 1)
-  io.make_folders("/proc/10/fdinfo")
-  io.save("/proc/10/fdinfo/5", "pos:\t0\nlock:\t1: {lock}\n")
+  put_lock_line(10, 5, lock)
   expect keeps(process, ticket) == expected
   _ = put(10, 1, start: 2)
   expect keeps(process, ticket) == false

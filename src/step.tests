@@ -1,6 +1,6 @@
 import exec { FakeExec, FakeStreams, Script, Scripts }
 import system { FakeDisk }
-import ./fake_proc { fork, put }
+import ./fake_proc { fork, give_lock, put }
 import ./label { Arrival }
 import ./queue { Place }
 
@@ -8,12 +8,6 @@ with Fs, Disk, FileInfo, FileControl = FakeDisk.new(),
   Process = unix.FakeProcess { own_pid: 99 },
   Exec, Scripts = FakeExec.new(),
   Net = FakeStreams.new()
-
-fn give_lock(pid: Int, kind: Str, place: Place) {
-  io.make_folders("/proc/{pid}/fdinfo")
-  inode = place.kept.stat().inode
-  io.save("/proc/{pid}/fdinfo/5", "lock: 1: {kind} ADVISORY WRITE -1 fe:00:{inode} 0 0")
-}
 
 // The wrapper is 10, the backstop 11, the keeper 12 and the command 13.
 fn one_job() -> (Queue, Place) {
@@ -23,7 +17,7 @@ fn one_job() -> (Queue, Place) {
   place = queue.join(:writer, arrival, Clock.monotonic())
   place.kept.add(fork(10, 11).line() + fork(11, 12).line())
   _ = fork(12, 13)
-  for pid in 10..=12 { give_lock(pid, "OFDLCK", place) }
+  for pid in 10..=12 { give_lock(pid, 5, :kept, place.kept) }
   (queue, place)
 }
 
@@ -53,7 +47,7 @@ test "a lock on another disk's file with the same inode doesn't count" {
   (queue, place) = one_job()
   place.kept.write_at(0, "scribble")
   _ = put(99, 1)
-  give_lock(99, "FLOCK", place)
+  give_lock(99, 5, :lent, place.kept)
   stat = place.kept.stat()
   device = stat.device + each(0, 1)
   Exec.register("stat", Script { steps: [:stdout("{device} {stat.inode}\n")] })

@@ -14,9 +14,7 @@ fn one_job() -> (Queue, Place) {
   wrapper = fake_proc.put(10, 1)
   arrival = Arrival { wrapper, time: Clock.now(), command: "update", can_be_stopped: true }
   place = queue.join(:writer, arrival, Clock.monotonic())
-  io.make_folders("/proc/10/fdinfo")
-  inode = place.kept.stat().inode
-  io.save("/proc/10/fdinfo/5", "lock: 1: OFDLCK ADVISORY WRITE -1 fe:00:{inode} 0 0")
+  fake_proc.give_lock(10, 5, :kept, place.kept)
   fake_proc.list_child(Process.pid(), Process.pid(), 0)
   (queue, place)
 }
