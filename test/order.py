@@ -88,23 +88,6 @@ class Order(Case):
         for _ in range(100):
             self.assertEqual(self.turns("write", "--wait", "0s", "queue", "true")[0], 0)
 
-    def test_a_writer_inside_a_reader_is_refused_and_does_not_deadlock(self):
-        inner = ("env", "-i", PROGRAM, "write", "./queue/", "echo", "ran")
-        self.assertEqual(
-            self.turns("read", "queue", "sh", "-c", '"$@"; exit $?', "sh", *inner),
-            (125, b"", b"turns: can't write inside ticket 1, which is a reader's\n"),
-        )
-
-    def test_a_job_may_join_another_queue(self):
-        os.mkdir("other")
-        result = self.turns("write", "queue", PROGRAM, "write", "other", "echo", "ran")
-        self.assertEqual(result, (0, b"ran\n", b""))
-
-    def test_a_job_is_not_inside_a_wrapper_that_its_shell_has_become(self):
-        inner = 'while [ ! -e outer.started ]; do sleep 0.02; done; "$0" read queue touch outer.go'
-        outer = f'exec "$0" read queue sh -c "{gated("outer")}"'
-        self.assertEqual(self.finish("sh", "-c", f"({inner}) & {outer}", PROGRAM), (0, b"", b""))
-
     def test_only_a_file_can_be_a_ticket(self):
         os.mkfifo("queue/ticket-500-writer")
         os.mkdir("queue/ticket-501-writer")

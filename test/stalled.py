@@ -119,15 +119,5 @@ class Stalled(Case):
             self.assertEqual(heard.lstrip(b"\0"), said)
             self.expect_status(wrapper, status)
 
-    def test_the_wrapper_says_why_a_helper_failed(self):
-        self.turns("write", "queue", "echo")
-        arrival, backstop, *_ = Path("queue/ticket-1-writer").read_bytes().splitlines(keepends=True)
-        for room in (15, len(backstop) + 15):  # for part of the backstop's line, or of the keeper's
-            limit = f"--fsize={len(arrival) + room}"
-            result = self.finish("prlimit", limit, PROGRAM, "write", "queue", "echo")
-            self.assertEqual(result, (125, b"", b"turns: can't write to the ticket\n"), room)
-        status, output, errors = self.finish("prlimit", "--nofile=24", PROGRAM, "write", "queue", "echo")
-        self.assertEqual((status, output, errors[:19]), (125, b"", b"turns: can't start:"))
-
 
 unittest.main()

@@ -89,6 +89,11 @@ class Steps(Case):
         """)
         self.expect_result(job, 0, b"got usr1\nstep 6\nmissing 127\nnot runnable 126\nbad time 125\n")
 
+    def test_a_job_may_join_another_queue(self):
+        os.mkdir("other")
+        result = self.turns("write", "queue", PROGRAM, "write", "other", "echo", "ran")
+        self.assertEqual(result, (0, b"ran\n", b""))
+
     def test_a_call_to_another_queue_waits_there_and_one_back_is_a_step(self):
         os.mkdir("other")
         self.spawn(PROGRAM, "write", "other", "sh", "-c", gated("busy"))
@@ -97,6 +102,13 @@ class Steps(Case):
         self.expect_result(job, 124, b"", b"turns: gave up waiting for a turn\n")
         self.release("busy")
         self.expect_result(self.start("write", '"$turns" read other "$turns" read queue echo back'), 0, b"back\n")
+
+    def test_a_writer_inside_a_reader_is_refused_and_does_not_deadlock(self):
+        inner = ("env", "-i", PROGRAM, "write", "./queue/", "echo", "ran")
+        self.assertEqual(
+            self.turns("read", "queue", "sh", "-c", '"$@"; exit $?', "sh", *inner),
+            (125, b"", b"turns: can't write inside ticket 1, which is a reader's\n"),
+        )
 
     def test_only_a_writers_job_may_have_a_step_that_writes(self):
         line = '"$turns" read queue "$turns" write --limit 1h queue echo wrote'
@@ -122,6 +134,11 @@ class Steps(Case):
         Path("queue/ticket-1-writer").write_text("scribble")
         self.release("outsider")
         self.expect_result(wrapper, 0, b"outsider 124\nstep\n")
+
+    def test_a_job_is_not_inside_a_wrapper_that_its_shell_has_become(self):
+        inner = 'while [ ! -e outer.started ]; do sleep 0.02; done; "$0" read queue touch outer.go'
+        outer = f'exec "$0" read queue sh -c "{gated("outer")}"'
+        self.assertEqual(self.finish("sh", "-c", f"({inner}) & {outer}", PROGRAM), (0, b"", b""))
 
     def test_a_call_whose_parent_became_a_wrapper_takes_its_own_ticket_even_as_that_ends(self):
         pair = 'mkdir x{}; "$turns" read x{} touch x{}/ran & exec "$turns" read x{} true'
