@@ -51,6 +51,15 @@ class Descriptors(Case):
         self.assertEqual(result, (7, b"3 failed\n", warning))
         self.assertEqual(Path("log").read_text(), "kept\n")
 
+    def test_a_warning_comes_before_a_failure_or_a_limit_and_the_line_then_clears(self):
+        warning = b"turns: descriptor 3 can't be passed to the command\n"
+        for words, status, said in (
+            ("read queue no-such", 127, b'turns: "no-such": command not found\n'),
+            ("write --limit 1s queue sleep 60", 123, b"turns: ticket 2 reached its limit\n"),
+        ):
+            self.assertEqual(self.finish("sh", "-c", f'"$0" {words} 3< .', PROGRAM), (status, b"", warning + said))
+        self.assertEqual(self.turns("status", "queue"), (0, b"Nobody is in line.\n", b""))
+
     def test_whatever_is_open_each_write_goes_where_it_should_or_fails(self):
         job = """
             for n in 3 4 5 6 7 8 9; do (eval "echo secret $n >&$n") 2> /dev/null && echo $n; done

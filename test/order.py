@@ -65,6 +65,17 @@ class Order(Case):
             self.expect_started(f"before{number}", f"after{number}")
         self.expect_waiting("dead")
 
+    def test_a_reader_that_has_been_waiting_for_a_writer_runs_once_that_is_killed(self):
+        first = self.job("read", "first")
+        dead = self.job("write", "dead")
+        beside = self.start("read", "touch beside.started; echo beside")
+        self.expect_waiting("beside")
+        dead.kill()
+        self.expect_result(beside, 0, b"beside\n")
+        self.release("first")
+        self.expect_status(first, 0)
+        self.expect_waiting("dead")
+
     def test_a_dead_waiter_lets_nobody_past_a_running_writer(self):
         self.job("write", "update")
         dead = self.job("write", "dead")
@@ -87,6 +98,11 @@ class Order(Case):
     def test_the_turn_is_over_when_the_wrapper_returns(self):
         for _ in range(100):
             self.assertEqual(self.turns("write", "--wait", "0s", "queue", "true")[0], 0)
+
+    def test_old_tickets_are_swept_up_before_the_command_runs_and_other_files_stay(self):
+        for name, text in ("ticket-7-writer", ""), ("ticket-3-reader", "scribble\n"), ("tiles.db", ""):
+            Path("queue", name).write_text(text)
+        self.assertEqual(self.turns("write", "queue", "ls", "queue"), (0, b"ticket-8-writer\ntiles.db\n", b""))
 
     def test_only_a_file_can_be_a_ticket(self):
         os.mkfifo("queue/ticket-500-writer")

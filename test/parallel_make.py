@@ -49,6 +49,13 @@ class ParallelMake(Case):
                 with self.subTest(plus=plus, outside=outside, inside=inside, wrappers=wrappers):
                     self.assertEqual(self.make(f"{plus}{wrappers} make -f tiles.mk {inside}", rest), bare)
 
+    def test_a_closed_jobserver_is_marked_for_a_job_and_a_step_unless_it_is_on_3_and_4(self):
+        for given, openings, found in ("3,4", "", "3,4"), ("7,8", "", "-2,-2"), ("7,8", "7< tiles.mk 8> log", "7,8"):
+            call = f'env MAKEFLAGS="-j2 --jobserver-auth={given}" "$turns" read queue printenv MAKEFLAGS {openings}'
+            expected = 0, f"-j2 --jobserver-auth={found}\n".encode(), b""
+            for line in call, f'"$turns" write queue {call}':
+                self.assertEqual(self.finish("sh", "-c", line), expected, line)
+
     def test_with_nothing_else_open_its_variables_are_left_alone(self):
         for plus in ("", "+"):
             show = "printenv MAKEFLAGS MFLAGS"

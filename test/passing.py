@@ -56,6 +56,10 @@ class Passing(Case):
         self.release("first")
         self.expect_status(waiter, 7)
 
+    def test_an_option_after_the_queue_is_told_where_to_go(self):
+        result = self.turns("read", "queue", "--wait", "1s", "echo", "never")
+        self.assertEqual(result, (125, b"", b'turns: "--wait": options go before QUEUE\n'))
+
     def test_mistakes_run_nothing(self):
         for words in (
             [],

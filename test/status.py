@@ -3,7 +3,9 @@
 import os
 import re
 import signal
+import time
 import unittest
+from pathlib import Path
 
 from harness import PROGRAM, Case, eventually, gated, helpers_of
 
@@ -36,6 +38,29 @@ class Status(Case):
             (1, "reader", keeper, "running, wrapper gone"),
             (3, "reader", last.pid, "running"),
         ])
+
+    def test_a_writer_is_shown_waiting_for_each_reader_and_runs_after_the_last(self):
+        Path("gate.sh").write_text(f"{gated('$1')}; echo $1 >> log")
+        with open("log", "a") as log:
+            commands = "read sh gate.sh north", "read sh gate.sh south", "write echo updated", "read echo late"
+            north, south, update, late = (self.join(*words.split(), stdout=log) for words in commands)
+        self.expect_started("north", "south")
+        rows = [row.split() for row in self.turns("status", "queue")[1].decode().splitlines()[1:]]
+        self.assertEqual([" ".join(row[:2] + row[4:]) for row in rows], [
+            "1 reader running sh gate.sh north",
+            "2 reader running sh gate.sh south",
+            "3 writer waiting for 1, 2 echo updated",
+            "4 reader waiting for 3 echo late",
+        ])
+
+        self.release("south")
+        self.expect_status(south, 0)
+        time.sleep(0.3)
+        self.release("north")
+        for wrapper in (north, update, late):
+            self.expect_status(wrapper, 0)
+        self.assertEqual(Path("log").read_text(), "south\nnorth\nupdated\nlate\n")
+        self.assertEqual(self.turns("status", "queue"), (0, b"Nobody is in line.\n", b""))
 
     def test_a_suspended_waiter_is_not_shown_as_running(self):
         first = self.job("read", "first")

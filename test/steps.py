@@ -117,6 +117,12 @@ class Steps(Case):
         refusal = b"turns: can't write inside ticket 3, which is a reader's\n"
         self.expect_result(self.start("read", line), 125, b"", refusal)
 
+    def test_a_steps_own_role_does_not_count_and_a_refused_one_says_nothing_of_its_limit(self):
+        result = self.turns("read", "queue", PROGRAM, "write", "--limit", "1h", "queue", "echo", "never")
+        self.assertEqual(result, (125, b"", b"turns: can't write inside ticket 1, which is a reader's\n"))
+        result = self.turns("write", "queue", PROGRAM, "read", "queue", PROGRAM, "write", "queue", "echo", "wrote")
+        self.assertEqual(result, (0, b"wrote\n", b""))
+
     def test_a_job_may_clean_up_with_a_step_during_its_grace(self):
         line = """trap '"$turns" write queue echo cleaned; exit' TERM; sleep 60 & : > job.started; wait"""
         job = self.start("write", line)
