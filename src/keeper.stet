@@ -135,7 +135,7 @@ fn finish(ending: Ending, link: net.ConnId, signals: sockets.SignalQueue) -> End
   is_staying = has_leftovers()
   if is_staying { close_streams() }
   _ = Net.write(link, Report { ending, is_staying }.encode())  // The wrapper may be gone.
-  while is_staying and has_leftovers() { relay.step_for_leftovers(link, signals) }
+  while is_staying and has_leftovers() { relay.handle_next_for_leftovers(link, signals) }
   ending
 }
 
@@ -144,7 +144,7 @@ fn wait_for_command(child: exec.Child, link: net.ConnId, signals: sockets.Signal
   loop {
     reap_orphans()
     if Exec.has_ended(child) { break }
-    from_wrapper.step(child, signals)  // A child's exit is a signal too.
+    from_wrapper.handle_next(child, signals)  // A child's exit is a signal too.
   }
 
   command.wait_for_ending(child) else panic("nothing cancels this wait")

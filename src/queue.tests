@@ -184,17 +184,17 @@ test "a writer doesn't wait for another's notice, and leaves none of its own" {
   expect io.list_names("queue").join(" ") == "ticket-1-writer"
 }
 
-// A step's number picks one of the jobs that are in line.
-type Step = arrive(Role) | die(u8) | unlock_lent(u8) | sweep(u8) | plant_folder
-type Steps = List<Step> where it.size <= 24
+// An event's number picks one of the jobs that are in line.
+type Event = arrive(Role) | die(u8) | unlock_lent(u8) | sweep(u8) | plant_folder
+type Events = List<Event> where it.size <= 24
 
 test "the queue on disk agrees with a plain list of the living, in order of arrival" (
-  steps: Steps,
+  events: Events,
 ) {
   queue = new_queue()
   var living = List<(Role, Place)>(), issued = 0
-  for step in steps {
-    match step {
+  for event in events {
+    match event {
       :arrive(role) => {
         place = queue.arrive(role)
         issued += 1

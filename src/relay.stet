@@ -30,7 +30,7 @@ pub fn Relay.new(link: net.ConnId, signals: sockets.SignalQueue) -> Relay {
 }
 
 // Waits for a signal or for word from the wrapper, and acts on it.
-pub fn Relay.step(edit self, child: exec.Child, signals: sockets.SignalQueue) {
+pub fn Relay.handle_next(edit self, child: exec.Child, signals: sockets.SignalQueue) {
   link = @link else {
     if signals.next() is some(:term) { _ = Exec.signal(child, :term, false) }
     return
@@ -84,8 +84,8 @@ fn Relay.pass_on(edit self, signal: SignalKind, child: exec.Child) {
   if pid > 1 { _ = ProcessControl.signal_group(pid, signal) }
 }
 
-// Like `step`, for the processes that the command has left behind.
-pub fn step_for_leftovers(link: net.ConnId, signals: sockets.SignalQueue) {
+// Like `Relay.handle_next`, for the processes that the command has left behind.
+pub fn handle_next_for_leftovers(link: net.ConnId, signals: sockets.SignalQueue) {
   var numbers = List<u8>()
   (outcome, first) = tasks.race(() => Net.read(link, edit numbers, 64), () => signals.next(1s))
   received = if outcome is :closed | :malformed { first else signals.next(1s) } else { first }

@@ -15,13 +15,13 @@ fn start(parent: Int, child: Pid, state: Str = "T") {
   fake_proc.list_child(parent, parent, child)
 }
 
-// The wrapper is 9, and 20 is another child of its. The command is 31, and its step is 30.
-fn job(step_state: Str) -> Tree {
+// The wrapper is 9, and 20 is another child of its. The command is 31, and its worker is 30.
+fn job(worker_state: Str) -> Tree {
   _ = fake_proc.put(9, 1)
   start(9, 20)
   tree = Tree { helper: fake_proc.fork(9, 10), keeper: fake_proc.fork(10, 11) }
   start(11, 31)
-  start(31, 30, step_state)
+  start(31, 30, worker_state)
   tree
 }
 

@@ -56,13 +56,13 @@ class Crowd(Case):
     def test_no_overlap_whenever_a_wrapper_and_one_of_its_helpers_are_killed(self):
         # The worker has no lock of the job's, and its shell is the one that dies with the keeper.
         command = "sh", "-c", f'"$@" {WITHOUT_TICKET} & wait', "sh", *checked("write", "sleep 0.04")
-        for step in range(60):
+        for attempt in range(60):
             wrapper = self.spawn(PROGRAM, "write", "queue", *command)
-            time.sleep(step / 5000)
+            time.sleep(attempt / 5000)
             os.killpg(wrapper.pid, signal.SIGSTOP)  # The keeper stands still while we look for it.
             backstops = children_of(wrapper.pid)
             keepers = [child for pid in backstops for child in eldest_child(pid)]
-            for pid in [wrapper.pid, *[backstops, keepers][step % 2]]:
+            for pid in [wrapper.pid, *[backstops, keepers][attempt % 2]]:
                 with contextlib.suppress(ProcessLookupError):  # The job may have just ended.
                     os.kill(pid, signal.SIGKILL)
             os.killpg(wrapper.pid, signal.SIGCONT)
@@ -73,10 +73,10 @@ class Crowd(Case):
         # The worker is in a session of its own, and has no lock of the job's.
         worker = "setsid", *checked("write", "sleep 0.04")
         command = "sh", "-c", f'"$@" {WITHOUT_TICKET} & wait', "sh", *worker
-        for step in range(150):
+        for attempt in range(150):
             wrapper = self.spawn(PROGRAM, "write", "queue", *command)
-            time.sleep(step / 10000)
-            for number in [[signal.SIGKILL], [signal.SIGSTOP, signal.SIGKILL], [32]][step % 3]:
+            time.sleep(attempt / 10000)
+            for number in [[signal.SIGKILL], [signal.SIGSTOP, signal.SIGKILL], [32]][attempt % 3]:
                 os.killpg(wrapper.pid, number)
             self.assertEqual(self.turns("write", "queue", *checked("write", "sleep 0.01"))[0], 0)
         self.assertFalse(Path("overlap").exists())
@@ -132,9 +132,9 @@ class Crowd(Case):
     def test_a_killed_wrapper_never_leaves_part_of_a_command_to_run(self):
         words = ["x" * 99] * 10000
         command = "sh", "-c", "echo $# >> counts", "sh", *words
-        for step in range(50):
+        for attempt in range(50):
             wrapper = self.spawn(PROGRAM, "read", "queue", *command)
-            time.sleep(step / 500)
+            time.sleep(attempt / 500)
             wrapper.kill()
         self.assertEqual(self.turns("write", "queue", *command)[0], 0)
         self.assertEqual(set(Path("counts").read_text().split()), {"10000"})

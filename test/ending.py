@@ -93,7 +93,7 @@ class Ending(Case):
             wrapper = self.start("write", line, "--limit", f"{micros}us", "--grace", "1h")
             self.expect_result(wrapper, 123, errors=AT_LIMIT)
 
-    def test_no_script_goes_on_to_its_next_step(self):
+    def test_no_script_goes_on_to_its_next_line(self):
         Path("nest.sh").write_text(
             'if [ $1 = 0 ]; then touch $2.started; sleep 60; else bash $3 nest.sh $(($1 - 1)) $2 $3; fi; echo next'
         )
@@ -104,11 +104,11 @@ class Ending(Case):
             self.stop(number)
             self.expect_result(wrapper, 123, errors=STOPPED)
 
-    def test_a_suspended_step_in_its_own_group_gets_to_clean_up(self):
-        step = 'trap "sleep .2; echo cleaned; exit" TERM; echo $$ > pid; touch step.started; kill -STOP $$'
-        wrapper = self.start("write", f"set -m; sh -c '{step}' & set +m; sleep 60", "--grace", "1h", shell="bash")
-        self.expect_started("step")
-        eventually(lambda: state_of(int(Path("pid").read_text())) == b"T", "the step to be suspended")
+    def test_a_suspended_worker_in_its_own_group_gets_to_clean_up(self):
+        worker = 'trap "sleep .2; echo cleaned; exit" TERM; echo $$ > pid; touch worker.started; kill -STOP $$'
+        wrapper = self.start("write", f"set -m; sh -c '{worker}' & set +m; sleep 60", "--grace", "1h", shell="bash")
+        self.expect_started("worker")
+        eventually(lambda: state_of(int(Path("pid").read_text())) == b"T", "the worker to be suspended")
         self.stop(1)
         self.expect_result(wrapper, 123, b"cleaned\n", STOPPED)
 

@@ -23,10 +23,10 @@ def relock(how):
     return f"for n in $(seq 3 30); do flock {how} $n 2> /dev/null; done"
 
 
-def update_script(step):
+def update_script(worker):
     """A command that runs a shell line under timeout, so in another group, and with no lock."""
     close = 'for n in {3..30}; do eval "exec $n>&-"; done'
-    return "bash", "-c", f'{close}; timeout {2 * PATIENCE} sh -c "$0"; true', step
+    return "bash", "-c", f'{close}; timeout {2 * PATIENCE} sh -c "$0"; true', worker
 
 
 class Killing(Case):
@@ -178,24 +178,24 @@ class Killing(Case):
         os.killpg(wrapper.pid, signal.SIGKILL)
         self.expect_started("next")
 
-    def test_a_step_in_its_own_group_outlives_a_kill_of_the_wrappers_group(self):
-        wrapper = self.join("write", *update_script(gated("step")))
-        self.expect_started("step")
+    def test_a_worker_in_its_own_group_outlives_a_kill_of_the_wrappers_group(self):
+        wrapper = self.join("write", *update_script(gated("worker")))
+        self.expect_started("worker")
         os.killpg(wrapper.pid, signal.SIGKILL)
         self.expect_status(wrapper, -signal.SIGKILL)
         self.job("read", "next")
         self.expect_waiting("next")
         self.assertRegex(self.turns("status", "queue")[1], rb"1 +writer .* running, wrapper gone")
-        self.release("step")
+        self.release("worker")
         self.expect_started("next")
 
-    def test_a_step_in_its_own_group_outlives_a_timeout_around_the_wrapper(self):
-        job = PROGRAM, "read", "queue", *update_script(gated("step"))
+    def test_a_worker_in_its_own_group_outlives_a_timeout_around_the_wrapper(self):
+        job = PROGRAM, "read", "queue", *update_script(gated("worker"))
         timeout = self.spawn("timeout", "-s", "KILL", "1h", *job)
-        self.expect_started("step")
+        self.expect_started("worker")
         timeout.send_signal(signal.SIGALRM)  # The hour is up.
         self.expect_status(timeout, -signal.SIGKILL)
-        self.expect_turn_lasts("step")
+        self.expect_turn_lasts("worker")
 
     def test_the_line_moves_on_at_once_if_nothing_survives_a_kill_of_the_group(self):
         wrapper = self.join("write", "sh", "-c", "touch job.started; sleep 60; true")
@@ -204,9 +204,9 @@ class Killing(Case):
         result = self.turns("write", "--wait", "3s", "queue", "echo", "next")
         self.assertEqual(result, (0, b"next\n", b""))
 
-    def test_a_step_keeps_the_turn_whatever_signal_the_wrapper_or_its_group_is_sent(self):
+    def test_a_worker_keeps_the_turn_whatever_signal_the_wrapper_or_its_group_is_sent(self):
         # Each job has its own folder and queue, so that they can all run at once.
-        step = "touch step.started; flock -s ../gate true"
+        worker = "touch worker.started; flock -s ../gate true"
         gate = open("gate", "w")
         self.addCleanup(gate.close)
         fcntl.flock(gate, fcntl.LOCK_EX)
@@ -214,15 +214,15 @@ class Killing(Case):
         for send, number in itertools.product((os.kill, os.killpg), range(1, 65)):
             folder = Path(f"{send.__name__}-{number}")
             (folder / "queue").mkdir(parents=True)
-            words = "prlimit", "--core=0", PROGRAM, "write", "queue", *update_script(step)
+            words = "prlimit", "--core=0", PROGRAM, "write", "queue", *update_script(worker)
             jobs[folder] = self.spawn(*words, cwd=folder, stderr=subprocess.DEVNULL)
-            self.expect_started(folder / "step")
+            self.expect_started(folder / "worker")
             send(jobs[folder].pid, number)
 
         time.sleep(0.4)
         for folder in jobs:
             status = self.turns("read", "--wait", "0s", folder / "queue", "true")[0]
-            self.assertEqual(status, 124, f"a reader overlapped the step after {folder}")
+            self.assertEqual(status, 124, f"a reader overlapped the worker after {folder}")
         gate.close()
         for folder, wrapper in jobs.items():
             with contextlib.suppress(ProcessLookupError):

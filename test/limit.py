@@ -13,8 +13,8 @@ AT_LIMIT = b"turns: ticket 1 reached its limit\n"
 
 
 class Limit(Case):
-    def test_a_script_cleans_up_and_skips_its_next_step(self):
-        job = "trap 'echo cleaning; sleep .5 && echo cleaned; exit 0' TERM; sleep 60 & wait; echo next step"
+    def test_a_script_cleans_up_and_skips_its_next_line(self):
+        job = "trap 'echo cleaning; sleep .5 && echo cleaned; exit 0' TERM; sleep 60 & wait; echo next line"
         result = self.turns("write", "--limit", "1s", "queue", "sh", "-c", job)
         self.assertEqual(result, (123, b"cleaning\ncleaned\n", AT_LIMIT))
 
@@ -36,14 +36,14 @@ class Limit(Case):
         self.assertEqual(self.turns("read", "--limit", ages, "queue", "sleep", ".1"), (0, b"", b""))
         self.assertEqual(self.turns("read", "--limit=1ms", "--grace", ages, "queue", "sleep", "60")[0], 123)
 
-    def test_a_step_in_another_session_has_its_grace_and_is_gone_before_the_next_turn(self):
-        Path("step.sh").write_text(
-            "trap '' TERM; echo $$ > pid; touch step.started; sleep 2; echo in the grace; sleep 60"
+    def test_a_worker_in_another_session_has_its_grace_and_is_gone_before_the_next_turn(self):
+        Path("worker.sh").write_text(
+            "trap '' TERM; echo $$ > pid; touch worker.started; sleep 2; echo in the grace; sleep 60"
         )
         began = time.monotonic()
         options = "--limit", "1s", "--grace", "2s"
-        wrapper = self.join("read", "sh", "-c", "setsid sh step.sh & wait", options=options, stdout=subprocess.PIPE)
-        self.expect_started("step")
+        wrapper = self.join("read", "sh", "-c", "setsid sh worker.sh & wait", options=options, stdout=subprocess.PIPE)
+        self.expect_started("worker")
         writer = self.join("write", "sh", "-c", "! [ -e /proc/$(cat pid) ]")
         self.expect_status(wrapper, 123)
         self.assertGreater(time.monotonic() - began, 3)
@@ -57,10 +57,10 @@ class Limit(Case):
         self.expect_line_clears()
 
     def test_the_limit_outlasts_a_kill_of_the_group(self):
-        step = "touch step.started; sleep 1; echo within the limit; sleep 60; echo late"
-        command = "sh", "-c", 'setsid sh -c "$0" & wait', step
+        worker = "touch worker.started; sleep 1; echo within the limit; sleep 60; echo late"
+        command = "sh", "-c", 'setsid sh -c "$0" & wait', worker
         wrapper = self.join("write", *command, options=("--limit", "2s"), stdout=subprocess.PIPE)
-        self.expect_started("step")
+        self.expect_started("worker")
         os.killpg(wrapper.pid, signal.SIGKILL)
         self.expect_line_clears()
         self.assertEqual(wrapper.communicate(timeout=PATIENCE)[0], b"within the limit\n")
@@ -89,9 +89,9 @@ class Limit(Case):
             self.assertEqual(wrapper.communicate(timeout=PATIENCE)[1], b"")
 
     def test_sigterm_to_a_wrapper_that_waits_for_leftovers_goes_to_them(self):
-        step = "trap 'trap - TERM; touch asked.started' TERM; while [ -d queue ]; do sleep .02; done"
+        worker = "trap 'trap - TERM; touch asked.started' TERM; while [ -d queue ]; do sleep .02; done"
         options = "--limit", "1s", "--grace", "1h"
-        wrapper = self.join("write", "sh", "-c", f"({step}) & wait", options=options)
+        wrapper = self.join("write", "sh", "-c", f"({worker}) & wait", options=options)
         self.expect_started("asked")
         time.sleep(0.4)
         self.assertIsNone(wrapper.poll())

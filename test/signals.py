@@ -57,10 +57,10 @@ class Signals(Case):
         self.expect_status(wrapper, 3)
 
     def test_a_signal_is_not_lost_however_early_it_comes(self):
-        for step in range(100):
+        for attempt in range(100):
             wrapper = self.spawn(PROGRAM, "write", "queue", "sleep", "60")
-            time.sleep(step / 20000)
-            send, number = [(os.kill, signal.SIGTERM), (os.killpg, signal.SIGINT)][step % 2]
+            time.sleep(attempt / 20000)
+            send, number = [(os.kill, signal.SIGTERM), (os.killpg, signal.SIGINT)][attempt % 2]
             send(wrapper.pid, number)
             self.expect_status(wrapper, -number)
 

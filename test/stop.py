@@ -99,8 +99,8 @@ class Stop(Case):
     def test_a_job_is_stopped_so_long_as_either_helper_is_left(self):
         kills = ["group"], ["wrapper"], ["keeper"], ["backstop"], ["wrapper", "backstop"]
         for number, names in enumerate(kills, 1):
-            step = f"echo $$ > pid; {gated(number)}"
-            wrapper = self.join("write", "sh", "-c", f'setsid sh -c "$0" {WITHOUT_TICKET} & wait', step)
+            worker = f"echo $$ > pid; {gated(number)}"
+            wrapper = self.join("write", "sh", "-c", f'setsid sh -c "$0" {WITHOUT_TICKET} & wait', worker)
             self.expect_started(number)
             backstop, keeper = helpers_of(wrapper)
             pids = dict(group=-wrapper.pid, wrapper=wrapper.pid, backstop=backstop, keeper=keeper)
