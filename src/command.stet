@@ -1,4 +1,4 @@
-// Starting the user's command, and reporting how it ended.
+// Starting the user's command, and reporting how it exited.
 import exec
 import sockets
 import system
@@ -23,10 +23,10 @@ pub const become_flag = "--become"
 // The wrapper has something to report in place of a command's exit status.
 pub data Failure { code: u8 = wrapper_failed, message: LogLine }
 
-pub type Ending = exited(u8) | killed(u8)
+pub type ExitStatus = exited(u8) | killed(u8)
 
-pub fn Ending.encode(self) -> [u8; 2] {
-  claim Ending.decode(result) == self
+pub fn ExitStatus.encode(self) -> [u8; 2] {
+  claim ExitStatus.decode(result) == self
 
   match self {
     :exited(code) => ['e', code]
@@ -34,7 +34,7 @@ pub fn Ending.encode(self) -> [u8; 2] {
   }
 }
 
-pub fn Ending.decode(message: [u8]) -> Ending? {
+pub fn ExitStatus.decode(message: [u8]) -> ExitStatus? {
   match message {
     ['e', code] => :exited(code)
     ['k', signal] => :killed(signal)
@@ -105,7 +105,7 @@ fn replace_with(words: [Text]) -> system.FsError {
 
   // The runtime keeps a SIGQUIT until our next wait, so the exec would lose it.
   if sockets.until_signal([:quit], 1s, () => {}).1 is some(signal) {
-    tasks.quit(Ending.killed(u8(signal.number)).pass_on())
+    tasks.quit(ExitStatus.killed(u8(signal.number)).pass_on())
   }
 
   exec.replace(exec.any_program(words[0], words[1..]), options)
@@ -158,10 +158,10 @@ pub fn restart_in_own_session(
 }
 
 // Waits for the child to end. Returns none if the wait is canceled first.
-pub fn wait_for_ending(child: exec.Child) -> Ending? {
-  claim if result is some(ending) {
+pub fn wait_for_exit(child: exec.Child) -> ExitStatus? {
+  claim if result is some(status) {
     any exec.wait_for_end(waited) returned outcome {
-      identical(waited, child) and match ending {
+      identical(waited, child) and match status {
         :exited(code) => outcome == :exited(Int(code))
         :killed(signal) => outcome == :killed(Int(signal))
       }
@@ -172,13 +172,13 @@ pub fn wait_for_ending(child: exec.Child) -> Ending? {
     :exited(code) => :exited(u8(code))
     :killed(signal) => :killed(u8(signal))
     :timed_out => none
-    :gone => panic("a child's ending is only collected once")
+    :gone => panic("a child's exit status is only collected once")
   }
 }
 
 // Arranges for this process to end as the command did, and returns the code for main to return. A
 // shell stops a script at Ctrl-C only if its child died of the signal, so 128 + N wouldn't do.
-pub fn Ending.pass_on(self) -> u8 {
+pub fn ExitStatus.pass_on(self) -> u8 {
   match self {
     :exited(code) => code
     :killed(number) => {

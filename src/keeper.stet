@@ -15,7 +15,7 @@ import io
 import net
 import sockets
 import unix
-import ./command { Ending, Failure }
+import ./command { ExitStatus, Failure }
 import ./descriptors { Handover, Layout }
 import ./helpers
 import ./label { ProcessId }
@@ -54,11 +54,11 @@ pub fn run_backstop(arguments: [Text]) -> u8 {
   sockets.receive_signals(relay.relayed + [:chld], signals => {
     close_streams()
     messages.send_ready(link)
-    ending = watch.during(() => {
-      finish(command.wait_for_ending(keeper) else panic("nothing cancels this wait"), link, signals)
+    status = watch.during(() => {
+      finish(command.wait_for_exit(keeper) else panic("nothing cancels this wait"), link, signals)
     })
 
-    ending.pass_on()
+    status.pass_on()
   })
 }
 
@@ -81,15 +81,18 @@ pub fn run(arguments: [Text]) -> u8 {
 
     if terms.limit is some(limit) { watch.note(:due(label.uptime() + limit)) }
     child = command.start(words, handover.start_options())
-    if processes.with_pid(Exec.pid(child)) is some(started) { watch.note(:command(started.id)) }
+    if processes.with_pid(Exec.pid(child)) is some(started) {
+      watch.note(:command_process(started.id))
+    }
+
     watch.during(() => finish(wait_for_command(child, link, signals), link, signals)).pass_on()
   })
 }
 
 // Neither process may return or fail, and so give up the ticket, until this is true.
 spec fn saw_everything_end() -> Bool {
-  command.wait_for_ending returned some(_)
-    and after command.wait_for_ending(_) returned _ { has_leftovers returned false }
+  command.wait_for_exit returned some(_)
+    and after command.wait_for_exit(_) returned _ { has_leftovers returned false }
 }
 
 fn inherit(arguments: [Text]) -> Inherited {
@@ -130,16 +133,20 @@ fn take_charge(kept: net.ConnId) {
   if Exec.adopt_orphans() is :failed(cause) { fail cause }
 }
 
-// Reports the child's ending, waits for whatever it left behind, and returns that ending.
-fn finish(ending: Ending, link: net.ConnId, signals: sockets.SignalQueue) -> Ending {
+// Reports the child's exit status, waits for whatever it left behind, and returns that status.
+fn finish(status: ExitStatus, link: net.ConnId, signals: sockets.SignalQueue) -> ExitStatus {
   is_staying = has_leftovers()
   if is_staying { close_streams() }
-  _ = Net.write(link, Report { ending, is_staying }.encode())  // The wrapper may be gone.
+  _ = Net.write(link, Report { status, is_staying }.encode())  // The wrapper may be gone.
   while is_staying and has_leftovers() { relay.handle_next_for_leftovers(link, signals) }
-  ending
+  status
 }
 
-fn wait_for_command(child: exec.Child, link: net.ConnId, signals: sockets.SignalQueue) -> Ending {
+fn wait_for_command(
+  child: exec.Child,
+  link: net.ConnId,
+  signals: sockets.SignalQueue,
+) -> ExitStatus {
   var from_wrapper = relay.Relay.new(link, signals)
   loop {
     reap_orphans()
@@ -147,7 +154,7 @@ fn wait_for_command(child: exec.Child, link: net.ConnId, signals: sockets.Signal
     from_wrapper.handle_next(child, signals)  // A child's exit is a signal too.
   }
 
-  command.wait_for_ending(child) else panic("nothing cancels this wait")
+  command.wait_for_exit(child) else panic("nothing cancels this wait")
 }
 
 fn reap_orphans() {

@@ -17,7 +17,7 @@ pub data ProcessId { pid: Pid, start_time: Int? }
 pub data Arrival {
   wrapper: ProcessId,
   time: Moment,
-  command: Text,
+  command_text: Text,
   can_be_stopped: Bool = false,  // An older program's job wouldn't notice that it was asked to.
 }
 
@@ -25,22 +25,30 @@ pub data Arrival {
 pub type Uptime = time.Milliseconds
 
 pub type Note =
-  | due(Uptime)         // the command is about to start, and this is its limit
-  | command(ProcessId)  // it has started
-  | kill_at(Uptime)     // the job is being ended, and its grace is over then
+  | due(Uptime)                 // the command is about to start, and this is its limit
+  | command_process(ProcessId)  // it has started
+  | kill_at(Uptime)             // the job is being ended, and its grace is over then
 
 pub data Label {
   arrival: Arrival,
   backstop: ProcessId? = none,
   keeper: ProcessId? = none,
   due: Uptime? = none,
-  command: ProcessId? = none,
+  command_process: ProcessId? = none,
   kill_at: Uptime? = none,
 }
 
 pub ProcessId is Json { is_saved = true }
-pub Arrival is Json { is_saved = true }
-pub Note is Json { is_saved = true }
+
+pub Arrival is Json {
+  is_saved = true
+  command_text as "command"
+}
+
+pub Note is Json {
+  is_saved = true
+  command_process as "command"
+}
 
 pub fn uptime() -> Uptime { Process.read_clock(:since_boot) / 1000 * 1us }
 
@@ -66,7 +74,7 @@ pub fn Arrival.now(words: [Text]) -> Arrival {
   Arrival {
     wrapper: ProcessId.own(),
     time: Clock.now(),
-    command: summary(words),
+    command_text: summary(words),
     can_be_stopped: true,
   }
 }
@@ -92,7 +100,7 @@ pub fn Label.parse(contents: Str) -> Label? {
   for note in lines.filter_map(line => json.try_decode<Note>(line)) {
     match note {
       :due(at) => label.due = at
-      :command(process) => label.command = process
+      :command_process(process) => label.command_process = process
       :kill_at(at) => label.kill_at = at
     }
   }
@@ -109,16 +117,31 @@ test "a label reads back" (arrival: Arrival, backstop: ProcessId, keeper: Proces
 
 test "notes read back in any order" (arrival: Arrival, process: ProcessId, at: Uptime) {
   signed = arrival.line() + process.line() + process.line()
-  notes: List<Note> = [:due(at - 1s), :command(process), :kill_at(at)]
+  notes: List<Note> = [:due(at - 1s), :command_process(process), :kill_at(at)]
   contents = signed + each(notes, notes.reversed()).map(note => note.line()).join("")
   expect Label.parse(contents) == Label {
     arrival,
     backstop: process,
     keeper: process,
     due: at - 1s,
-    command: process,
+    command_process: process,
     kill_at: at,
   }
+}
+
+// Tickets outlast the program that wrote them, so these names can't change.
+test "a label's text stays as earlier programs have it" {
+  lines = [
+    `{"wrapper":{"pid":10,"start_time":1},"time":"1970-01-01T00:00:00.416400Z","command":"update","can_be_stopped":true}`,
+    `{"command":{"pid":13,"start_time":2}}`,
+  ]
+  wrapper = ProcessId { pid: 10, start_time: 1 }
+  arrived = Moment.epoch() + 416_400us
+  arrival = Arrival { wrapper, time: arrived, command_text: "update", can_be_stopped: true }
+  started = ProcessId { pid: 13, start_time: 2 }
+  text = lines.join("\n") + "\n"
+  expect arrival.line() + Note.command_process(started).line() == text
+  expect Label.parse(text) == Label { arrival, command_process: started }
 }
 
 test "a command is quoted as a shell would need it, and a long one is cut" {

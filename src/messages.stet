@@ -8,7 +8,7 @@ import exec
 import net
 import system
 import tasks
-import ./command { Ending, Failure }
+import ./command { ExitStatus, Failure }
 
 pub const report_size = 3
 
@@ -29,18 +29,18 @@ pub const failed: [u8; 3] = ['f', 0, 0]
 claim Report.decode(catch_up) is none and Report.decode(failed) is none
 
 // How the sender's child ended, and whether the sender stays on for processes that it left behind.
-pub data Report { ending: Ending, is_staying: Bool }
+pub data Report { status: ExitStatus, is_staying: Bool }
 
 pub fn Report.encode(self) -> [u8; 3] {
   claim Report.decode(result) == self
 
-  [kind, number] = @ending.encode()
+  [kind, number] = @status.encode()
   [kind, number, if @is_staying { 1 } else { 0 }]
 }
 
 pub fn Report.decode(message: [u8]) -> Report? {
   if message.size != report_size { return none }
-  Report { ending: try Ending.decode(message[..2]), is_staying: message[2] == 1 }
+  Report { status: try ExitStatus.decode(message[..2]), is_staying: message[2] == 1 }
 }
 
 // The job is being ended. This is sent before any signal that could end the command, so a report

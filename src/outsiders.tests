@@ -26,7 +26,7 @@ fn happen(event: Event) {
 // Takes the wrapper's ticket, shows its locks in /proc, and prints what stat(1) would say of them.
 // No helper is left.
 fn hold_ticket(is_damaged: Bool) {
-  arrival = Arrival { wrapper, time: Clock.now(), command: "" }
+  arrival = Arrival { wrapper, time: Clock.now(), command_text: "" }
   place = Queue.open("queue").join(:writer, arrival, Clock.monotonic())
   if is_damaged { place.kept.write_at(0, "scribble") }
   stat = place.kept.stat()

@@ -14,7 +14,7 @@ fn in_time(wait: Duration) -> MonotonicTime { Clock.monotonic() + wait }
 const anyone = Arrival {
   wrapper: ProcessId { pid: 100, start_time: 1 },
   time: Moment.epoch(),
-  command: "render",
+  command_text: "render",
 }
 
 fn Queue.arrive(self, role: Role) -> Place { @join(role, anyone, in_time(forever)) }

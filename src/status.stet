@@ -21,7 +21,7 @@ pub fn render(jobs: [Job], now: Moment, uptime: Uptime, is_running: fn(ProcessId
     var pid = "?", age = "?", command = "?"
     if job.label is some(Label { arrival, keeper, .. }) {
       age = describe_time(now - arrival.time)
-      command = arrival.command
+      command = arrival.command_text
 
       // The process that's shown is the one to signal. That's never the backstop, since someone
       // who kills each pid in turn would then end the turn under processes that are still running.

@@ -7,7 +7,7 @@ const noon = Moment.from_seconds(1_800_000_000)
 fn job(number: Number, role: Role, age: Duration, command: Str) -> Job {
   wrapper = ProcessId { pid: 100 + number, start_time: 1 }
   keeper = ProcessId { pid: 200 + number, start_time: 1 }
-  arrival = Arrival { wrapper, time: noon - age, command }
+  arrival = Arrival { wrapper, time: noon - age, command_text: command }
   Job { ticket: Ticket { number, role }, label: Label { arrival, keeper } }
 }
 

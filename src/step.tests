@@ -13,7 +13,7 @@ with Fs, Disk, FileInfo, FileControl = FakeDisk.new(),
 fn one_job() -> (Queue, Place) {
   io.make_folders("queue")
   queue = Queue.open("queue")
-  arrival = Arrival { wrapper: put(10, 1), time: Clock.now(), command: "update" }
+  arrival = Arrival { wrapper: put(10, 1), time: Clock.now(), command_text: "update" }
   place = queue.join(:writer, arrival, Clock.monotonic())
   place.kept.add(fork(10, 11).line() + fork(11, 12).line())
   _ = fork(12, 13)

@@ -82,7 +82,7 @@ fn find_holders(label: Label, ticket: io.File) -> List<ProcessId> {
 
   // Until the command starts, a helper may be suspended before it has signed the label.
   var next = 0
-  while label.command is none and next < holders.size {
+  while label.command_process is none and next < holders.size {
     for child in processes.children(holders[next]) {
       if processes.keeps(child.id, ticket) == true { holders.push_unique(child.id) }
     }

@@ -12,7 +12,7 @@ fn one_job() -> (Queue, Place) {
   io.make_folders("queue")
   queue = Queue.open("queue")
   wrapper = fake_proc.put(10, 1)
-  arrival = Arrival { wrapper, time: Clock.now(), command: "update", can_be_stopped: true }
+  arrival = Arrival { wrapper, time: Clock.now(), command_text: "update", can_be_stopped: true }
   place = queue.join(:writer, arrival, Clock.monotonic())
   fake_proc.give_lock(10, 5, :kept, place.kept)
   fake_proc.list_child(Process.pid(), Process.pid(), 0)

@@ -119,7 +119,7 @@ spec fn has_elapsed(time: Duration) -> Bool {
 
 // The keeper may be suspended or killed before it can say so, even by the command itself.
 fn Watch.has_started(self) -> Bool {
-  @label()?.command is not none or not @tree.members().is_empty()
+  @label()?.command_process is not none or not @tree.members().is_empty()
 }
 
 // A job has to end whatever has happened to its ticket.
@@ -189,7 +189,7 @@ fn Watch.begin_grace(self, cause: Cut) -> Uptime? {
 
 // The keeper's report says so too, but a suspended keeper hasn't sent it.
 fn Watch.has_command_ended(self) -> Bool {
-  @label()?.command is some(command) and processes.state_of(command) is none | some(:exited)
+  @label()?.command_process is some(command) and processes.state_of(command) is none | some(:exited)
 }
 
 // Either would hold the ticket for as long as it was suspended.

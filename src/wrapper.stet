@@ -5,7 +5,7 @@ import io
 import net
 import sockets
 import tasks
-import ./command { Ending, Failure }
+import ./command { ExitStatus, Failure }
 import ./descriptors { Handover }
 import ./helpers
 import ./jobserver
@@ -24,7 +24,7 @@ fn Heard.lets_wrapper_leave(self) -> Bool {
 }
 
 // Until this is called, a signal has its usual effect, so it takes a waiter out of the line.
-pub fn run(take place: Place, words: [Text], terms: Terms) -> Ending {
+pub fn run(take place: Place, words: [Text], terms: Terms) -> ExitStatus {
   // Apart from asking about descriptors, it starts one process, with both of this place's locks.
   claim never uses Exec.spawn except [command.start_own_copy, descriptors.is_null]
   claim command.start_own_copy.calls.size <= 1
@@ -49,20 +49,20 @@ pub fn run(take place: Place, words: [Text], terms: Terms) -> Ending {
     }
 
     // The first report is the keeper's, unless that was killed before the command ended.
-    if heard.lets_wrapper_leave() { return heard.reports[0].ending }
+    if heard.lets_wrapper_leave() { return heard.reports[0].status }
 
     if heard.has_failed { held.clear() }
     failure = if heard.has_failed { messages.receive_failure(link) } else { none }
-    backstop_ending = command.wait_for_ending(backstop) else panic("nothing cancels this wait")
+    backstop_status = command.wait_for_exit(backstop) else panic("nothing cancels this wait")
     if heard.cut is some(cut) { fail cut_off(ticket, cut) }
     if failure is some(told) { fail told }
 
     // With very few descriptors allowed, a helper may not even get the link.
-    if heard.reports.size < 2 and backstop_ending == :exited(command.wrapper_failed) {
+    if heard.reports.size < 2 and backstop_status == :exited(command.wrapper_failed) {
       fail Failure { message: "can't start: a helper didn't get its descriptors" }
     }
 
-    heard.reports.first()?.ending else backstop_ending
+    heard.reports.first()?.status else backstop_status
   })
 }
 
