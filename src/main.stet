@@ -181,7 +181,7 @@ fn run_in_turn(role: Role, run: Run) -> u8 {
   deadline = Clock.monotonic() + (run.wait else forever)
   arrival = Arrival.now(words)
   place = queue.join(role, arrival, deadline)
-  _ = queue.sweep(place)
+  queue.sweep(place)
   queue.wait_for_turn(place, deadline) catch Stopped(_) {
     fail wrapper.cut_off(place.ticket, :before_start)
   }

@@ -38,7 +38,7 @@ pub type Queue { folder: io.Folder }
 // A ticket that this process holds. Its file is open twice, with a lock on each, and it's given up
 // when the last copies of both are closed.
 //
-// Whoever has a copy of a descriptor can unlock it for everyone, as `flock -u 3` does, so the
+// Whoever has a copy of a descriptor can unlock it for everyone, as `flock -u 5` does, so the
 // command only inherits one of the two. The locks are of different kinds, which don't conflict.
 //
 // The files are closed in the order of their fields, and step.stet relies on `kept` being last.
@@ -184,7 +184,7 @@ fn Queue.issue(self, _issuing: io.Lock, role: Role, arrival: Arrival) -> Place {
   kept.add(arrival.line())
 
   // Other users have to open it to test its lock, whatever this one's umask is. Nobody may open it
-  // to write, as a command's `> /dev/fd/3` would.
+  // to write, as a command's `> /dev/fd/5` would.
   file_details.set_metadata(kept, mode: 0o444)
   lent = @folder.open(draft)
   lent.lock(0s)
@@ -328,23 +328,19 @@ pub fn Queue.running(self) -> List<Ticket> {
 
 pub fn Queue.writers_without_tickets(self) -> List<Pid> { notices.writers(@folder) }
 
-// Removes the abandoned tickets that are ahead of `place`, and returns the others. The highest
-// ticket is never ahead of anyone, so it stays, and no number is issued twice. That's why this
-// needs no lock: a name that it has tested can't have become someone else's by the time it's
-// removed.
-pub fn Queue.sweep(self, place: Place) -> List<Ticket> {
+// Removes the abandoned tickets that are ahead of `place`. The highest ticket is never ahead of
+// anyone, so it stays, and no number is issued twice. That's why this needs no lock: a name that it
+// has tested can't have become someone else's by the time it's removed.
+pub fn Queue.sweep(self, place: Place) {
   claim before Queue.discard(queue, ticket) {
     identical(queue, self) and place.ahead.has(ticket) and saw_abandoned(self, ticket)
   }
 
   claim never uses files except [Queue.is_abandoned, Queue.discard]
 
-  var held = List<Ticket>()
   for ticket in place.ahead {
-    if @is_abandoned(ticket) { @discard(ticket) } else { held.push(ticket) }
+    if @is_abandoned(ticket) { @discard(ticket) }
   }
-
-  held
 }
 
 fn Queue.discard(self, ticket: Ticket) {

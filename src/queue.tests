@@ -82,7 +82,7 @@ test "a folder with one of the queue's names is no obstacle, and keeps what's in
   io.make_folders("queue/{name}")
   io.save("queue/{name}/tiles.db", "")
   place = queue.arrive(role)
-  expect queue.sweep(place).is_empty()
+  queue.sweep(place)
   queue.wait_for_turn(place, in_time(0s))
   expect held_names(queue) == file_name(place.ticket)
   expect io.exists("queue/{name}/tiles.db")
@@ -107,14 +107,15 @@ test "a sweep removes the abandoned tickets ahead, and nothing else" {
   _running = queue.arrive(:reader)
   sweeper = queue.arrive(:writer)
   _ = queue.arrive(:reader)
-  expect queue.sweep(sweeper) == [Ticket { number: 2, role: :reader }]
+  queue.sweep(sweeper)
+  expect held_names(queue) == "ticket-2-reader ticket-3-writer"
   expect io.list_names("queue").join(" ")
     == "ticket-2-reader ticket-3-writer ticket-4-reader tiles.db"
 }
 
 test "numbers go on rising after the line has emptied" {
   queue = new_queue()
-  for _ in 0..12 { _ = queue.sweep(queue.arrive(:reader)) }
+  for _ in 0..12 { queue.sweep(queue.arrive(:reader)) }
   expect io.list_names("queue").join(" ") == "ticket-12-reader"
 }
 
@@ -208,7 +209,7 @@ test "the queue on disk agrees with a plain list of the living, in order of arri
       :die(_) | :unlock_lent(_) | :sweep(_) if living.is_empty() => {}
       :die(n) => _ = living.remove(Int(n) % living.size)
       :unlock_lent(n) => living[Int(n) % living.size].1.lent.unlock()
-      :sweep(n) => _ = queue.sweep(living[Int(n) % living.size].1)
+      :sweep(n) => queue.sweep(living[Int(n) % living.size].1)
     }
 
     expect queue.jobs().map(job => job.ticket) == living.map(job => job.1.ticket)

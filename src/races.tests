@@ -15,7 +15,7 @@ fn take_turn(role: Role) {
   never_gives_up = Clock.monotonic() + forever
   wrapper = ProcessId { pid: 1, start_time: none }
   place = queue.join(role, Arrival { wrapper, time: Clock.now(), command_text: "" }, never_gives_up)
-  _ = queue.sweep(place)
+  queue.sweep(place)
   queue.wait_for_turn(place, never_gives_up)
   began = Process.read_clock(:since_boot)
   _ = tasks.sleep(1s)
