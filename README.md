@@ -175,7 +175,8 @@ tenth of a core to wait, and one of 2,000 a core and a half.
 | notices.stet, polling.stet | Letting a waiting writer get its ticket first, and waiting for a lock |
 | wrapper.stet, keeper.stet, waker.stet | Holding the turn while the command runs |
 | messages.stet, relay.stet | Passing the command, its signals and its exit status between them |
-| command.stet, descriptors.stet | Starting a process, and ending as it did |
+| command.stet, descriptors.stet | Starting the command, with the descriptors that it should have |
+| exits.stet, tools.stet | Exit statuses and failures, and running the system's small programs |
 | jobserver.stet | Keeping make from taking the ticket for its jobserver |
 | watch.stet, terms.stet | Ending a job when its limit is up, or it's asked to stop |
 | stopping.stet, processes.stet, helpers.stet | Finding its processes, and signaling them |

@@ -8,7 +8,8 @@ import exec
 import io
 import net
 import system
-import ./command { Failure }
+import ./exits { Failure }
+import ./tools
 
 const first_number = 3
 
@@ -152,7 +153,7 @@ pub fn Handover.for_command(layout: Layout) -> Handover {
 
 // The runtime only looks into /proc/self/fd for a program that may read anything, so stat(1) does.
 pub fn is_null(number: Int) -> Bool {
-  kind = command.ask_tool("stat", ["-L", "-c", "%F %t,%T", "/proc/self/fd/{number}"])
+  kind = tools.ask("stat", ["-L", "-c", "%F %t,%T", "/proc/self/fd/{number}"])
   kind == "character special file 1,3\n"
 }
 

@@ -15,8 +15,9 @@ import io
 import net
 import sockets
 import unix
-import ./command { ExitStatus, Failure }
+import ./command
 import ./descriptors { Handover, Layout }
+import ./exits { ExitStatus, Failure }
 import ./helpers
 import ./label { ProcessId }
 import ./messages { Report }
@@ -24,6 +25,7 @@ import ./processes
 import ./relay
 import ./stopping { Tree }
 import ./terms { Terms }
+import ./tools
 import ./waker
 import ./watch { Watch }
 
@@ -37,7 +39,20 @@ pub fn begin_backstop(arguments: [Text]) -> u8 {
   keeper = command.start_own_copy(keeper_flag + arguments, Handover.new().helper_options(layout))
   its_waker = waker.start()
   next: List<Text> = [helpers.apart_flag, "{Exec.pid(keeper)}", "{Exec.pid(its_waker)}"]
-  fail command.restart_in_own_session(its_waker, next + arguments, layout.ticket_variable())
+  fail restart_in_own_session(its_waker, next + arguments, layout.ticket_variable())
+}
+
+// Has setsid(1) start this program again in this same process, which keeps its children and its
+// descriptors above 2. It only returns if that fails.
+fn restart_in_own_session(
+  own_copy: exec.Child,
+  arguments: [Text],
+  variable: exec.EnvVar,
+) -> Failure {
+  // The program is found through a running copy, since its file may have been replaced or removed.
+  program: List<Text> = ["/proc/{Exec.pid(own_copy)}/exe"]
+  cause = tools.become("setsid", program + arguments, [variable])
+  Failure { message: "can't run setsid: {cause}" }
 }
 
 pub fn run_backstop(arguments: [Text]) -> u8 {
@@ -55,7 +70,7 @@ pub fn run_backstop(arguments: [Text]) -> u8 {
     close_streams()
     messages.send_ready(link)
     status = watch.during(() => {
-      finish(command.wait_for_exit(keeper) else panic("nothing cancels this wait"), link, signals)
+      finish(exits.wait_for_exit(keeper) else panic("nothing cancels this wait"), link, signals)
     })
 
     status.pass_on()
@@ -70,13 +85,13 @@ pub fn run(arguments: [Text]) -> u8 {
   Inherited { terms, layout, link, kept, ticket } = take inherit(arguments[1..])
   keeper = identify(Process.pid())
   watch = Watch { terms, ticket, link, kept, tree: Tree { helper: keeper, keeper }, backstop }
-  words = messages.receive_command(link) else return command.wrapper_failed
+  words = messages.receive_command(link) else return exits.wrapper_failed
   take_charge(kept)
   handover = Handover.for_command(layout)
   sockets.receive_signals(relay.relayed + [:chld], signals => {
     if watch.is_asked_to_stop() {
       messages.send_cut(link, :before_start)
-      return command.gave_up
+      return exits.gave_up
     }
 
     if terms.limit is some(limit) { watch.note(:due(label.uptime() + limit)) }
@@ -91,8 +106,8 @@ pub fn run(arguments: [Text]) -> u8 {
 
 // Neither process may return or fail, and so give up the ticket, until this is true.
 spec fn saw_everything_end() -> Bool {
-  command.wait_for_exit returned some(_)
-    and after command.wait_for_exit(_) returned _ { has_leftovers returned false }
+  exits.wait_for_exit returned some(_)
+    and after exits.wait_for_exit(_) returned _ { has_leftovers returned false }
 }
 
 fn inherit(arguments: [Text]) -> Inherited {
@@ -154,7 +169,7 @@ fn wait_for_command(
     from_wrapper.handle_next(child, signals)  // A child's exit is a signal too.
   }
 
-  command.wait_for_exit(child) else panic("nothing cancels this wait")
+  exits.wait_for_exit(child) else panic("nothing cancels this wait")
 }
 
 fn reap_orphans() {

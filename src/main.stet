@@ -2,8 +2,9 @@
 import cli
 import io
 import system
-import ./command { Failure }
+import ./command
 import ./descriptors
+import ./exits { Failure }
 import ./helpers
 import ./keeper
 import ./label { Arrival }
@@ -216,7 +217,7 @@ fn serve(arguments: [Text]) -> u8 {
 
   request = cli.read<Request>("turns") catch e {
     _ = cli.report(e)
-    return command.wrapper_failed
+    return exits.wrapper_failed
   }
 
   match request {
@@ -246,7 +247,7 @@ fn main() -> u8 {
   (if layout is none { serve(arguments) } else { serve_as_helper(arguments) }) catch e {
     failure = match e {
       Failure(failure) => failure
-      GaveUp(_) => Failure { code: command.gave_up, message: "gave up waiting for a turn" }
+      GaveUp(_) => Failure { code: exits.gave_up, message: "gave up waiting for a turn" }
       OutOfNumbers(last) => Failure {
         message: "no number can follow {last.name}, so remove that file once nobody is in line",
       }

@@ -8,7 +8,7 @@ import exec
 import net
 import system
 import tasks
-import ./command { ExitStatus, Failure }
+import ./exits { ExitStatus, Failure }
 
 pub const report_size = 3
 
@@ -34,21 +34,27 @@ pub data Report { status: ExitStatus, is_staying: Bool }
 pub fn Report.encode(self) -> [u8; 3] {
   claim Report.decode(result) == self
 
-  [kind, number] = @status.encode()
-  [kind, number, if @is_staying { 1 } else { 0 }]
+  is_staying: u8 = if @is_staying { 1 } else { 0 }
+  match @status {
+    :exited(code) => ['e', code, is_staying]
+    :killed(signal) => ['k', signal, is_staying]
+  }
 }
 
 pub fn Report.decode(message: [u8]) -> Report? {
-  if message.size != report_size { return none }
-  Report { status: try ExitStatus.decode(message[..2]), is_staying: message[2] == 1 }
+  match message {
+    ['e', code, is_staying] => Report { status: :exited(code), is_staying: is_staying == 1 }
+    ['k', signal, is_staying] => Report { status: :killed(signal), is_staying: is_staying == 1 }
+    else => none
+  }
 }
 
 // The job is being ended. This is sent before any signal that could end the command, so a report
 // that comes ahead of it is of a command that ended by itself.
-pub table Cut  | code: u8          | words: LogLine {
-  at_limit     | command.cut_short | "reached its limit"
-  stopped      | command.cut_short | "was stopped"
-  before_start | command.gave_up   | "was stopped"
+pub table Cut  | code: u8        | words: LogLine {
+  at_limit     | exits.cut_short | "reached its limit"
+  stopped      | exits.cut_short | "was stopped"
+  before_start | exits.gave_up   | "was stopped"
 }
 
 fn Cut.encode(self) -> [u8; 3] {

@@ -2,8 +2,8 @@
 // its start time together, so one that's later given the same pid is never taken for it.
 import io
 import unix { SignalKind }
-import ./command
 import ./label { Pid, ProcessId }
+import ./tools
 
 // One that has exited hasn't been reaped yet.
 pub type State = active | suspended | exited
@@ -117,15 +117,15 @@ pub fn keeps(process: ProcessId, ticket: io.File) -> Bool? {
 
 // Whether the process is seen to have the lock on this ticket that a command inherits.
 pub fn has_lent_lock(process: ProcessId, ticket: io.File) -> Bool {
-  claim never uses Exec.spawn except [command.ask_tool]
-  claim before command.ask_tool(tool, _) { tool == "stat" }
+  claim never uses Exec.spawn except [tools.ask]
+  claim before tools.ask(tool, _) { tool == "stat" }
 
   stat = ticket.stat()
   descriptors = with_lock(process.pid, "FLOCK", stat.inode) catch _ { return false }
 
   // A file on another disk may have the same inode. The runtime won't follow these links.
   descriptors.any(descriptor => {
-    found = command.ask_tool("stat", ["-L", "-c", "%d %i", "/proc/{process.pid}/fd/{descriptor}"])
+    found = tools.ask("stat", ["-L", "-c", "%d %i", "/proc/{process.pid}/fd/{descriptor}"])
     found == "{stat.device} {stat.inode}\n"
   })
 }

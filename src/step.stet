@@ -5,7 +5,8 @@
 // any other, and no wrapper is left to pass on a SIGTERM that the command has already had.
 import io
 import unix
-import ./command { Failure }
+import ./command
+import ./exits { Failure }
 import ./helpers
 import ./label { ProcessId }
 import ./line { Role, Ticket }

@@ -1,7 +1,7 @@
 // `turns stop` only asks. The job's own wrapper or helper carries out the ending, so that goes
 // through if this process is killed, and happens once however many ask.
 import io
-import ./command { Failure }
+import ./exits { Failure }
 import ./label { Label, ProcessId }
 import ./line { Number }
 import ./polling { GaveUp, Polling }

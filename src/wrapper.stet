@@ -5,8 +5,9 @@ import io
 import net
 import sockets
 import tasks
-import ./command { ExitStatus, Failure }
+import ./command
 import ./descriptors { Handover }
+import ./exits { ExitStatus, Failure }
 import ./helpers
 import ./jobserver
 import ./line { Ticket }
@@ -53,12 +54,12 @@ pub fn run(take place: Place, words: [Text], terms: Terms) -> ExitStatus {
 
     if heard.has_failed { held.clear() }
     failure = if heard.has_failed { messages.receive_failure(link) } else { none }
-    backstop_status = command.wait_for_exit(backstop) else panic("nothing cancels this wait")
+    backstop_status = exits.wait_for_exit(backstop) else panic("nothing cancels this wait")
     if heard.cut is some(cut) { fail cut_off(ticket, cut) }
     if failure is some(told) { fail told }
 
     // With very few descriptors allowed, a helper may not even get the link.
-    if heard.reports.size < 2 and backstop_status == :exited(command.wrapper_failed) {
+    if heard.reports.size < 2 and backstop_status == :exited(exits.wrapper_failed) {
       fail Failure { message: "can't start: a helper didn't get its descriptors" }
     }
 
