@@ -174,6 +174,7 @@ tenth of a core to wait, and one of 2,000 a core and a half.
 | queue.stet, label.stet | The tickets on disk, and what's written in them |
 | notices.stet, polling.stet | Letting a waiting writer get its ticket first, and waiting for a lock |
 | wrapper.stet, keeper.stet, waker.stet | Holding the turn while the command runs |
+| own_calls.stet | The program's calls to itself, and what each carries |
 | messages.stet, relay.stet | Passing the command, its signals and its exit status between them |
 | command.stet, descriptors.stet | Starting the command, with the descriptors that it should have |
 | exits.stet, tools.stet | Exit statuses and failures, and running the system's small programs |

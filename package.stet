@@ -5,4 +5,4 @@ limits src/main.stet
   may read /proc, $STET_TURNS_TICKET
   may edit args
   may run anything
-  only src/command, src/tools may use exec.any_program
+  only src/command, src/own_calls, src/tools may use exec.any_program

@@ -7,13 +7,11 @@ import unix
 import ./exits { ExitStatus, Failure, cannot_run, not_found }
 import ./jobserver
 import ./masks
+import ./own_calls { OwnCall }
 import ./tools
 
 // A script with no #! line is the shell's to run, as it would be without the wrapper.
 const by_shell: List<Text> = ["/bin/sh", "-c", `exec "$@"`, "turns"]
-
-// It's followed by the command.
-pub const become_flag = "--become"
 
 // The command is killed if this process is, so it never runs without its keeper.
 pub fn start(words: [Text], options: exec.Start) -> exec.Child {
@@ -40,7 +38,10 @@ pub fn start(words: [Text], options: exec.Start) -> exec.Child {
 pub fn become(words: [Text]) -> Failure {
   require words.size > 0
 
-  if own_program_by_env() is some(restart) { _ = replace_with(restart + [become_flag] + words) }
+  if own_program_by_env() is some(restart) {
+    _ = replace_with(restart + OwnCall.become(words).arguments())
+  }
+
   finish_becoming(words)
 }
 
@@ -88,14 +89,5 @@ fn cannot_start(program: Str, cause: system.FsError) -> Failure {
   match cause {
     :missing => Failure { code: not_found, message: "{program}: command not found" }
     else => Failure { code: cannot_run, message: "{program}: {cause}" }
-  }
-}
-
-// Starts another copy of this program, which runs on if this one is killed.
-pub fn start_own_copy(arguments: [Text], options: exec.Start) -> exec.ChildId {
-  match exec.start_detached(exec.any_program("/proc/self/exe", arguments), options) {
-    :started(child) => child
-    :not_runnable => fail Failure { message: "can't start a copy of this program" }
-    :failed(cause) => fail Failure { message: "can't start a copy of this program: {cause}" }
   }
 }

@@ -5,7 +5,6 @@
 // the user's are handed over again at their own numbers, and ours fill the gaps. The runtime can't
 // hand over /dev/null, so its numbers count as gaps, and the keeper puts it back for the command.
 import exec
-import io
 import net
 import system
 import ./exits { Failure }
@@ -13,34 +12,18 @@ import ./tools
 
 const first_number = 3
 
-// It's followed by the numbers to warn of, and the command.
-pub const warn_flag = "--warn"
-
 // The numbers at which the helpers find our descriptors, and those where the user had /dev/null.
 // The link and the kept lock may be at one of those, but the lent lock isn't.
 pub data Layout { link: Int, lent: Int, kept: Int, nulls: List<Int> }
-
-pub fn Layout.arguments(self) -> List<Text> {
-  numbers: List<Int> = [@link, @lent, @kept]
-  (numbers + @nulls).map(number => Text("{number}"))
-}
-
-pub fn Layout.parse(arguments: [Text]) -> Layout? {
-  numbers = arguments.filter_map(argument => argument.to_int())
-  [link, lent, kept, ..] = numbers else return none
-  Layout { link, lent, kept, nulls: numbers[3..] }
-}
 
 pub fn Layout.open_link(self) -> net.ConnId? {
   inherited(@link) catch _ { none }
 }
 
-test "a layout reads back" (layout: Layout) { expect Layout.parse(layout.arguments()) == layout }
-
 pub type Handover {
   first: Int = first_number,
   passed: List<net.ConnId> = [],
-  lost: List<Int> = [],  // the user's descriptors that couldn't be passed
+  pub readonly lost: List<Int> = [],  // the user's descriptors that couldn't be passed
 }
 
 pub fn Handover.new() -> Handover { Handover {} }
@@ -114,21 +97,6 @@ pub fn Handover.for_helpers(
   (Handover { passed, lost }, layout)
 }
 
-// Returns what the keeper is to start. If there's a warning to give, that's a copy of this program,
-// which gives it and then becomes the command. So if it's stuck, it can be ended like the command.
-pub fn Handover.with_warnings(self, words: [Text]) -> List<Text> {
-  if @lost.is_empty() { return words }
-
-  own_copy: List<Text> = ["/proc/self/exe", warn_flag, @lost.map(number => "{number}").join(",")]
-  own_copy + words
-}
-
-pub fn warn_of_lost(numbers: Str) {
-  for number in numbers.split(',') {
-    Log.line("turns: descriptor {number} can't be passed to the command")
-  }
-}
-
 // The command mustn't inherit the link or the kept lock. It gets /dev/null wherever the user had
 // that. Gaps stay closed as far as the user's first descriptor or the last gap, and the rest can't,
 // so they have the lent lock. That one is read-only, so a write to it fails.
@@ -180,20 +148,4 @@ pub fn Handover.start_options(self) -> exec.Start {
     first_extra_fd: @first,
     passes_inherited_fds: true,
   }
-}
-
-pub fn Handover.helper_options(self, layout: Layout) -> exec.Start {
-  exec.Start { ..@start_options(), settings: [layout.ticket_variable()] }
-}
-
-// A helper can only read its ticket by a path that the limits list, so a variable gives it one. The
-// runtime keeps a variable with this prefix from the command.
-pub fn Layout.ticket_variable(self) -> exec.EnvVar {
-  exec.EnvVar { name: "STET_TURNS_TICKET", value: system.any_setting("/proc/self/fd/{@lent}") }
-}
-
-// Returns none if this process isn't a helper.
-pub fn open_ticket() -> io.File? {
-  path = try Env.get("STET_TURNS_TICKET")
-  io.open("{path}")
 }

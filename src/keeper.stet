@@ -18,49 +18,42 @@ import unix
 import ./command
 import ./descriptors { Handover, Layout }
 import ./exits { ExitStatus, Failure }
-import ./helpers
 import ./label { ProcessId }
 import ./messages { Report }
+import ./own_calls { Helper, Orders, OwnCall }
 import ./processes
 import ./relay
 import ./stopping { Tree }
-import ./terms { Terms }
 import ./tools
 import ./waker
 import ./watch { Watch }
 
-data Inherited { terms: Terms, layout: Layout, link: net.ConnId, kept: net.ConnId, ticket: io.File }
+data Inherited { link: net.ConnId, kept: net.ConnId, ticket: io.File }
 
 // Starts the keeper, and then goes on as `run_backstop` in a session of its own.
-pub fn begin_backstop(arguments: [Text]) -> u8 {
-  inherited = inherit(arguments)
-  layout = inherited.layout
-  keeper_flag: List<Text> = [helpers.keeper_flag, "{Process.pid()}"]
-  keeper = command.start_own_copy(keeper_flag + arguments, Handover.new().helper_options(layout))
+pub fn begin_backstop(orders: Orders) -> u8 {
+  _inherited = inherit(orders.layout)  // Nothing is started if any of them is missing.
+  keeper = own_calls.start(:helper(:keeper(Process.pid()), orders), Handover.new().start_options())
   its_waker = waker.start()
-  next: List<Text> = [helpers.apart_flag, "{Exec.pid(keeper)}", "{Exec.pid(its_waker)}"]
-  fail restart_in_own_session(its_waker, next + arguments, layout.ticket_variable())
+  next = Helper.backstop_apart(Exec.pid(keeper), Exec.pid(its_waker))
+  fail restart_in_own_session(:helper(next, orders), its_waker)
 }
 
 // Has setsid(1) start this program again in this same process, which keeps its children and its
 // descriptors above 2. It only returns if that fails.
-fn restart_in_own_session(
-  own_copy: exec.Child,
-  arguments: [Text],
-  variable: exec.EnvVar,
-) -> Failure {
+fn restart_in_own_session(call: OwnCall, own_copy: exec.Child) -> Failure {
   // The program is found through a running copy, since its file may have been replaced or removed.
   program: List<Text> = ["/proc/{Exec.pid(own_copy)}/exe"]
-  cause = tools.become("setsid", program + arguments, [variable])
+  cause = tools.become("setsid", program + call.arguments(), call.variables())
   Failure { message: "can't run setsid: {cause}" }
 }
 
-pub fn run_backstop(arguments: [Text]) -> u8 {
+pub fn run_backstop(orders: Orders, keeper_pid: Int, waker_pid: Int) -> u8 {
   claim before messages.send_ready(_) { Exec.adopt_orphans returned :done }
   claim after messages.send_ready(_) returned _ { saw_everything_end() }
 
-  [keeper_pid, waker_pid, ..] = arguments else fail misuse()
-  Inherited { terms, link, kept, ticket, .. } = take inherit(arguments[2..])
+  Orders { terms, layout } = orders
+  Inherited { link, kept, ticket } = take inherit(layout)
   take_charge(kept)
   keeper = take_child(keeper_pid)
   _ = exec.stop(take_child(waker_pid), :kill, 0s)
@@ -77,12 +70,12 @@ pub fn run_backstop(arguments: [Text]) -> u8 {
   })
 }
 
-pub fn run(arguments: [Text]) -> u8 {
+pub fn run(orders: Orders, backstop: Int) -> u8 {
   claim before command.start(_, _) { Exec.adopt_orphans returned :done }
   claim after command.start(_, _) returned _ { saw_everything_end() }
 
-  backstop = arguments.first()?.to_int() else fail misuse()
-  Inherited { terms, layout, link, kept, ticket } = take inherit(arguments[1..])
+  Orders { terms, layout } = orders
+  Inherited { link, kept, ticket } = take inherit(layout)
   keeper = identify(Process.pid())
   watch = Watch { terms, ticket, link, kept, tree: Tree { helper: keeper, keeper }, backstop }
   words = messages.receive_command(link) else return exits.wrapper_failed
@@ -110,15 +103,12 @@ spec fn saw_everything_end() -> Bool {
     and after exits.wait_for_exit(_) returned _ { has_leftovers returned false }
 }
 
-fn inherit(arguments: [Text]) -> Inherited {
-  [terms, ..] = arguments else fail misuse()
-  layout = Layout.parse(arguments[1..]) else fail misuse()
+fn inherit(layout: Layout) -> Inherited {
   Inherited {
-    terms: Terms.parse(terms) else fail misuse(),
-    layout,
     link: descriptors.inherited(layout.link),
     kept: descriptors.inherited(layout.kept),
-    ticket: descriptors.open_ticket() else fail misuse(),
+    ticket: own_calls.open_ticket()
+      else fail Failure { message: "that option is for the wrapper's own use" },
   }
 }
 
@@ -126,13 +116,9 @@ fn identify(pid: Int) -> ProcessId {
   processes.with_pid(pid)?.id else fail Failure { message: "can't find a helper in /proc" }
 }
 
-fn misuse() -> Failure {
-  Failure { message: "that option is for the wrapper's own use" }
-}
-
 // Finds a child that this process started before it was restarted.
-fn take_child(pid: Str) -> exec.ChildId {
-  match take Exec.take_adopted(pid.to_int() else fail misuse()) {
+fn take_child(pid: Int) -> exec.ChildId {
+  match take Exec.take_adopted(pid) {
     :ok(child) => child.into_id()
     :failed(cause) => fail cause
   }

@@ -3,14 +3,13 @@ import cli
 import io
 import system
 import ./command
-import ./descriptors
 import ./exits { Failure }
-import ./helpers
 import ./keeper
 import ./label { Arrival }
 import ./line { Number, Role, Ticket }
 import ./messages
 import ./notices
+import ./own_calls { Helper, Orders, OwnCall }
 import ./polling { GaveUp }
 import ./processes
 import ./queue { OutOfNumbers, Place, Queue, Stopped }
@@ -22,9 +21,7 @@ import ./waker
 import ./wrapper
 
 // A wrapper starts nothing until its turn has come. A backstop is only started by a wrapper.
-claim before command.start_own_copy(_, _) {
-  Queue.wait_for_turn returned _ or keeper.inherit returned _
-}
+claim before own_calls.start(_, _) { Queue.wait_for_turn returned _ or keeper.inherit returned _ }
 
 // The place that a job runs in is the one that it took and waited for, in the queue and the role
 // that its command line gave.
@@ -67,8 +64,8 @@ claim never uses Exec.spawn except [
 ]
 
 claim before keeper.begin_backstop(_) { cli.read never called }
-claim before keeper.run_backstop(_) { cli.read never called }
-claim before keeper.run(_) { cli.read never called }
+claim before keeper.run_backstop(_, _, _) { cli.read never called }
+claim before keeper.run(_, _) { cli.read never called }
 claim before command.finish_becoming(_) { cli.read never called or step.find_job returned some(_) }
 
 // A job's limit and grace are the ones that its command line gave.
@@ -204,17 +201,7 @@ fn stop_job(folder: Path, number: Number) -> u8 {
   0
 }
 
-fn serve(arguments: [Text]) -> u8 {
-  if arguments.first() == waker.flag { return waker.run() }
-  if arguments.first() == command.become_flag and arguments.size > 1 {
-    fail command.finish_becoming(arguments[1..])
-  }
-
-  if arguments.first() == descriptors.warn_flag and arguments.size > 2 {
-    descriptors.warn_of_lost(arguments[1])
-    fail command.finish_becoming(arguments[2..])
-  }
-
+fn serve_user() -> u8 {
   request = cli.read<Request>("turns") catch e {
     _ = cli.report(e)
     return exits.wrapper_failed
@@ -228,23 +215,41 @@ fn serve(arguments: [Text]) -> u8 {
   }
 }
 
-fn serve_as_helper(arguments: [Text]) -> u8 {
+fn serve_as_helper(helper: Helper, orders: Orders) -> u8 {
   claim never uses Log
   claim never uses Stderr
   claim never uses Stdout
 
-  if arguments[0] == helpers.backstop_flag { return keeper.begin_backstop(arguments[1..]) }
-  if arguments[0] == helpers.apart_flag { return keeper.run_backstop(arguments[1..]) }
-  keeper.run(arguments[1..])
+  match helper {
+    :backstop => keeper.begin_backstop(orders)
+    :backstop_apart(keeper_pid, waker_pid) => keeper.run_backstop(orders, keeper_pid, waker_pid)
+    :keeper(backstop_pid) => keeper.run(orders, backstop_pid)
+  }
+}
+
+fn serve(call: OwnCall?) -> u8 {
+  match call {
+    none => serve_user()
+    some(:helper(helper, orders)) => serve_as_helper(helper, orders)
+    some(:waker) => waker.run()
+    some(:become(words)) => fail command.finish_becoming(words)
+    some(:warn(lost, words)) => {
+      for number in lost {
+        Log.line("turns: descriptor {number} can't be passed to the command")
+      }
+
+      fail command.finish_becoming(words)
+    }
+  }
 }
 
 fn main() -> u8 {
   arguments = Env.args().map(argument => Text("{argument}"))
-  layout = helpers.layout_in(arguments)
+  call = OwnCall.parse(arguments)
 
   // It's opened now, since the keeper may put /dev/null at its number.
-  link = layout?.open_link()
-  (if layout is none { serve(arguments) } else { serve_as_helper(arguments) }) catch e {
+  link = if call is some(:helper(_, orders)) { orders.layout.open_link() } else { none }
+  serve(call) catch e {
     failure = match e {
       Failure(failure) => failure
       GaveUp(_) => Failure { code: exits.gave_up, message: "gave up waiting for a turn" }
@@ -255,7 +260,10 @@ fn main() -> u8 {
       system.FsError(cause) => Failure { message: "can't start: {cause}" }
     }
 
-    if layout is none { return io.report(failure.code, "turns: {failure.message}") }
+    if call is not some(:helper(_, _)) {
+      return io.report(failure.code, "turns: {failure.message}")
+    }
+
     if link is some(to_wrapper) { messages.send_failure(to_wrapper, failure) }
     failure.code
   }

@@ -63,7 +63,8 @@ pub fn arguments_of_copy(process: ProcessId) -> List<Text> {
   name = io.read_text("/proc/{process.pid}/comm") catch _ { return [] }
   if name != "exe\n" { return [] }
 
-  arguments = io.read_text("/proc/{process.pid}/cmdline") catch _ { return [] }
+  line = io.read_text("/proc/{process.pid}/cmdline") catch _ { return [] }
+  (_, some(arguments)) = line.cut('\0') else return []  // The program's path comes first.
   arguments.split('\0').map(argument => Text(argument))
 }
 

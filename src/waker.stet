@@ -4,15 +4,13 @@
 import exec
 import tasks
 import unix
-import ./command
-
-pub const flag = "--waker"
+import ./own_calls
 
 const pause = 100ms
 
 // The backstop kills it once it has left, and so does the backstop's death.
 pub fn start() -> exec.ChildId {
-  command.start_own_copy([flag], exec.Start { group: :new_session, parent_death_signal: :kill })
+  own_calls.start(:waker, exec.Start { group: :new_session, parent_death_signal: :kill })
 }
 
 pub fn run() -> u8 {

@@ -5,13 +5,12 @@ import io
 import net
 import sockets
 import tasks
-import ./command
 import ./descriptors { Handover }
 import ./exits { ExitStatus, Failure }
-import ./helpers
 import ./jobserver
 import ./line { Ticket }
 import ./messages { Cut, Report, report_size }
+import ./own_calls { Orders, OwnCall }
 import ./queue { Place }
 import ./relay
 import ./terms { Terms }
@@ -27,9 +26,9 @@ fn Heard.lets_wrapper_leave(self) -> Bool {
 // Until this is called, a signal has its usual effect, so it takes a waiter out of the line.
 pub fn run(take place: Place, words: [Text], terms: Terms) -> ExitStatus {
   // Apart from asking about descriptors, it starts one process, with both of this place's locks.
-  claim never uses Exec.spawn except [command.start_own_copy, descriptors.is_null]
-  claim command.start_own_copy.calls.size <= 1
-  claim before command.start_own_copy(_, options) {
+  claim never uses Exec.spawn except [own_calls.start, descriptors.is_null]
+  claim own_calls.start.calls.size <= 1
+  claim before own_calls.start(_, options) {
     hands_over(options, place.lent) and hands_over(options, place.kept)
   }
 
@@ -43,7 +42,7 @@ pub fn run(take place: Place, words: [Text], terms: Terms) -> ExitStatus {
     readiness = messages.receive_ready(link, backstop)
     var heard = Heard { has_failed: readiness is :failed }
     if readiness is :ready {
-      messages.send_command(link, handover.with_warnings(words))
+      messages.send_command(link, with_warnings(handover.lost, words))
       while relay_until_report(link, signals, edit heard) and not heard.lets_wrapper_leave() {
         held.clear()  // The command has ended, and a backstop with a limit waits for us to let go.
       }
@@ -121,10 +120,17 @@ fn start_backstop(place: Place, terms: Terms) -> (exec.ChildId, net.Conn, Handov
   lent = copy_for_child(place.lent)
   kept = copy_for_child(place.kept)
   (handover, layout) = Handover.for_helpers(theirs.id(), lent.id(), kept.id())
-  flag: List<Text> = [helpers.backstop_flag, terms.argument()]
-  var options = handover.helper_options(layout)
-  options.settings.append(jobserver.settings())
-  (command.start_own_copy(flag + layout.arguments(), options), ours, handover)
+  options = exec.Start { ..handover.start_options(), settings: jobserver.settings() }
+  (own_calls.start(:helper(:backstop, Orders { terms, layout }), options), ours, handover)
+}
+
+// Returns what the keeper is to start. If there's a warning to give, that's a copy of this program,
+// which gives it and then becomes the command. So if it's stuck, it can be ended like the command.
+fn with_warnings(lost: List<Int>, words: [Text]) -> List<Text> {
+  if lost.is_empty() { return words }
+
+  program: List<Text> = [own_calls.own_program]
+  program + OwnCall.warn(lost, words).arguments()
 }
 
 // The copy shares the file's lock, and writes at its end.
