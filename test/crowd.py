@@ -72,12 +72,18 @@ class Crowd(Case):
     def test_no_overlap_and_no_jam_whenever_a_wrappers_group_is_killed(self):
         # The worker is in a session of its own, and has no lock of the job's.
         worker = "setsid", *checked("write", "sleep 0.04")
-        command = "sh", "-c", f'"$@" {WITHOUT_TICKET} & wait', "sh", *worker
+        line = f'(read pid _ < /proc/self/stat; echo $pid > pid; exec "$@" {WITHOUT_TICKET}) & wait'
         for attempt in range(150):
-            wrapper = self.spawn(PROGRAM, "write", "queue", *command)
+            Path("pid").write_text("")
+            wrapper = self.spawn(PROGRAM, "write", "queue", "sh", "-c", line, "sh", *worker)
             time.sleep(attempt / 10000)
             for number in [[signal.SIGKILL], [signal.SIGSTOP, signal.SIGKILL], [32]][attempt % 3]:
                 os.killpg(wrapper.pid, number)
+
+            # A worker that the SIGSTOP caught as it left the group would rightly keep the turn for good.
+            for pid in Path("pid").read_text().split():
+                with contextlib.suppress(ProcessLookupError):
+                    os.kill(int(pid), signal.SIGCONT)
             self.assertEqual(self.turns("write", "queue", *checked("write", "sleep 0.01"))[0], 0)
         self.assertFalse(Path("overlap").exists())
 
