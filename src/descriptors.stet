@@ -12,6 +12,11 @@ import ./tools
 
 const first_number = 3
 
+// Where make usually has its jobserver. If the caller has closed both, the command must find one
+// closed too, or a make there would take the ticket for its jobserver. jobserver.stet deals with
+// any other pair.
+pub const never_both_reopened: List<Int> = [3, 4]
+
 // The numbers at which the helpers find our descriptors, and those where the user had /dev/null.
 // The link and the kept lock may be at one of those, but the lent lock isn't.
 pub data Layout { link: Int, lent: Int, kept: Int, nulls: List<Int> }
@@ -97,15 +102,24 @@ pub fn Handover.for_helpers(
   (Handover { passed, lost }, layout)
 }
 
+// Returns the lowest number that the command is given. For make's sake, the gaps stay closed as far
+// as the user's first descriptor or the last gap. The rest can't.
+fn first_for_command(gaps: [Int]) -> Int {
+  claim if never_both_reopened.all(number => gaps.has(number)) { result > never_both_reopened[0] }
+
+  var first = first_number
+  while gaps.has(first) and gaps.any(gap => gap > first) { first += 1 }
+  first
+}
+
 // The command mustn't inherit the link or the kept lock. It gets /dev/null wherever the user had
-// that. Gaps stay closed as far as the user's first descriptor or the last gap, and the rest can't,
-// so they have the lent lock. That one is read-only, so a write to it fails.
+// that, and the lent lock in each gap that doesn't stay closed. That one is read-only, so a write
+// to it fails.
 pub fn Handover.for_command(layout: Layout) -> Handover {
   gaps = [layout.lent, layout.link, layout.kept].filter(number => not layout.nulls.has(number))
-  var first = first_number, passed = List<net.ConnId>()
-  while gaps.has(first) and gaps.any(gap => gap > first) { first += 1 }
-
+  first = first_for_command(gaps)
   highest = max(layout.lent, max(layout.link, layout.kept))
+  var passed = List<net.ConnId>()
   for number in first..=highest {
     passed.push(
       if layout.nulls.has(number) {

@@ -4,9 +4,7 @@
 import exec
 import io
 import unix
-
-// If the caller has closed both, the command doesn't get the first (see Handover.for_command).
-const stays_closed: List<Int> = [3, 4]
+import ./descriptors { never_both_reopened }
 
 // This is how make 4.4 itself says that the jobserver is closed.
 const no_descriptors = "-2,-2"
@@ -30,7 +28,9 @@ fn mark_if_closed(flags: Str, is_open: fn(Int) -> Bool) -> Text {
     if option != "--jobserver-auth" and option != "--jobserver-fds" { continue }
     [some(reads), some(writes)] = value.split(',').map(part => part.parse_digits(10)) else continue
     closed = [reads, writes].filter(number => not is_open(number))
-    if not closed.is_empty() and closed != stays_closed { word = "{option}={no_descriptors}" }
+    if not closed.is_empty() and closed != never_both_reopened {
+      word = "{option}={no_descriptors}"
+    }
   }
 
   words.join(" ")
