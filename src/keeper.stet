@@ -138,7 +138,7 @@ fn take_charge(kept: net.ConnId) {
 fn finish(status: ExitStatus, link: net.ConnId, signals: sockets.SignalQueue) -> ExitStatus {
   is_staying = has_leftovers()
   if is_staying { close_streams() }
-  _ = Net.write(link, Report { status, is_staying }.encode())  // The wrapper may be gone.
+  messages.send_report(link, Report { status, is_staying })
   while is_staying and has_leftovers() { relay.handle_next_for_leftovers(link, signals) }
   status
 }

@@ -1,79 +1,101 @@
 // The *link* is a socket with the wrapper at one end, and its backstop and keeper at the other.
 // Once the backstop says that it's ready, the wrapper sends the command down it, and then signals
-// (see relay.stet). Each of the others sends back one report, and before that the keeper may ask
-// the wrapper to catch up. Whichever of them ends the job sends a cut, and one that can't start it
-// sends its failure.
+// (see relay.stet). Each helper sends back one report, unless it fails.
 import bytes
 import exec
 import net
 import system
 import tasks
+import unix { SignalKind }
 import ./exits { ExitStatus, Failure }
 
-pub const report_size = 3
+pub type ToWrapper =
+  | ready           // the backstop has left the wrapper's group, and adopts what the keeper leaves
+  | catch_up        // the keeper wants every signal that the wrapper has had so far
+  | cut(Cut)        // the sender is ending the job
+  | report(Report)  // the sender's child has exited
+  | failed          // the sender can't start the job, and its failure follows
 
-// The keeper sends this in place of a report. The wrapper then passes on every signal that it has
-// had so far, followed by `caught_up`, which is no signal's number.
-pub const catch_up: [u8; 3] = ['?', 0, 0]
-pub const caught_up: u8 = 0
-
-// A wrapper that's waiting for what its command left behind sends this in place of SIGTERM's
-// number.
-pub const terminate_leftovers: u8 = 255
-
-const ready: [u8; 3] = ['r', 0, 0]
-
-// This is followed by a failure's code, its message and a NUL.
-pub const failed: [u8; 3] = ['f', 0, 0]
-
-claim Report.decode(catch_up) is none and Report.decode(failed) is none
-
-// How the sender's child ended, and whether the sender stays on for processes that it left behind.
+// How the sender's child exited, and whether the sender stays on for processes that it left behind.
 pub data Report { status: ExitStatus, is_staying: Bool }
 
-pub fn Report.encode(self) -> [u8; 3] {
-  claim Report.decode(result) == self
-
-  is_staying: u8 = if @is_staying { 1 } else { 0 }
-  match @status {
-    :exited(code) => ['e', code, is_staying]
-    :killed(signal) => ['k', signal, is_staying]
-  }
-}
-
-pub fn Report.decode(message: [u8]) -> Report? {
-  match message {
-    ['e', code, is_staying] => Report { status: :exited(code), is_staying: is_staying == 1 }
-    ['k', signal, is_staying] => Report { status: :killed(signal), is_staying: is_staying == 1 }
-    else => none
-  }
-}
-
-// The job is being ended. This is sent before any signal that could end the command, so a report
-// that comes ahead of it is of a command that ended by itself.
+// A cut is sent before any signal that could end the command, so a report that comes ahead of it is
+// of a command that ended by itself.
 pub table Cut  | code: u8        | words: LogLine {
   at_limit     | exits.cut_short | "reached its limit"
   stopped      | exits.cut_short | "was stopped"
   before_start | exits.gave_up   | "was stopped"
 }
 
-fn Cut.encode(self) -> [u8; 3] {
-  claim Cut.decode(result) == self and Report.decode(result) is none
+pub const to_wrapper_size = 3
 
-  ['c', u8(Int(self)), 0]
+fn ToWrapper.encode(self) -> [u8; to_wrapper_size] {
+  claim ToWrapper.decode(result) == self
+
+  match self {
+    :ready => ['r', 0, 0]
+    :catch_up => ['?', 0, 0]
+    :cut(cut) => ['c', u8(Int(cut)), 0]
+    :report(Report { status, is_staying }) => {
+      staying: u8 = if is_staying { 1 } else { 0 }
+      match status {
+        :exited(code) => ['e', code, staying]
+        :killed(signal) => ['k', signal, staying]
+      }
+    }
+    :failed => ['f', 0, 0]
+  }
 }
 
-pub fn Cut.decode(message: [u8]) -> Cut? {
-  ['c', position, 0] = message else return none
-  Cut.all.get(position)
+// Returns none until all of it has come.
+pub fn ToWrapper.decode(received: [u8]) -> ToWrapper? {
+  match received {
+    ['r', 0, 0] => :ready
+    ['?', 0, 0] => :catch_up
+    ['c', position, 0] => :cut(try Cut.all.get(position))
+    ['e', code, staying] => :report(Report { status: :exited(code), is_staying: staying == 1 })
+    ['k', signal, staying] => :report(Report { status: :killed(signal), is_staying: staying == 1 })
+    ['f', 0, 0] => :failed
+    else => none
+  }
 }
 
-pub fn send_cut(link: net.ConnId, cut: Cut) {
-  _ = Net.write(link, cut.encode())  // The wrapper may be gone.
+// The wrapper may be gone, so a failure is ignored.
+fn send(link: net.ConnId, message: ToWrapper) { _ = Net.write(link, message.encode()) }
+
+pub fn send_ready(link: net.ConnId) { send(link, :ready) }
+pub fn send_catch_up(link: net.ConnId) { send(link, :catch_up) }
+pub fn send_cut(link: net.ConnId, cut: Cut) { send(link, :cut(cut)) }
+pub fn send_report(link: net.ConnId, report: Report) { send(link, :report(report)) }
+
+// What the wrapper sends after the command, in one byte each.
+pub type ToHelper =
+  | signal(SignalKind)   // the wrapper has had this signal
+  | caught_up            // it has answered a `catch_up`
+  | terminate_leftovers  // it has had a SIGTERM while it waits for what its command left behind
+
+fn ToHelper.encode(self) -> u8 {
+  match self {
+    :signal(signal) => u8(signal.number)
+    :caught_up => 0
+    :terminate_leftovers => 255
+  }
 }
 
-// The backstop has left the wrapper's process group, and will adopt what the keeper leaves.
-pub fn send_ready(link: net.ConnId) { _ = Net.write(link, ready) }  // The wrapper may be gone.
+pub fn ToHelper.decode(byte: u8) -> ToHelper? {
+  match byte {
+    0 => :caught_up
+    255 => :terminate_leftovers
+    else => :signal(try SignalKind.of_number(byte))
+  }
+}
+
+test "a message to a helper reads back" (message: ToHelper) {
+  expect ToHelper.decode(message.encode()) == message
+}
+
+// If this fails, the keeper and the backstop have ended, and the next read says so.
+pub fn send_to_helper(link: net.Conn, message: ToHelper) { _ = Net.write(link, [message.encode()]) }
 
 pub type Readiness = ready | failed | gone
 
@@ -81,16 +103,21 @@ pub type Readiness = ready | failed | gone
 pub fn receive_ready(link: net.Conn, backstop: exec.ChildId) -> Readiness {
   var received = List<u8>()
   _ = tasks.race(
-    () => Net.read(link, edit received, report_size),
+    () => Net.read(link, edit received, to_wrapper_size),
     () => Exec.wait_without_reaping(backstop),
   )
 
-  if received.is_empty() { _ = Net.read_some(link, edit received, report_size) }
-  if received == ready { :ready } else if received == failed { :failed } else { :gone }
+  if received.is_empty() { _ = Net.read_some(link, edit received, to_wrapper_size) }
+  match ToWrapper.decode(received) {
+    some(:ready) => :ready
+    some(:failed) => :failed
+    else => :gone
+  }
 }
 
+// It's written all at once, so that the other helper's message can't come in the middle.
 pub fn send_failure(link: net.ConnId, failure: Failure) {
-  message = concat([failed, [failure.code], "{failure.message}", [0]])
+  message = concat([ToWrapper.failed.encode(), [failure.code], "{failure.message}", [0]])
   _ = Net.write(link, message)  // The wrapper may be gone.
 }
 

@@ -1,4 +1,4 @@
-// The keeper's half of passing signals along. The wrapper sends it each signal's number as a byte.
+// The keeper's half of passing signals along. The wrapper tells it of each one by the link.
 //
 // The wrapper, the keeper and the command share a process group, so Ctrl-C reaches all three. Many
 // programs take a second one as "stop without cleaning up", so that one mustn't be passed on. The
@@ -9,7 +9,7 @@ import net
 import sockets
 import tasks
 import unix { SignalKind }
-import ./messages
+import ./messages { ToHelper }
 
 // Job control isn't passed along, since the shell stops and continues the whole group.
 pub const relayed: List<SignalKind> =
@@ -36,8 +36,8 @@ pub fn Relay.handle_next(edit self, child: exec.Child, signals: sockets.SignalQu
     return
   }
 
-  var numbers = List<u8>()
-  (outcome, first) = tasks.race(() => Net.read(link, edit numbers, 64), () => signals.next())
+  var bytes = List<u8>()
+  (outcome, first) = tasks.race(() => Net.read(link, edit bytes, 64), () => signals.next())
   if outcome is :closed | :malformed { @link = none }
 
   // Our own copy of a signal has to be noted before the wrapper's report of it.
@@ -54,17 +54,20 @@ pub fn Relay.handle_next(edit self, child: exec.Child, signals: sockets.SignalQu
     received = signals.next(0s)
   }
 
-  for number in numbers {
-    if SignalKind.of_number(number) is some(signal) { @pass_on(signal, child) }
-    if number == messages.caught_up {
-      @sent_to_group = @sent_to_group.intersection(@noted_meanwhile)
-      @is_wrapper_catching_up = false
+  for message in bytes.filter_map(ToHelper.decode) {
+    match message {
+      :signal(signal) => @pass_on(signal, child)
+      :caught_up => {
+        @sent_to_group = @sent_to_group.intersection(@noted_meanwhile)
+        @is_wrapper_catching_up = false
+      }
+      :terminate_leftovers => {}  // It's only sent once the command has ended.
     }
   }
 
   // It's only asked once at a time, so a suspended wrapper can't make the link fill up.
   if not @sent_to_group.is_empty() and not @is_wrapper_catching_up {
-    _ = Net.write(link, messages.catch_up)  // The wrapper may be gone.
+    messages.send_catch_up(link)
     @is_wrapper_catching_up = true
     @noted_meanwhile.clear()
   }
@@ -86,10 +89,10 @@ fn Relay.pass_on(edit self, signal: SignalKind, child: exec.Child) {
 
 // Like `Relay.handle_next`, for the processes that the command has left behind.
 pub fn handle_next_for_leftovers(link: net.ConnId, signals: sockets.SignalQueue) {
-  var numbers = List<u8>()
-  (outcome, first) = tasks.race(() => Net.read(link, edit numbers, 64), () => signals.next(1s))
+  var bytes = List<u8>()
+  (outcome, first) = tasks.race(() => Net.read(link, edit bytes, 64), () => signals.next(1s))
   received = if outcome is :closed | :malformed { first else signals.next(1s) } else { first }
-  is_asked = received == :term or numbers.has(messages.terminate_leftovers)
+  is_asked = received == :term or bytes.filter_map(ToHelper.decode).has(:terminate_leftovers)
   if is_asked and Exec.adopted() is :ok(pids) {
     for pid in pids { _ = Exec.signal_adopted(pid, :term) }
   }

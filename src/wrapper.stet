@@ -9,7 +9,7 @@ import ./descriptors { Handover }
 import ./exits { ExitStatus, Failure }
 import ./jobserver
 import ./line { Ticket }
-import ./messages { Cut, Report, report_size }
+import ./messages { Cut, Report, ToWrapper, send_to_helper }
 import ./own_calls { Orders, OwnCall }
 import ./queue { Place }
 import ./relay
@@ -80,39 +80,34 @@ spec fn hands_over(options: exec.Start, file: io.File) -> Bool {
 // Sends our signals to the keeper until the next report comes. Returns false if none does, since
 // a helper has failed, or the keeper and the backstop have both ended.
 fn relay_until_report(link: net.Conn, signals: sockets.SignalQueue, edit heard: Heard) -> Bool {
-  var message = List<u8>()
+  var received = List<u8>()
   loop {
-    missing = report_size - message.size
-    (outcome, received) =
-      tasks.race(() => Net.read(link, edit message, missing), () => signals.next())
-    if Report.decode(message) is some(report) {
+    missing = messages.to_wrapper_size - received.size
+    (outcome, caught) =
+      tasks.race(() => Net.read(link, edit received, missing), () => signals.next())
+    message = ToWrapper.decode(received)
+    if message is not none { received.clear() }
+    if message is some(:report(report)) {
       heard.reports.push(report)
       return true
     }
 
-    if Cut.decode(message) is some(cut) {
-      message.clear()
-      if heard == Heard {} { heard.cut = cut }
-    }
+    if message is some(:cut(cut)) and heard == Heard {} { heard.cut = cut }
 
-    heard.has_failed = message == messages.failed
+    heard.has_failed = message == :failed
     if heard.has_failed or outcome is :closed | :malformed { return false }
 
-    if received is some(signal) {
+    if caught is some(signal) {
       is_for_leftovers = signal is :term and not heard.reports.is_empty()
-      send(link, if is_for_leftovers { messages.terminate_leftovers } else { u8(signal.number) })
+      send_to_helper(link, if is_for_leftovers { :terminate_leftovers } else { :signal(signal) })
     }
 
-    if message == messages.catch_up {
-      message.clear()
-      while signals.next(0s) is some(signal) { send(link, u8(signal.number)) }
-      send(link, messages.caught_up)
+    if message == :catch_up {
+      while signals.next(0s) is some(signal) { send_to_helper(link, :signal(signal)) }
+      send_to_helper(link, :caught_up)
     }
   }
 }
-
-// If this fails, the keeper and the backstop have ended, and the next read says so.
-fn send(link: net.Conn, byte: u8) { _ = Net.write(link, [byte]) }
 
 // Returns the backstop, which starts the keeper, our end of the link, and what was handed over.
 fn start_backstop(place: Place, terms: Terms) -> (exec.ChildId, net.Conn, Handover) {
