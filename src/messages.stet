@@ -97,10 +97,9 @@ test "a message to a helper reads back" (message: ToHelper) {
 // If this fails, the keeper and the backstop have ended, and the next read says so.
 pub fn send_to_helper(link: net.Conn, message: ToHelper) { _ = Net.write(link, [message.encode()]) }
 
-pub type Readiness = ready | failed | gone
-
-// It's :gone if the backstop ends in silence. The link doesn't close then, since the keeper has it.
-pub fn receive_ready(link: net.Conn, backstop: exec.ChildId) -> Readiness {
+// Returns `ready` or `failed`, or none if the backstop ends in silence. The link doesn't close
+// then, since the keeper has it.
+pub fn receive_first(link: net.Conn, backstop: exec.ChildId) -> ToWrapper? {
   var received = List<u8>()
   _ = tasks.race(
     () => Net.read(link, edit received, to_wrapper_size),
@@ -108,11 +107,7 @@ pub fn receive_ready(link: net.Conn, backstop: exec.ChildId) -> Readiness {
   )
 
   if received.is_empty() { _ = Net.read_some(link, edit received, to_wrapper_size) }
-  match ToWrapper.decode(received) {
-    some(:ready) => :ready
-    some(:failed) => :failed
-    else => :gone
-  }
+  ToWrapper.decode(received)
 }
 
 // It's written all at once, so that the other helper's message can't come in the middle.

@@ -16,11 +16,25 @@ import ./relay
 import ./terms { Terms }
 
 // What the helpers have said. It only has a cut if that came before the command had ended.
-data Heard { reports: List<Report> = [], cut: Cut? = none, has_failed: Bool = false }
+data Heard { reports: List<Report> = [], cut: Cut? = none, failure: Failure? = none }
 
 // The wrapper only waits for what its command has left behind if the command was cut short.
 fn Heard.lets_wrapper_leave(self) -> Bool {
   @cut is none and @reports.any(report => report.is_staying)
+}
+
+// Decides how the wrapper exits. The backstop's status is none if the wrapper didn't wait for it.
+fn Heard.outcome(self, ticket: Ticket, backstop: ExitStatus?) -> ExitStatus {
+  if @cut is some(cut) { fail cut_off(ticket, cut) }
+  if @failure is some(failure) { fail failure }
+
+  // With very few descriptors allowed, a helper may not even get the link.
+  if @reports.size < 2 and backstop == :exited(exits.wrapper_failed) {
+    fail Failure { message: "can't start: a helper didn't get its descriptors" }
+  }
+
+  // The first report is the keeper's, unless that was killed before the command ended.
+  @reports.first()?.status else backstop else panic("the wrapper only leaves early after a report")
 }
 
 // Until this is called, a signal has its usual effect, so it takes a waiter out of the line.
@@ -33,37 +47,39 @@ pub fn run(take place: Place, words: [Text], terms: Terms) -> ExitStatus {
   }
 
   // The command can't start while a signal to our group could still kill the backstop.
-  claim before messages.send_command(_, _) { messages.receive_ready returned :ready }
+  claim before messages.send_command(_, _) { messages.receive_first returned some(:ready) }
 
-  ticket = place.ticket
-  var held: List<Place> = [place]
+  var unused: Place? = place  // A closure can't take what it captures.
   sockets.receive_signals(relay.relayed, signals => {
-    (backstop, link, handover) = start_backstop(held[0], terms)
-    readiness = messages.receive_ready(link, backstop)
-    var heard = Heard { has_failed: readiness is :failed }
-    if readiness is :ready {
-      messages.send_command(link, with_warnings(handover.lost, words))
-      while relay_until_report(link, signals, edit heard) and not heard.lets_wrapper_leave() {
-        held.clear()  // The command has ended, and a backstop with a limit waits for us to let go.
-      }
-    }
-
-    // The first report is the keeper's, unless that was killed before the command ended.
-    if heard.lets_wrapper_leave() { return heard.reports[0].status }
-
-    if heard.has_failed { held.clear() }
-    failure = if heard.has_failed { messages.receive_failure(link) } else { none }
-    backstop_status = exits.wait_for_exit(backstop) else panic("nothing cancels this wait")
-    if heard.cut is some(cut) { fail cut_off(ticket, cut) }
-    if failure is some(told) { fail told }
-
-    // With very few descriptors allowed, a helper may not even get the link.
-    if heard.reports.size < 2 and backstop_status == :exited(exits.wrapper_failed) {
-      fail Failure { message: "can't start: a helper didn't get its descriptors" }
-    }
-
-    heard.reports.first()?.status else backstop_status
+    run_with_signals(unused.take() else panic("this is only called once"), words, terms, signals)
   })
+}
+
+fn run_with_signals(
+  take place: Place,
+  words: [Text],
+  terms: Terms,
+  signals: sockets.SignalQueue,
+) -> ExitStatus {
+  ticket = place.ticket
+  (backstop, link, handover) = start_backstop(place, terms)
+  var heard = Heard {}, message = messages.receive_first(link, backstop)
+  if message is some(:ready) {
+    messages.send_command(link, with_warnings(handover.lost, words))
+    message = relay_until_report(link, signals, edit heard)
+  }
+
+  // The command has ended or will never start, and a backstop with a limit waits for us to let go.
+  _ = take place
+
+  while message is some(:report(report)) {
+    heard.reports.push(report)
+    if heard.lets_wrapper_leave() { return heard.outcome(ticket, none) }
+    message = relay_until_report(link, signals, edit heard)
+  }
+
+  if message is some(:failed) { heard.failure = messages.receive_failure(link) }
+  heard.outcome(ticket, exits.wait_for_exit(backstop) else panic("nothing cancels this wait"))
 }
 
 pub fn cut_off(ticket: Ticket, cut: Cut) -> Failure {
@@ -77,35 +93,36 @@ spec fn hands_over(options: exec.Start, file: io.File) -> Bool {
   }
 }
 
-// Sends our signals to the keeper until the next report comes. Returns false if none does, since
-// a helper has failed, or the keeper and the backstop have both ended.
-fn relay_until_report(link: net.Conn, signals: sockets.SignalQueue, edit heard: Heard) -> Bool {
+// Sends our signals to the keeper until a helper reports or fails, and returns that message.
+// Returns none once the keeper and the backstop have both ended.
+fn relay_until_report(
+  link: net.Conn,
+  signals: sockets.SignalQueue,
+  edit heard: Heard,
+) -> ToWrapper? {
   var received = List<u8>()
   loop {
     missing = messages.to_wrapper_size - received.size
     (outcome, caught) =
       tasks.race(() => Net.read(link, edit received, missing), () => signals.next())
     message = ToWrapper.decode(received)
-    if message is not none { received.clear() }
-    if message is some(:report(report)) {
-      heard.reports.push(report)
-      return true
-    }
-
-    if message is some(:cut(cut)) and heard == Heard {} { heard.cut = cut }
-
-    heard.has_failed = message == :failed
-    if heard.has_failed or outcome is :closed | :malformed { return false }
+    if message is some(:report(_) | :failed) or outcome is :closed | :malformed { return message }
 
     if caught is some(signal) {
       is_for_leftovers = signal is :term and not heard.reports.is_empty()
       send_to_helper(link, if is_for_leftovers { :terminate_leftovers } else { :signal(signal) })
     }
 
-    if message == :catch_up {
+    if message is some(:cut(cut)) and heard.cut is none and heard.reports.is_empty() {
+      heard.cut = cut
+    }
+
+    if message is some(:catch_up) {
       while signals.next(0s) is some(signal) { send_to_helper(link, :signal(signal)) }
       send_to_helper(link, :caught_up)
     }
+
+    if message is not none { received.clear() }
   }
 }
 
