@@ -34,6 +34,9 @@
 ### Running the command
 - A command that can't be started is only found out when its turn comes. The job has left the line
   by the time that the wrapper says so, and nothing is said if the wrapper has been killed.
+- A command starts with no signal blocked. It ignores those that its caller does, except SIGPIPE,
+  SIGXFSZ and SIGCHLD. To have it ignore one of those, start it by `env --ignore-signal=PIPE`.
+- A wrapped `make` works under `make -j` as it does unwrapped.
 - A script with no `#!` line is run by /bin/sh.
 - If a command dies of signal 16, 32 or 33, the wrapper exits with 128 plus that number.
 - Without setsid(1), a job ends with 125 when its turn comes, and runs nothing. Without stat(1),
@@ -42,9 +45,10 @@
 ### Descriptors
 - A job's command has the ticket open, only to read, usually as descriptor 5. If the caller has low
   descriptors open, it's at up to three of the numbers that are left. So `>&5` is accepted, and it's
-  the write that fails.
+  the write that fails. So does a write to a descriptor that was lost with a warning.
 - A command can't end or share its turn by unlocking the ticket's descriptors. If it asks for an
   fcntl lock on one, that fails, or if it's a shared one, waits for its own job.
+- A job that would have to step over more than 61 descriptors ends with 125.
 - The warning about a descriptor counts as the command's first output. The command waits until it's
   written, and that time counts toward the limit.
 - A low descriptor on /dev/null may reach the command open for both reading and writing, whichever
@@ -56,27 +60,39 @@
   so is suspended, and is holding up the line. If its ticket's text is damaged, the view can't tell,
   and says `has its turn`.
 - A writer that's waiting for its ticket is named below the table, but a reader isn't.
+- After `wrapper gone`, a SIGTERM to the PID that's shown goes to the command, or once that has
+  ended to the processes that have lost their parents. It takes another if those leave children.
 - Once a job's keeper has been killed, as by `kill -9 %1`, no PID is shown for what's left of it.
   `fuser` on its ticket finds the backstop, which passes on a SIGTERM, and `turns stop` works too.
 
 ### Steps
+- A call is a step at any depth below its job, by any path to the same folder, and even if others
+  are waiting. It has no row in the status view, and its process becomes its command.
 - Only the job's own role counts, so a writer's `read` step may have a `write` step inside it.
 - A step that's started during its job's grace runs, until the grace is over.
-- A step that's refused says nothing of its `--limit`.
+- A step's options are checked. With a `--limit` it says `turns: --limit is ignored inside ticket 4`
+  and runs, but one that's refused says nothing of that.
 
 ### Ending a job
+- A limit counts the time that a job spends suspended. It covers what the command leaves behind,
+  even after the wrapper or its group has been killed.
 - Ending a job suspends all of it for a moment, or for half a second if a process won't stop, so
   each process also gets a SIGCONT. A parent has its SIGTERM before any child runs again, but their
   handlers may run in any order. The grace counts from then.
 - A process that can't be suspended in that time, and starts another just then, may leave that one
-  with no SIGTERM. It's still killed after the grace.
+  with no SIGTERM. It's still killed after the grace, and so is one that's started during the grace,
+  which is left alone until then.
 - A job that's suspended again during its grace stays so until it's killed.
 - When a job is ended, a job that it has started in another queue gets SIGTERM in each of its own
   processes, but not in its wrapper or helpers, which would pass on a second. A waiter does get it.
-- The wrapper says nothing of an ending if its command had already ended by itself.
+- A wrapper whose command was cut short waits for the job's last process. If its command had already
+  ended by itself, it keeps that status and says nothing of the ending.
 - A SIGTERM to a wrapper that's waiting for its job's last process goes to the processes that have
   lost their parents.
 - A waiter that has been asked to stop shows as `stopping` until it has left. If it's suspended, and
   `stop` was killed in the instant between asking and continuing it, it takes another `stop`.
-- `stop` also prints `Stopped ticket 4.` for a job that was already being ended.
+- An ending goes on if its `stop` is killed. `stop` also prints `Stopped ticket 4.` for a job that
+  was already being ended.
+- `stop` refuses with 125 if the caller may not signal the job, if the ticket is damaged, if the job
+  has lost both of its helpers, or if a `turns` without `stop` started it.
 - If /proc doesn't list a process's children, `--limit` and `stop` are refused with 125.
